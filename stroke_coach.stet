@@ -1,0 +1,1 @@
+// Coaches a child through the strokes of a Chinese character.
