@@ -1,0 +1,81 @@
+// Turns the points that a pen reports into a form that doesn't depend on how fast it moved.
+
+import vectors { Vec2, vec2 }
+
+// A place in the square cell that a character is written in. (0, 0) is the cell's top left corner,
+// and (1, 1) is its bottom right.
+pub data Point { x: F64, y: F64 }
+
+pub const sample_count = 32
+
+// The pen has to move this far to count, or its trembling would add to a stroke's length.
+const min_step = 0.015
+
+// A stroke's heading at each end is measured over this length. A turn that's less than about half
+// as long is a flick of the pen, and a longer one is a hook.
+const tip_length = 0.06
+
+pub data Curve {
+  // These are evenly spaced, from where the pen went down to where it was lifted.
+  samples: [Vec2<F64>; sample_count],
+  length: F64,
+  start_heading: Vec2<F64>,
+  end_heading: Vec2<F64>,
+}
+
+// Returns none if there are no points.
+pub fn Curve.through(points: [Point]) -> Curve? {
+  line = try Polyline.through(points)
+  length = line.length()
+  tip = min(tip_length, length)
+  var samples = [line.start; sample_count]
+  for i in 1..sample_count {
+    samples[i] = line.at(length * F64(i) / F64(sample_count - 1))
+  }
+
+  Curve {
+    samples,
+    length,
+    start_heading: line.at(tip) - line.start,
+    end_heading: line.at(length) - line.at(length - tip),
+  }
+}
+
+// Returns the same curve, drawn from its other end.
+pub fn Curve.reversed(self) -> Curve {
+  var samples = @samples
+  samples.reverse()
+  Curve { samples, length: @length, start_heading: -@end_heading, end_heading: -@start_heading }
+}
+
+type Polyline { start: Vec2<F64>, legs: List<Vec2<F64>> }
+
+fn Polyline.through(points: [Point]) -> Polyline? {
+  first = try points.first()
+  start = vec2(first.x, first.y)
+  var legs = List<Vec2<F64>>(), corner = start
+  for i, point in points {
+    next = vec2(point.x, point.y)
+    if (next - corner).length() >= min_step or i == points.size - 1 {
+      legs.push(next - corner)
+      corner = next
+    }
+  }
+
+  Polyline { start, legs }
+}
+
+fn Polyline.length(self) -> F64 { @legs.sum(leg => leg.length()) }
+
+// Returns where the pen was once it had traveled `distance`.
+fn Polyline.at(self, distance: F64) -> Vec2<F64> {
+  var place = @start, left = distance
+  for leg in @legs {
+    length = leg.length()
+    if left < length { return place + leg * (left / length) }
+    place += leg
+    left -= length
+  }
+
+  place
+}

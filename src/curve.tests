@@ -1,0 +1,36 @@
+fn curve_of(pairs: [(F64, F64)]) -> Curve {
+  Curve.through(pairs.map(((x, y)) => Point { x, y })) else panic("no points")
+}
+
+fn is_near(a: Vec2<F64>, b: Vec2<F64>) -> Bool { (a - b).length() < 1e-9 }
+
+expect Curve.through([]) is none
+
+test "samples are evenly spaced however the pen's speed changed" {
+  curve = curve_of([(0.0, 0.5), (0.02, 0.5), (0.02, 0.5), (0.1, 0.5), (0.62, 0.5)])
+  for i, sample in curve.samples { expect is_near(sample, vec2(0.02 * F64(i), 0.5)) }
+}
+
+test "a pen that trembles in one place adds no length" {
+  var pairs = List.filled_by(500, i => (0.2, 0.5 + 0.005 * F64(i % 2)))
+  pairs.push((0.8, 0.5))
+  expect (curve_of(pairs).length - 0.6).abs() < 1e-9
+}
+
+test "a tap is a curve with no length" {
+  curve = curve_of([(0.3, 0.4)])
+  expect curve.length == 0.0
+  expect curve.samples.all(sample => sample == vec2(0.3, 0.4))
+}
+
+test "a hook sets the heading at its end, whichever way it's drawn" {
+  hooked = curve_of([(0.5, 0.1), (0.5, 0.9), (0.4, 0.9)])
+  expect is_near(hooked.start_heading, vec2(0.0, 0.06))
+  expect is_near(hooked.end_heading, vec2(-0.06, 0.0))
+
+  backwards = curve_of([(0.4, 0.9), (0.5, 0.9), (0.5, 0.1)])
+  reversed = hooked.reversed()
+  expect is_near(reversed.start_heading, backwards.start_heading)
+  expect is_near(reversed.end_heading, backwards.end_heading)
+  for i, sample in reversed.samples { expect is_near(sample, backwards.samples[i]) }
+}
