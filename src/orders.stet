@@ -1,0 +1,52 @@
+// The orders in which a character's strokes may be written. Strokes are numbered from 0.
+
+// The first order is the standard one, which is taught until the child departs from it.
+pub type Orders { pub readonly stroke_count: Size, pub readonly all: List<List<Int>> }
+  claim @all.size >= 1
+  claim every order in @all { is_complete(order, @stroke_count) }
+
+// Returns the order 0, 1, 2 and so on, with no alternatives.
+pub fn Orders.standard(stroke_count: Size) -> Orders {
+  claim result.stroke_count == stroke_count and result.all.size == 1
+  claim every i in 0..stroke_count { result.all[0][i] == i }
+
+  Orders { stroke_count, all: [List.filled_by(stroke_count, i => i)] }
+}
+
+// Adds an alternative, or returns false if it doesn't have every stroke exactly once.
+pub fn Orders.allow(edit self, order: [Int]) -> Bool {
+  claim result == is_complete(order, @stroke_count)
+  claim @all == if result { old @all + [order] } else { old @all }
+  claim @stroke_count == old @stroke_count
+
+  if not is_complete(order, @stroke_count) { return false }
+  @all.push(order)
+  true
+}
+
+fn is_complete(order: [Int], stroke_count: Size) -> Bool {
+  order.size == stroke_count and every i in 0..order.size {
+    0 <= order[i] < stroke_count and every j in 0..i { order[j] != order[i] }
+  }
+}
+
+// Says whether one of the orders has `stroke` straight after all of `written`.
+pub fn Orders.is_due(self, written: [Int], stroke: Int) -> Bool {
+  @all.any(order => stroke_after(order, written) == stroke)
+}
+
+// Returns the next stroke in the first order that the child can still be following.
+pub fn Orders.first_due(self, written: [Int]) -> Int? {
+  claim if result is some(stroke) { @is_due(written, stroke) }
+
+  order = try @all.first_where(order => stroke_after(order, written) is not none)
+  stroke_after(order, written)
+}
+
+fn stroke_after(order: [Int], written: [Int]) -> Int? {
+  if written.size < order.size and order[..written.size] == written {
+    order[written.size]
+  } else {
+    none
+  }
+}
