@@ -5,6 +5,31 @@ import random
 import vectors { vec2 }
 import ./curve { Point }
 
+// Each of these is a character's strokes in their standard order, with a ";" between strokes.
+pub const ten = "12,48 88,48; 50,10 50,92"                                               // 十
+pub const three = "22,22 78,22; 28,50 72,50; 12,80 88,80"                                // 三
+pub const fire = "22,35 29,52; 78,30 66,47; 49,10 48,50 38,74 14,90; 50,52 64,75 88,89"  // 火
+
+pub const characters = [
+  ten,
+  three,
+  fire,
+  // 小
+  "50,10 50,88 39,80; 30,40 14,68; 70,40 87,66",
+  // 永
+  "44,8 55,17; 32,30 50,28 50,90 41,83; 14,48 37,46 28,66 10,82; 78,32 58,50; 54,44 68,68 92,82",
+  // 目
+  "28,12 28,90; 28,13 72,13 72,90; 30,38 68,38; 30,62 68,62; 30,86 70,86",
+  // 点
+  "47,8 47,42; 49,24 76,24; 27,43 29,67; 28,43 73,43 70,65; 30,65 72,65; 21,77 13,92; "
+    + "37,78 41,90; 57,77 63,89; 77,76 88,90",
+  // 河
+  "14,15 24,24; 8,39 18,48; 10,86 26,60; 34,20 94,20; 41,39 42,66; 42,39 62,39 61,62; "
+    + "43,63 62,63; 79,21 79,90 68,83",
+]
+
+pub fn strokes(text: Str) -> List<List<Point>> { text.split(';').map(part => stroke(part)) }
+
 // Reads points such as "10,50 90,50", in hundredths of the cell.
 pub fn stroke(text: Str) -> List<Point> {
   text.words().map(word => {

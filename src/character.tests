@@ -1,0 +1,63 @@
+import ./handwriting { by_hand, characters, stroke, strokes, ten, three }
+
+fn recognized(character: Character, points: [Point]) -> Match? {
+  character.recognize(Curve.through(points) else panic("no points"))
+}
+
+test "each stroke of real characters is recognized in a child's hand" (seed: Int) {
+  for text in characters {
+    character = Character.new(strokes(text), [])
+    for i, model in strokes(text) {
+      drawn = by_hand(model, seed)
+      expect recognized(character, drawn) == Match { stroke: i, quality: :good }
+      expect recognized(character, drawn.reversed()) == Match { stroke: i, quality: :backwards }
+    }
+  }
+}
+
+type Hundredths = Int where 0 <= it <= 100
+type Sketch = List<(Hundredths, Hundredths)> where 2 <= it.size <= 6
+
+test "an exact copy of any model that's allowed is good" (sketches: List<Sketch>) {
+  var models = List<List<Point>>()
+  for sketch in sketches {
+    models.push(sketch.map(((x, y)) => Point { x: F64(x) / 100.0, y: F64(y) / 100.0 }))
+    character = Character.new(models, []) catch _ {
+      _ = models.pop()
+      continue
+    }
+
+    for i, model in models {
+      expect recognized(character, model) == Match { stroke: i, quality: :good }
+    }
+  }
+}
+
+test "of two close parallel strokes, the nearer is meant" {
+  character = Character.new(strokes("30,40 70,40; 30,48 70,48"), [])
+  expect recognized(character, stroke("30,43 70,43"))?.stroke == 0
+  expect recognized(character, stroke("30,45 70,45"))?.stroke == 1
+}
+
+test "a stroke of the right shape is preferred to a nearer one of another shape" {
+  character = Character.new(strokes("45,20 45,80; 55,20 55,80 47,74"), [])
+  expect recognized(character, stroke("52,20 52,80")) == Match { stroke: 0, quality: :good }
+}
+
+test "a bad stroke is matched to the model that it's near, if there is one" {
+  character = Character.new(strokes(three), [])
+  arch = stroke("28,58 40,42 60,42 72,58")
+  expect recognized(character, arch) == Match { stroke: 1, quality: :misshapen }
+  expect recognized(character, stroke("95,5 95,95")) is none
+}
+
+test "a character that can't be taught is refused" {
+  expect Character.new([], []) fails :no_strokes
+  expect Character.new(strokes("10,10 90,10; 10,50 400,50"), []) fails :outside_cell(1)
+  expect Character.new([[Point { x: 0.0 / 0.0, y: 0.5 }]], []) fails :outside_cell(0)
+  expect Character.new(strokes("10,10 90,10; "), []) fails :too_short(1)
+  expect Character.new(strokes("10,10 11,10"), []) fails :too_short(0)
+  expect Character.new(strokes("10,10 90,10; 10,10 50,10 90,10"), []) fails :repeated_stroke(1)
+  expect Character.new(strokes("10,10 90,10; 90,10 10,10"), []) fails :repeated_stroke(1)
+  expect Character.new(strokes(ten), [[1, 0], [1, 2]]) fails :incomplete_order(1)
+}
