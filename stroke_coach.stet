@@ -3,6 +3,7 @@
 
 import ./src/character { Character, Match }
 import ./src/curve { Curve, Point }
+import ./src/help { Help, more }
 
 // What the child drew. Each number is the model stroke that the drawing was matched to.
 pub type Verdict =
@@ -15,11 +16,36 @@ pub type Verdict =
   // It isn't near any model stroke.
   | unrecognized
 
+// What the application should do about a stroke.
+pub type Action =
+  // Keep the child's ink.
+  | accept
+  // Erase it, and show the next prompt's start point or outline.
+  | hint
+  // Erase it, and animate the next prompt's stroke.
+  | demonstrate
+
+// The model stroke to ask for, and how much of it to show.
+pub data Prompt { stroke: Int, help: Help }
+
+pub data Feedback {
+  verdict: Verdict,
+  action: Action,
+  // This is none once the character is finished.
+  next: Prompt?,
+}
+
 // Why a call was refused. A refusal changes nothing, and isn't the child's mistake.
 pub type Refusal = finished | no_points | not_finite
 
+// A turn lasts from when a stroke is first asked for until one is written.
+data Turn { prompt: Prompt }
+
 // One child's practice of one character.
-pub type Practice { character: Character, written: List<Int> = [] }
+pub type Practice { character: Character, first_help: Help, written: List<Int> = [], turn: Turn? }
+  // The coach only asks for a stroke that it would accept, and stops when all are written.
+  claim if @turn is some(turn) { @character.orders.is_due(@written, turn.prompt.stroke) }
+  claim (@turn is none) == (@written.size == @character.orders.stroke_count)
   // What's written is always the start of a listed order.
   claim any order in @character.orders.all { begins_with(order, @written) }
   // No stroke is credited twice.
@@ -31,38 +57,85 @@ spec fn begins_with(order: [Int], start: [Int]) -> Bool {
   start.size <= order.size and order[..start.size] == start
 }
 
-// Keeps its own copy of the character.
-export fn Practice.new(character: Character) -> Practice { Practice { character } }
+// Begins with the same help for every stroke. It keeps its own copy of the character.
+export fn Practice.new(character: Character, help: Help) -> Practice {
+  Practice { character, first_help: help, turn: next_turn(character, [], help) }
+}
 
-// Returns the stroke to ask for, or none once the character is finished.
-export fn Practice.prompt(self) -> Int? { @character.orders.first_due(@written) }
+fn next_turn(character: Character, written: [Int], help: Help) -> Turn? {
+  stroke = try character.orders.first_due(written)
+  Turn { prompt: Prompt { stroke, help } }
+}
+
+// Returns what to ask for now, or none once the character is finished.
+export fn Practice.prompt(self) -> Prompt? { @turn?.prompt }
 
 // Returns the strokes that the child has drawn correctly, in the order that they were drawn.
 export fn Practice.credited(self) -> List<Int> { @written }
 
 // Judges one stroke, given as the pen's points from touching the display to leaving it.
-export fn Practice.attempt(edit self, points: [Point]) -> Verdict fails Refusal {
+export fn Practice.attempt(edit self, points: [Point]) -> Feedback fails Refusal {
   spec before = old self
   claim if fails { identical(self, before) }
   claim succeeds == (before.prompt() is not none and points.size > 0 and points.all(is_finite))
 
   // A good stroke passes if a listed order has it next, and is an order mistake if none does.
   claim if succeeds and before.recognized(points) is some(Match { stroke, quality: :good }) {
-    result == if before.is_listed_next(stroke) { :correct(stroke) } else { :wrong_order(stroke) }
+    result.verdict
+      == if before.is_listed_next(stroke) { :correct(stroke) } else { :wrong_order(stroke) }
   }
 
   // Nothing else passes, or is blamed on the order.
-  claim if succeeds and result is :correct(stroke) | :wrong_order(stroke) {
+  claim if succeeds and result.verdict is :correct(stroke) | :wrong_order(stroke) {
     before.recognized(points) == Match { stroke, quality: :good }
   }
 
-  if @prompt() is none { fail :finished }
+  claim if succeeds { result.next == @prompt() }
+  claim if succeeds {
+    (result.action is :accept) == (result.verdict is :correct(_))
+  }
+
+  // A mistake raises the help by exactly one level, up to a demonstration.
+  claim if succeeds and result.verdict is not :correct(_) and before.prompt() is some(asked) {
+    result.next is some(next)
+      and Int(next.help) == min(Int(asked.help) + 1, Int(Help.demonstration))
+      and result.action == if next.help is :demonstration { :demonstrate } else { :hint }
+  }
+
+  turn = @turn else fail :finished
   if not points.all(is_finite) { fail :not_finite }
   drawn = Curve.through(points) else fail :no_points
 
   verdict = @judge(@character.recognize(drawn))
-  if verdict is :correct(stroke) { @written.push(stroke) }
-  verdict
+  action = if verdict is :correct(stroke) { @accept(stroke) } else { @give_help(turn, verdict) }
+  Feedback { verdict, action, next: @prompt() }
+}
+
+fn Practice.accept(edit self, stroke: Int) -> Action {
+  proved require @character.orders.is_due(@written, stroke)
+
+  @written.push(stroke)
+  @turn = next_turn(@character, @written, @first_help)
+  :accept
+}
+
+fn Practice.give_help(edit self, turn: Turn, verdict: Verdict) -> Action {
+  proved require @turn == turn
+
+  help = more(turn.prompt.help)
+  @turn = Turn { prompt: Prompt { stroke: @stroke_to_teach(turn.prompt, verdict), help } }
+  if help is :demonstration { :demonstrate } else { :hint }
+}
+
+// A child who is following another listed order gets help with the stroke that they chose. But once
+// a stroke has been demonstrated the coach stays with it, so that the child can copy it.
+fn Practice.stroke_to_teach(self, asked: Prompt, verdict: Verdict) -> Int {
+  if asked.help is :demonstration { return asked.stroke }
+  match verdict {
+    :wrong_direction(tried) | :wrong_shape(tried) if @character.orders.is_due(@written, tried) =>
+      tried
+    else => asked.stroke
+  }
 }
 
 fn is_finite(point: Point) -> Bool { point.x.is_finite() and point.y.is_finite() }

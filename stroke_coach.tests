@@ -1,32 +1,37 @@
 import ./src/handwriting { by_hand, characters, fire, stroke, strokes, ten }
 
 // 火 is taught with both dots first, and this teacher also allows it from left to right.
-fn fire_practice() -> Practice { Practice.new(Character.new(strokes(fire), [[0, 2, 1, 3]])) }
+fn fire_practice() -> Practice {
+  Practice.new(Character.new(strokes(fire), [[0, 2, 1, 3]]), :unaided)
+}
+
+fn Practice.draw(edit self, i: Int) -> Feedback { @attempt(strokes(fire)[i]) }
+fn Practice.draw_backwards(edit self, i: Int) -> Feedback { @attempt(strokes(fire)[i].reversed()) }
 
 test "order, direction and shape are told apart" {
-  var practice = Practice.new(Character.new(strokes(ten), []))
-  expect practice.attempt(stroke("50,12 51,90")) == :wrong_order(1)
-  expect practice.attempt(stroke("86,50 14,48")) == :wrong_direction(0)
-  expect practice.attempt(stroke("51,90 50,12")) == :wrong_direction(1)
-  expect practice.attempt(stroke("14,60 50,30 86,60")) == :wrong_shape(0)
-  expect practice.attempt(stroke("5,5 15,15")) == :unrecognized
+  var practice = Practice.new(Character.new(strokes(ten), []), :unaided)
+  expect practice.attempt(stroke("50,12 51,90")).verdict == :wrong_order(1)
+  expect practice.attempt(stroke("86,50 14,48")).verdict == :wrong_direction(0)
+  expect practice.attempt(stroke("51,90 50,12")).verdict == :wrong_direction(1)
+  expect practice.attempt(stroke("14,60 50,30 86,60")).verdict == :wrong_shape(0)
+  expect practice.attempt(stroke("5,5 15,15")).verdict == :unrecognized
   expect practice.credited().is_empty()
-  expect practice.attempt(stroke("14,50 86,47")) == :correct(0)
+  expect practice.attempt(stroke("14,50 86,47")).verdict == :correct(0)
 }
 
 test "a good stroke is an order mistake at every turn but its own" (seed: Int) {
   for text in characters {
     models = strokes(text)
-    var practice = Practice.new(Character.new(models, []))
+    var practice = Practice.new(Character.new(models, []), :unaided)
     for due in 0..models.size {
       for other in 0..models.size {
         if other == due { continue }
         var trial = copy practice
-        expect trial.attempt(by_hand(models[other], seed)) == :wrong_order(other)
+        expect trial.attempt(by_hand(models[other], seed)).verdict == :wrong_order(other)
         expect trial.credited() == practice.credited()
       }
 
-      expect practice.attempt(by_hand(models[due], seed)) == :correct(due)
+      expect practice.attempt(by_hand(models[due], seed)).verdict == :correct(due)
     }
   }
 }
@@ -34,8 +39,31 @@ test "a good stroke is an order mistake at every turn but its own" (seed: Int) {
 test "of all the ways to draw four strokes, just the listed orders pass" {
   order = [each(0..4), each(0..4), each(0..4), each(0..4)]
   var practice = fire_practice()
-  for i in order { _ = practice.attempt(strokes(fire)[i]) }
+  for i in order { _ = practice.draw(i) }
   expect (practice.credited().size == 4) == (order == [0, 1, 2, 3] or order == [0, 2, 1, 3])
+}
+
+test "each mistake of any kind raises the help one level, up to a demonstration" {
+  var practice = fire_practice()
+  expect practice.prompt() == Prompt { stroke: 0, help: :unaided }
+  steps = [practice.draw(3), practice.draw_backwards(0), practice.draw(1), practice.draw(1)]
+  expect steps.map(step => step.action) == [:hint, :hint, :demonstrate, :demonstrate]
+  expect steps.filter_map(step => step.next?.help)
+    == [:start_point, :outline, :demonstration, :demonstration]
+
+  // The next stroke begins afresh.
+  next = Prompt { stroke: 1, help: :unaided }
+  expect practice.draw(0) == Feedback { verdict: :correct(0), action: :accept, next }
+}
+
+test "help is for the acceptable stroke that the child chose, until one is demonstrated" {
+  var practice = fire_practice()
+  _ = practice.draw(0)
+  expect practice.draw_backwards(3).next == Prompt { stroke: 1, help: :start_point }
+  expect practice.draw_backwards(2).next == Prompt { stroke: 2, help: :outline }
+  expect practice.draw(3).next == Prompt { stroke: 2, help: :demonstration }
+  expect practice.draw_backwards(1).next == Prompt { stroke: 2, help: :demonstration }
+  expect practice.draw(1).verdict == :correct(1)
 }
 
 test "bad input is refused, and so is a stroke after the last" {
@@ -45,12 +73,13 @@ test "bad input is refused, and so is a stroke after the last" {
   expect practice.attempt([Point { x: 0.0 / 0.0, y: 0.5 }]) fails :not_finite
   for points in strokes(fire) { _ = practice.attempt(points) }
   expect practice.prompt() is none
-  expect practice.attempt(strokes(fire)[0]) fails :finished
+  expect practice.draw(0) fails :finished
 }
 
 test "a stroke that goes absurdly far outside the cell is unrecognized" {
   far = each(1e6, 1e200, F64.max_value())
   var practice = fire_practice()
-  expect practice.attempt([Point { x: -far, y: far }, Point { x: far, y: -far }]) == :unrecognized
-  expect practice.attempt(strokes(fire)[0] + [Point { x: far, y: 0.5 }]) == :unrecognized
+  expect practice.attempt([Point { x: -far, y: far }, Point { x: far, y: -far }]).verdict
+    == :unrecognized
+  expect practice.attempt(strokes(fire)[0] + [Point { x: far, y: 0.5 }]).verdict == :unrecognized
 }
