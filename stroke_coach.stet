@@ -24,6 +24,8 @@ pub type Action =
   | hint
   // Erase it, and animate the next prompt's stroke.
   | demonstrate
+  // The child is stuck. Erase it, and fill in this model stroke, which earns no credit.
+  | move_on(Int)
 
 // The model stroke to ask for, and how much of it to show.
 pub data Prompt { stroke: Int, help: Help }
@@ -38,20 +40,33 @@ pub data Feedback {
 // Why a call was refused. A refusal changes nothing, and isn't the child's mistake.
 pub type Refusal = finished | no_points | not_finite
 
+// How many times a child may try to copy a demonstration before the coach moves on.
+export const demonstration_tries = 3
+
 // A turn lasts from when a stroke is first asked for until one is written.
-data Turn { prompt: Prompt }
+data Turn { prompt: Prompt, failed_demonstrations: Size = 0 }
+  where failed_demonstrations < demonstration_tries
+    and (failed_demonstrations == 0 or prompt.help is :demonstration)
 
 // One child's practice of one character.
-pub type Practice { character: Character, first_help: Help, written: List<Int> = [], turn: Turn? }
+pub type Practice {
+  character: Character,
+  first_help: Help,
+  // The strokes on the display, whether the child drew them or they were filled in.
+  written: List<Int> = [],
+  credited: List<Int> = [],
+  turn: Turn?,
+}
   // The coach only asks for a stroke that it would accept, and stops when all are written.
   claim if @turn is some(turn) { @character.orders.is_due(@written, turn.prompt.stroke) }
   claim (@turn is none) == (@written.size == @character.orders.stroke_count)
   // What's written is always the start of a listed order.
   claim any order in @character.orders.all { begins_with(order, @written) }
   // No stroke is credited twice.
-  claim every i in 0..@written.size {
-    every j in 0..i { @written[j] != @written[i] }
+  claim every i in 0..@credited.size {
+    every j in 0..i { @credited[j] != @credited[i] }
   }
+  claim every stroke in @credited { @written.has(stroke) }
 
 spec fn begins_with(order: [Int], start: [Int]) -> Bool {
   start.size <= order.size and order[..start.size] == start
@@ -71,7 +86,7 @@ fn next_turn(character: Character, written: [Int], help: Help) -> Turn? {
 export fn Practice.prompt(self) -> Prompt? { @turn?.prompt }
 
 // Returns the strokes that the child has drawn correctly, in the order that they were drawn.
-export fn Practice.credited(self) -> List<Int> { @written }
+export fn Practice.credited(self) -> List<Int> { @credited }
 
 // Judges one stroke, given as the pen's points from touching the display to leaving it.
 export fn Practice.attempt(edit self, points: [Point]) -> Feedback fails Refusal {
@@ -95,8 +110,38 @@ export fn Practice.attempt(edit self, points: [Point]) -> Feedback fails Refusal
     (result.action is :accept) == (result.verdict is :correct(_))
   }
 
-  // A mistake raises the help by exactly one level, up to a demonstration.
-  claim if succeeds and result.verdict is not :correct(_) and before.prompt() is some(asked) {
+  // Credit is given for a correct stroke and for nothing else, and isn't taken away.
+  claim if succeeds {
+    @credited()
+      == if result.verdict is :correct(stroke) {
+        before.credited() + [stroke]
+      } else {
+        before.credited()
+      }
+  }
+
+  // The coach moves on when a child fails their last try at a demonstration, and only then.
+  claim if succeeds and result.verdict is not :correct(_) and before.turn is some(turn) {
+    if turn.prompt.help is :demonstration
+        and turn.failed_demonstrations == demonstration_tries - 1 {
+      result.action == :move_on(turn.prompt.stroke)
+    } else {
+      result.action is :hint | :demonstrate
+    }
+  }
+
+  // Nobody is stuck: each attempt either ends the turn or uses up one of its tries.
+  claim if succeeds {
+    match result.action {
+      :accept => result.verdict is :correct(stroke) and @written == before.written + [stroke]
+      :move_on(stroke) => @written == before.written + [stroke]
+      :hint | :demonstrate =>
+        @written == before.written and @tries_left() == before.tries_left() - 1
+    }
+  }
+
+  // Any other mistake raises the help by exactly one level, up to a demonstration.
+  claim if succeeds and result.action is :hint | :demonstrate and before.prompt() is some(asked) {
     result.next is some(next)
       and Int(next.help) == min(Int(asked.help) + 1, Int(Help.demonstration))
       and result.action == if next.help is :demonstration { :demonstrate } else { :hint }
@@ -107,7 +152,12 @@ export fn Practice.attempt(edit self, points: [Point]) -> Feedback fails Refusal
   drawn = Curve.through(points) else fail :no_points
 
   verdict = @judge(@character.recognize(drawn))
-  action = if verdict is :correct(stroke) { @accept(stroke) } else { @give_help(turn, verdict) }
+  action = match verdict {
+    :correct(stroke) => @accept(stroke)
+    _ if turn.failed_demonstrations + 1 == demonstration_tries => @move_on(turn)
+    else => @give_help(turn, verdict)
+  }
+
   Feedback { verdict, action, next: @prompt() }
 }
 
@@ -115,22 +165,36 @@ fn Practice.accept(edit self, stroke: Int) -> Action {
   proved require @character.orders.is_due(@written, stroke)
 
   @written.push(stroke)
+  @credited.push(stroke)
   @turn = next_turn(@character, @written, @first_help)
   :accept
 }
 
-fn Practice.give_help(edit self, turn: Turn, verdict: Verdict) -> Action {
+fn Practice.move_on(edit self, turn: Turn) -> Action {
   proved require @turn == turn
+
+  stroke = turn.prompt.stroke
+  @written.push(stroke)
+  @turn = next_turn(@character, @written, @first_help)
+  :move_on(stroke)
+}
+
+fn Practice.give_help(edit self, turn: Turn, verdict: Verdict) -> Action {
+  proved require @turn == turn and turn.failed_demonstrations + 1 < demonstration_tries
+
+  // Once a stroke has been demonstrated the coach stays with it, so that the child can copy it.
+  if turn.prompt.help is :demonstration {
+    @turn = Turn { ..turn, failed_demonstrations: turn.failed_demonstrations + 1 }
+    return :demonstrate
+  }
 
   help = more(turn.prompt.help)
   @turn = Turn { prompt: Prompt { stroke: @stroke_to_teach(turn.prompt, verdict), help } }
   if help is :demonstration { :demonstrate } else { :hint }
 }
 
-// A child who is following another listed order gets help with the stroke that they chose. But once
-// a stroke has been demonstrated the coach stays with it, so that the child can copy it.
+// A child who is following another listed order gets help with the stroke that they chose.
 fn Practice.stroke_to_teach(self, asked: Prompt, verdict: Verdict) -> Int {
-  if asked.help is :demonstration { return asked.stroke }
   match verdict {
     :wrong_direction(tried) | :wrong_shape(tried) if @character.orders.is_due(@written, tried) =>
       tried
@@ -146,6 +210,14 @@ spec fn Practice.recognized(self, points: [Point]) -> Match? {
 
 spec fn Practice.is_listed_next(self, stroke: Int) -> Bool {
   any order in @character.orders.all { begins_with(order, @written + [stroke]) }
+}
+
+// Counts the attempts that the current turn can still take.
+spec fn Practice.tries_left(self) -> Int {
+  claim result <= 6 and (result > 0) == (@turn is not none)
+
+  turn = @turn else return 0
+  Int(Help.demonstration) - Int(turn.prompt.help) + demonstration_tries - turn.failed_demonstrations
 }
 
 fn Practice.judge(self, found: Match?) -> Verdict {

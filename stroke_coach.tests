@@ -66,6 +66,26 @@ test "help is for the acceptable stroke that the child chose, until one is demon
   expect practice.draw(1).verdict == :correct(1)
 }
 
+test "a child who can't copy a demonstration is moved on, without credit" {
+  var practice = fire_practice()
+  actions = List.filled_by(6, _ => practice.draw_backwards(0).action)
+  expect actions == [:hint, :hint, :demonstrate, :demonstrate, :demonstrate, :move_on(0)]
+  expect practice.prompt() == Prompt { stroke: 1, help: :unaided }
+
+  // The stroke has been filled in, so it's too late to earn it.
+  expect practice.draw(0).verdict == :wrong_order(0)
+  for i in 1..4 { expect practice.draw(i).action == :accept }
+  expect practice.prompt() is none
+  expect practice.credited() == [1, 2, 3]
+}
+
+test "the last try at a demonstration can still earn credit" {
+  var practice = fire_practice()
+  for _ in 0..5 { _ = practice.draw_backwards(0) }
+  expect practice.draw(0).action == :accept
+  expect practice.credited() == [0]
+}
+
 test "bad input is refused, and so is a stroke after the last" {
   var practice = fire_practice()
   expect practice.attempt([]) fails :no_points
