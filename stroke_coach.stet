@@ -1,9 +1,12 @@
 // Coaches a child through the strokes of a Chinese character. The application reports each stroke
 // that the child draws, and is told what was wrong with it and what to show next.
 
+// A panic would abort the application in the middle of a lesson.
+must not panic
+
 import ./src/character { Character, Match }
 import ./src/curve { Curve, Point }
-import ./src/help { Help, more }
+import ./src/help { Help, level_after_success, more }
 
 // What the child drew. Each number is the model stroke that the drawing was matched to.
 pub type Verdict =
@@ -38,30 +41,36 @@ pub data Feedback {
 }
 
 // Why a call was refused. A refusal changes nothing, and isn't the child's mistake.
-pub type Refusal = finished | no_points | not_finite
+pub type Refusal = finished | no_points | not_finite | wrong_level_count
 
 // How many times a child may try to copy a demonstration before the coach moves on.
 export const demonstration_tries = 3
 
 // A turn lasts from when a stroke is first asked for until one is written.
-data Turn { prompt: Prompt, failed_demonstrations: Size = 0 }
+data Turn { prompt: Prompt, is_first_try: Bool = true, failed_demonstrations: Size = 0 }
   where failed_demonstrations < demonstration_tries
-    and (failed_demonstrations == 0 or prompt.help is :demonstration)
+    and (failed_demonstrations == 0 or (prompt.help is :demonstration and not is_first_try))
 
-// One child's practice of one character.
+// One child's practice of one character, over any number of rounds.
 pub type Practice {
   character: Character,
-  first_help: Help,
+  // The help that each stroke's turn begins with. It's all that one round passes to the next.
+  levels: List<Help>,
   // The strokes on the display, whether the child drew them or they were filled in.
   written: List<Int> = [],
   credited: List<Int> = [],
   turn: Turn?,
 }
+  claim @levels.size == @character.orders.stroke_count
   // The coach only asks for a stroke that it would accept, and stops when all are written.
   claim if @turn is some(turn) { @character.orders.is_due(@written, turn.prompt.stroke) }
   claim (@turn is none) == (@written.size == @character.orders.stroke_count)
   // What's written is always the start of a listed order.
   claim any order in @character.orders.all { begins_with(order, @written) }
+  // A turn begins with the help that the child has earned on its stroke.
+  claim if @turn is some(turn) and turn.is_first_try {
+    turn.prompt.help == @levels[turn.prompt.stroke]
+  }
   // No stroke is credited twice.
   claim every i in 0..@credited.size {
     every j in 0..i { @credited[j] != @credited[i] }
@@ -74,23 +83,56 @@ spec fn begins_with(order: [Int], start: [Int]) -> Bool {
 
 // Begins with the same help for every stroke. It keeps its own copy of the character.
 export fn Practice.new(character: Character, help: Help) -> Practice {
-  Practice { character, first_help: help, turn: next_turn(character, [], help) }
+  claim identical(result.character, character) and result.written.is_empty()
+  claim every level in result.help_levels() { level == help }
+
+  levels = List.filled(character.orders.stroke_count, help)
+  Practice { character, levels, turn: next_turn(character, [], levels) }
 }
 
-fn next_turn(character: Character, written: [Int], help: Help) -> Turn? {
+// Begins a round from what `help_levels` returned in an earlier lesson.
+export fn Practice.resume(character: Character, levels: [Help]) -> Practice fails Refusal {
+  claim succeeds == (levels.size == character.orders.stroke_count)
+  claim if succeeds {
+    identical(result.character, character) and result.written.is_empty()
+  }
+
+  claim if succeeds { result.help_levels() == levels }
+
+  if levels.size != character.orders.stroke_count { fail :wrong_level_count }
+  Practice { character, levels, turn: next_turn(character, [], levels) }
+}
+
+// Begins another round on an empty cell, whether or not this one is finished.
+export fn Practice.start_again(edit self) {
+  claim @help_levels() == (old self).help_levels() and @written.is_empty()
+  claim identical(@character, old @character) and @turn?.is_first_try == true
+
+  @written.clear()
+  @credited.clear()
+  @turn = next_turn(@character, @written, @levels)
+}
+
+fn next_turn(character: Character, written: [Int], levels: [Help]) -> Turn? {
+  proved require levels.size == character.orders.stroke_count
+
   stroke = try character.orders.first_due(written)
-  Turn { prompt: Prompt { stroke, help } }
+  Turn { prompt: Prompt { stroke, help: levels[stroke] } }
 }
 
 // Returns what to ask for now, or none once the character is finished.
 export fn Practice.prompt(self) -> Prompt? { @turn?.prompt }
 
-// Returns the strokes that the child has drawn correctly, in the order that they were drawn.
+// Returns the help that each model stroke will next begin with. Save it to resume another day.
+export fn Practice.help_levels(self) -> List<Help> { @levels }
+
+// Returns the strokes that the child has drawn correctly in this round, in the order drawn.
 export fn Practice.credited(self) -> List<Int> { @credited }
 
 // Judges one stroke, given as the pen's points from touching the display to leaving it.
 export fn Practice.attempt(edit self, points: [Point]) -> Feedback fails Refusal {
   spec before = old self
+  claim identical(@character, before.character)
   claim if fails { identical(self, before) }
   claim succeeds == (before.prompt() is not none and points.size > 0 and points.all(is_finite))
 
@@ -147,13 +189,34 @@ export fn Practice.attempt(edit self, points: [Point]) -> Feedback fails Refusal
       and result.action == if next.help is :demonstration { :demonstrate } else { :hint }
   }
 
+  // A stroke that's right at the first try gets one level less help next time.
+  claim if succeeds and result.verdict is :correct(stroke) and before.turn?.is_first_try == true {
+    Int(@levels[stroke]) == max(Int(before.levels[stroke]) - 1, 0)
+  }
+
+  // Nothing else takes help away from a child.
+  claim every stroke in 0..@levels.size {
+    if Int(@levels[stroke]) < Int(before.levels[stroke]) {
+      succeeds and result.verdict == :correct(stroke) and before.turn?.is_first_try == true
+    }
+  }
+
+  // A turn is on its first try until there's a mistake, and a stroke's level lasts until it's
+  // written.
+  claim if succeeds and @turn is some(turn) { turn.is_first_try == (@written != before.written) }
+  claim every stroke in 0..@levels.size {
+    if @written.has(stroke) == before.written.has(stroke) {
+      @levels[stroke] == before.levels[stroke]
+    }
+  }
+
   turn = @turn else fail :finished
   if not points.all(is_finite) { fail :not_finite }
   drawn = Curve.through(points) else fail :no_points
 
   verdict = @judge(@character.recognize(drawn))
   action = match verdict {
-    :correct(stroke) => @accept(stroke)
+    :correct(stroke) => @accept(turn, stroke)
     _ if turn.failed_demonstrations + 1 == demonstration_tries => @move_on(turn)
     else => @give_help(turn, verdict)
   }
@@ -161,12 +224,14 @@ export fn Practice.attempt(edit self, points: [Point]) -> Feedback fails Refusal
   Feedback { verdict, action, next: @prompt() }
 }
 
-fn Practice.accept(edit self, stroke: Int) -> Action {
+fn Practice.accept(edit self, turn: Turn, stroke: Int) -> Action {
   proved require @character.orders.is_due(@written, stroke)
 
+  needed: Help? = if turn.is_first_try { none } else { turn.prompt.help }
+  @levels[stroke] = level_after_success(@levels[stroke], needed)
   @written.push(stroke)
   @credited.push(stroke)
-  @turn = next_turn(@character, @written, @first_help)
+  @turn = next_turn(@character, @written, @levels)
   :accept
 }
 
@@ -174,8 +239,9 @@ fn Practice.move_on(edit self, turn: Turn) -> Action {
   proved require @turn == turn
 
   stroke = turn.prompt.stroke
+  @levels[stroke] = :demonstration
   @written.push(stroke)
-  @turn = next_turn(@character, @written, @first_help)
+  @turn = next_turn(@character, @written, @levels)
   :move_on(stroke)
 }
 
@@ -184,12 +250,18 @@ fn Practice.give_help(edit self, turn: Turn, verdict: Verdict) -> Action {
 
   // Once a stroke has been demonstrated the coach stays with it, so that the child can copy it.
   if turn.prompt.help is :demonstration {
-    @turn = Turn { ..turn, failed_demonstrations: turn.failed_demonstrations + 1 }
+    @turn = Turn {
+      ..turn,
+      is_first_try: false,
+      failed_demonstrations: turn.failed_demonstrations + 1,
+    }
+
     return :demonstrate
   }
 
   help = more(turn.prompt.help)
-  @turn = Turn { prompt: Prompt { stroke: @stroke_to_teach(turn.prompt, verdict), help } }
+  prompt = Prompt { stroke: @stroke_to_teach(turn.prompt, verdict), help }
+  @turn = Turn { prompt, is_first_try: false }
   if help is :demonstration { :demonstrate } else { :hint }
 }
 

@@ -86,6 +86,44 @@ test "the last try at a demonstration can still earn credit" {
   expect practice.credited() == [0]
 }
 
+test "help fades by a level with each round that's right first time" {
+  var practice = Practice.new(Character.new(strokes(fire), []), :demonstration)
+  for help in [Help.demonstration, :outline, :start_point, :unaided, :unaided] {
+    for i in 0..4 {
+      expect practice.prompt() == Prompt { stroke: i, help }
+      _ = practice.draw(i)
+    }
+
+    expect practice.credited() == [0, 1, 2, 3]
+    practice.start_again()
+    expect practice.credited().is_empty()
+  }
+}
+
+test "each stroke's help follows how hard the child found it, and can be saved" {
+  character = Character.new(strokes(fire), [])
+  var practice = Practice.new(character, :start_point)
+  for i in 0..3 {
+    for _ in 0..i { _ = practice.draw_backwards(i) }
+    _ = practice.draw(i)
+  }
+
+  while practice.prompt() is not none { _ = practice.draw_backwards(3) }
+  expect practice.help_levels() == [:unaided, :start_point, :outline, :demonstration]
+
+  var next_day = Practice.resume(character, practice.help_levels())
+  expect next_day.prompt() == Prompt { stroke: 0, help: :unaided }
+  expect next_day.draw(0).next == Prompt { stroke: 1, help: :start_point }
+  expect Practice.resume(character, [:outline]) fails :wrong_level_count
+}
+
+test "a mistake never earns less help, even when the help can't rise" {
+  var practice = Practice.new(Character.new(strokes(fire), []), :demonstration)
+  _ = practice.draw_backwards(0)
+  _ = practice.draw(0)
+  expect practice.help_levels()[0] == :demonstration
+}
+
 test "bad input is refused, and so is a stroke after the last" {
   var practice = fire_practice()
   expect practice.attempt([]) fails :no_points

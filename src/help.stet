@@ -15,3 +15,16 @@ pub table more(help: Help) -> Help {
   :start_point               => :outline
   :outline or :demonstration => :demonstration
 }
+
+table less(help: Help) -> Help {
+  :unaided or :start_point => :unaided
+  :outline                 => :start_point
+  :demonstration           => :outline
+}
+
+// Returns the help that a stroke begins with next time, now that the child has drawn it correctly.
+// It began with `level` this time, and `needed` is what was showing if it took more than one try.
+pub fn level_after_success(level: Help, needed: Help?) -> Help {
+  shown = needed else return less(level)
+  if Int(shown) > Int(level) { less(shown) } else { level }
+}

@@ -37,7 +37,7 @@ pub fn Orders.is_due(self, written: [Int], stroke: Int) -> Bool {
 
 // Returns the next stroke in the first order that the child can still be following.
 pub fn Orders.first_due(self, written: [Int]) -> Int? {
-  claim if result is some(stroke) { @is_due(written, stroke) }
+  claim if result is some(stroke) { 0 <= stroke < @stroke_count and @is_due(written, stroke) }
 
   order = try @all.first_where(order => stroke_after(order, written) is not none)
   stroke_after(order, written)
