@@ -1,0 +1,138 @@
+// Checks that every answer and refusal reaches C++ intact. The rules have their tests in Stet.
+#undef NDEBUG
+#include <cassert>
+#include <cmath>
+#include <cstdio>
+#include <thread>
+
+#include "stroke_coach.hpp"
+
+using namespace stroke_coach;
+
+static const Stroke across = {{0.12, 0.48}, {0.88, 0.48}};
+static const Stroke down = {{0.50, 0.10}, {0.50, 0.92}};
+static const Stroke up = {{0.50, 0.92}, {0.50, 0.10}};
+static const Stroke arch = {{0.14, 0.60}, {0.50, 0.30}, {0.86, 0.60}};
+static const Stroke stray = {{0.05, 0.05}, {0.15, 0.15}};
+
+template <class Call>
+static std::string error_from(Call call) {
+  try {
+    call();
+  } catch (const Error &error) {
+    return error.what();
+  }
+  return "no error";
+}
+
+static void mistakes_raise_the_help_until_the_coach_moves_on() {
+  auto practice = Practice::start(Character({across, down}), Help::unaided);
+  assert(practice.prompt()->stroke == 0 && practice.prompt()->help == Help::unaided);
+
+  Feedback f = practice.attempt(down);
+  assert(f.verdict == Verdict::wrong_order && f.matched == 1 && f.action == Action::hint);
+  assert(f.next->stroke == 0 && f.next->help == Help::start_point && !f.fill_in);
+  f = practice.attempt(up);
+  assert(f.verdict == Verdict::wrong_direction && f.matched == 1 && f.next->help == Help::outline);
+  f = practice.attempt(arch);
+  assert(f.verdict == Verdict::wrong_shape && f.matched == 0 && f.action == Action::demonstrate);
+  assert(f.next->help == Help::demonstration);
+
+  for (int i = 0; i < stroke_coach_demonstration_tries; i++) f = practice.attempt(stray);
+  assert(f.verdict == Verdict::unrecognized && !f.matched);
+  assert(f.action == Action::move_on && f.fill_in == 0 && f.next->stroke == 1);
+
+  f = practice.attempt(down);
+  assert(f.verdict == Verdict::correct && f.matched == 1 && f.action == Action::accept && !f.next);
+  assert(practice.credited() == Order{1});
+  assert((practice.help_levels() == std::vector{Help::demonstration, Help::unaided}));
+}
+
+static void a_listed_order_passes_and_earns_less_help() {
+  Character ten({across, down}, {{1, 0}});
+  auto practice = Practice::resume(ten, {Help::outline, Help::demonstration});
+  practice.attempt(down);
+  practice.attempt(across);
+  assert((practice.credited() == Order{1, 0}));
+  assert((practice.help_levels() == std::vector{Help::start_point, Help::outline}));
+
+  practice.start_again();
+  assert(practice.credited().empty() && practice.prompt()->help == Help::start_point);
+}
+
+static void bad_input_throws() {
+  assert(error_from([] { Character(std::vector<Stroke>{}); }) == "the character has no strokes");
+  assert(error_from([] { Character({across, {{10, 20}, {300, 20}}}); }) ==
+         "stroke 1 has a point outside 0 to 1");
+  assert(error_from([] { Character({across, {}}); }) == "stroke 1 is too short to have a direction");
+  assert(error_from([] { Character({across, down, up}); }) == "stroke 2 lies on an earlier one");
+  assert(error_from([] { Character({across, down}, {{1, -1}}); }) ==
+         "order 0 must list every stroke once");
+
+  Character one({across});
+  assert(error_from([&] { Practice::resume(one, {}); }) ==
+         "there must be one help level for each stroke");
+  assert(error_from([&] { Practice::resume(one, {Help(4)}); }) == "unknown help level");
+  assert(error_from([&] { Practice::start(one, Help(255)); }) == "unknown help level");
+
+  auto practice = Practice::start(one, Help::unaided);
+  assert(error_from([&] { practice.attempt({}); }) == "the stroke has no points");
+  assert(error_from([&] { practice.attempt({{NAN, 0.5}}); }) ==
+         "the stroke has a point that isn't finite");
+  assert(practice.prompt()->help == Help::unaided);
+  practice.attempt(across);
+  assert(error_from([&] { practice.attempt(across); }) == "the character is already finished");
+}
+
+static void a_practice_can_be_moved() {
+  Character ten({across, down});
+  std::vector<Practice> pupils;
+  for (int i = 0; i < 9; i++) pupils.push_back(Practice::start(ten, Help::outline));
+  pupils[8].attempt(across);
+  pupils[0] = std::move(pupils[8]);
+  assert(pupils[0].credited() == Order{0} && pupils[1].credited().empty());
+}
+
+static void pupils_on_several_threads_share_a_character() {
+  const Character ten({across, down});
+  std::vector<std::thread> pupils;
+  for (int i = 0; i < 4; i++) {
+    pupils.emplace_back([&] {
+      for (int round = 0; round < 500; round++) {
+        auto practice = Practice::start(ten, Help::unaided);
+        assert(practice.attempt(down).verdict == Verdict::wrong_order);
+        practice.attempt(across);
+        practice.attempt(down);
+        assert((practice.credited() == Order{0, 1}));
+      }
+    });
+  }
+  for (auto &pupil : pupils) pupil.join();
+}
+
+// The most elaborate characters have about 64 strokes. Each stroke here has as many points as a
+// 1 kHz pen reports in 20 seconds.
+static void a_very_large_character_is_finished() {
+  std::vector<Stroke> strokes(64);
+  Order backwards;
+  for (int i = 0; i < 64; i++) {
+    for (int at = 0; at < 20000; at++) {
+      strokes[i].push_back({0.02 + i % 4 * 0.25 + at * 1e-5, 0.05 + i / 4 * 0.06});
+    }
+    backwards.push_back(63 - i);
+  }
+
+  auto practice = Practice::start(Character(strokes, {backwards}), Help::unaided);
+  for (StrokeNumber i : backwards) practice.attempt(strokes[i]);
+  assert(practice.credited() == backwards && !practice.prompt());
+}
+
+int main() {
+  mistakes_raise_the_help_until_the_coach_moves_on();
+  a_listed_order_passes_and_earns_less_help();
+  bad_input_throws();
+  a_practice_can_be_moved();
+  pupils_on_several_threads_share_a_character();
+  a_very_large_character_is_finished();
+  std::puts("The C++ tests passed.");
+}
