@@ -14,3 +14,7 @@ compile() {
 
 compile tests
 $out/tests
+
+compile demo
+$out/demo > $out/demo.txt
+diff cpp/demo.txt $out/demo.txt
