@@ -68,7 +68,7 @@ fn has_form_of(drawn: Curve, model: Curve) -> Bool {
   }
 
   slant = across.atan2(along).abs()
-  max_slant = 18.0.to_radians() + (0.03 / model.length).atan()
+  max_slant = 16.0.to_radians() + (0.03 / model.length).atan()
 
   // Rounding can take a perfect fit's remainder below zero, so it's compared without a root.
   unexplained = drawn_spread - (along * along + across * across) / model_spread

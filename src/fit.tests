@@ -59,3 +59,31 @@ test judged {
   "15,90 85,90", horizontal                   => none
   vertical, horizontal                        => none
 }
+
+// Each pair is two of the basic strokes, drawn in the same place.
+const lookalikes = [
+  ("20,50 80,50", "20,50 80,50 73,59"),                          // 横 and 横钩
+  ("30,55 70,55", "32,68 68,42"),                                // 横 and 提
+  ("50,20 50,80", "66,20 56,54 32,80"),                          // 竖 and 撇
+  ("50,20 50,80", "50,20 50,80 62,72"),                          // 竖 and 竖提
+  ("50,20 50,80", "38,20 50,20 50,80"),                          // 竖 and a narrow 横折
+  ("30,20 70,20 70,80", "30,20 70,20 70,80 62,74"),              // 横折 and 横折钩
+  ("30,20 70,20 70,70", "30,20 70,20 55,50 25,70"),              // 横折 and 横撇
+  ("35,20 35,70 42,80 80,80", "35,20 35,70 42,80 80,80 81,70"),  // 竖弯 and 竖弯钩
+  ("45,45 53,53", "30,30 48,56 76,74"),                          // 点 and 捺
+  ("45,45 55,55", "55,45 45,55"),                                // 点 and a short 撇
+]
+
+test "strokes that children confuse don't pass for each other" (seed: Int) {
+  for (a, b) in lookalikes {
+    expect quality_of(by_hand(stroke(a), seed), a) == :good
+    expect quality_of(by_hand(stroke(b), seed), b) == :good
+    expect quality_of(by_hand(stroke(a), seed), b) != :good
+    expect quality_of(by_hand(stroke(b), seed), a) != :good
+  }
+}
+
+test "a 撇 that leans toward upright still isn't a 竖" {
+  (upright, falling) = lookalikes[2]
+  expect quality_of(by_hand(stroke(falling), -8185160662), upright) == :misshapen
+}
