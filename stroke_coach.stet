@@ -84,6 +84,7 @@ spec fn begins_with(order: [Int], start: [Int]) -> Bool {
 // Begins with the same help for every stroke. It keeps its own copy of the character.
 export fn Practice.new(character: Character, help: Help) -> Practice {
   claim identical(result.character, character) and result.written.is_empty()
+  claim result.turn?.is_first_try == true
   claim every level in result.help_levels() { level == help }
 
   levels = List.filled(character.orders.stroke_count, help)
@@ -97,7 +98,9 @@ export fn Practice.resume(character: Character, levels: [Help]) -> Practice fail
     identical(result.character, character) and result.written.is_empty()
   }
 
-  claim if succeeds { result.help_levels() == levels }
+  claim if succeeds {
+    result.help_levels() == levels and result.turn?.is_first_try == true
+  }
 
   if levels.size != character.orders.stroke_count { fail :wrong_level_count }
   Practice { character, levels, turn: next_turn(character, [], levels) }
