@@ -12,3 +12,16 @@
 4. Each model stroke is credited only once in a round, and only when the child drew it well.
 5. A child who gets a stroke right at the first try gets less help with it next time.
 6. A child is never stuck on one stroke forever, and is never moved on without a demonstration.
+
+## Other rules
+- The order in which the teacher supplies the strokes is always acceptable. The child has to follow one order throughout, and can't mix two.
+- The prompt follows the first listed order that fits what's written. If the child draws another acceptable stroke backwards or badly, the help switches to that one, unless a demonstration is already showing.
+- A drawing is matched to the nearest model that it has the shape of, in either direction, or else to the nearest that it's close to. Whose turn it is plays no part.
+- Position counts. A good stroke is within about an eighth of the cell of its model, and nearer to it than to any other of the same shape. No allowance is made for a whole character that's written off center or small.
+- A hook can't be added, left off or turned the wrong way. A flick of under about 3% of the cell isn't a hook.
+- Drawing a stroke again once it's written is an order mistake. A backwards or misshapen stroke is reported as that, even if it's also out of turn.
+- A tap or a stray mark is a mistake, so the application should filter out accidental touches. A child's stroke may leave the cell.
+- After a turn with mistakes, the stroke next begins one level below the help that was showing, but no lower than it began this time. One that was filled in next begins with a demonstration.
+- Starting again partway through a turn forgets that turn's mistakes.
+- Help levels belong to one character. The application chooses the level that a new character begins with.
+- A model stroke is refused if it leaves the cell, is shorter than 2% of it, or lies within 1% of an earlier stroke in either direction.
