@@ -7,6 +7,7 @@ must not panic
 import ./src/character { Character, Match }
 import ./src/curve { Curve, Point }
 import ./src/help { Help, level_after_success, more }
+import ./src/orders { begins_with }
 
 // What the child drew. Each number is the model stroke that the drawing was matched to.
 pub type Verdict =
@@ -76,10 +77,6 @@ pub type Practice {
     every j in 0..i { @credited[j] != @credited[i] }
   }
   claim every stroke in @credited { @written.has(stroke) }
-
-spec fn begins_with(order: [Int], start: [Int]) -> Bool {
-  start.size <= order.size and order[..start.size] == start
-}
 
 // Begins with the same help for every stroke. It keeps its own copy of the character.
 export fn Practice.new(character: Character, help: Help) -> Practice {

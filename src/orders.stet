@@ -30,17 +30,55 @@ fn is_complete(order: [Int], stroke_count: Size) -> Bool {
   }
 }
 
+// The other claims rest on `is_complete`, so this checks it against what a teacher would say.
+pub proof fn complete_means_each_stroke_once(order: [Int], stroke_count: Size) {
+  claim is_complete(order, stroke_count) == has_each_stroke_once(order, stroke_count)
+
+  if is_complete(order, stroke_count) {
+    pigeonhole_in_range(order, stroke => stroke, 0, stroke_count)
+  }
+
+  if has_each_stroke_once(order, stroke_count) {
+    pigeonhole(range_list(0, stroke_count), stroke => stroke, order)
+  }
+}
+
+// With no room to spare, an order that has every stroke can't have one twice.
+pub spec fn has_each_stroke_once(order: [Int], stroke_count: Int) -> Bool {
+  order.size == stroke_count and every stroke in 0..stroke_count { order.has(stroke) }
+}
+
 // Says whether one of the orders has `stroke` straight after all of `written`.
 pub fn Orders.is_due(self, written: [Int], stroke: Int) -> Bool {
+  claim result == any order in @all { begins_with(order, written + [stroke]) }
+
   @all.any(order => stroke_after(order, written) == stroke)
 }
 
 // Returns the next stroke in the first order that the child can still be following.
 pub fn Orders.first_due(self, written: [Int]) -> Int? {
   claim if result is some(stroke) { 0 <= stroke < @stroke_count and @is_due(written, stroke) }
+  claim (result is none) == every order in @all { not continues(order, written) }
+  claim if result is some(stroke) { @teaches_next(written, stroke) }
 
   order = try @all.first_where(order => stroke_after(order, written) is not none)
   stroke_after(order, written)
+}
+
+// Says whether `stroke` comes after `written` in the first order that fits it.
+pub spec fn Orders.teaches_next(self, written: [Int], stroke: Int) -> Bool {
+  any i in 0..@all.size {
+    begins_with(@all[i], written + [stroke])
+      and every j in 0..i { not begins_with(@all[j], written) }
+  }
+}
+
+spec fn continues(order: [Int], written: [Int]) -> Bool {
+  written.size < order.size and begins_with(order, written)
+}
+
+pub spec fn begins_with(order: [Int], start: [Int]) -> Bool {
+  start.size <= order.size and order[..start.size] == start
 }
 
 fn stroke_after(order: [Int], written: [Int]) -> Int? {
