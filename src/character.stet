@@ -2,7 +2,7 @@
 
 import ./curve { Curve, Point }
 import ./fit { Fit, Quality, distance_between }
-import ./orders { Orders }
+import ./orders { Orders, complete_means_each_stroke_once, has_each_stroke_once }
 
 // Why a character was refused. Each number is a position in a list that the teacher supplied.
 pub type BadCharacter =
@@ -33,11 +33,27 @@ export fn Character.new(strokes: [List<Point>], other_orders: [List<Int>]) -> Ch
       and every i in 0..strokes.size { result.orders.all[0][i] == i }
   }
 
+  // Model i is made from the teacher's stroke i.
+  claim if succeeds {
+    every i in 0..strokes.size { is_model_of(result.models[i], strokes[i]) }
+  }
+
+  // A character is refused just when something is wrong with it, and the refusal says what.
+  claim succeeds
+    == (strokes.size > 0
+      and (every i in 0..strokes.size { is_teachable(strokes, i) })
+      and every order in other_orders { has_each_stroke_once(order, strokes.size) })
+
+  claim if fails problem { has_problem(strokes, other_orders, problem) }
+
   if strokes.is_empty() { fail :no_strokes }
   models = models_of(strokes)
 
   var orders = Orders.standard(strokes.size)
   for i, order in other_orders {
+    invariant every done in other_orders[..i] { has_each_stroke_once(done, strokes.size) }
+
+    proof complete_means_each_stroke_once(order, strokes.size)
     if not orders.allow(order) { fail :incomplete_order(i) }
   }
 
@@ -45,8 +61,22 @@ export fn Character.new(strokes: [List<Point>], other_orders: [List<Int>]) -> Ch
 }
 
 fn models_of(strokes: [List<Point>]) -> List<Curve> fails BadCharacter {
+  claim if succeeds {
+    result.size == strokes.size and every i in 0..strokes.size {
+      is_model_of(result[i], strokes[i]) and is_teachable(strokes, i)
+    }
+  }
+
+  claim if fails problem {
+    has_problem(strokes, [], problem) and any i in 0..strokes.size { not is_teachable(strokes, i) }
+  }
+
   var models = List<Curve>()
   for i, points in strokes {
+    invariant models.size == i and every j in 0..i {
+      is_model_of(models[j], strokes[j]) and is_teachable(strokes, j)
+    }
+
     if not points.all(is_in_cell) { fail :outside_cell(i) }
     model = Curve.through(points) else fail :too_short(i)
     if model.length < min_stroke_length { fail :too_short(i) }
@@ -61,6 +91,43 @@ fn is_in_cell(point: Point) -> Bool { 0.0 <= point.x <= 1.0 and 0.0 <= point.y <
 
 fn coincide(a: Curve, b: Curve) -> Bool {
   distance_between(a, b) < min_stroke_gap or distance_between(a.reversed(), b) < min_stroke_gap
+}
+
+spec fn is_model_of(model: Curve, points: [Point]) -> Bool {
+  Curve.through(points) is some(curve) and identical(curve, model)
+}
+
+// These take their limits from NOTES.md, and not from the constants that they check.
+spec fn is_teachable(strokes: [List<Point>], i: Int) -> Bool {
+  0 <= i < strokes.size
+    and not leaves_cell(strokes[i])
+    and not is_too_short(strokes[i])
+    and every j in 0..i { not lies_on(strokes[i], strokes[j]) }
+}
+
+spec fn has_problem(strokes: [List<Point>], orders: [List<Int>], problem: BadCharacter) -> Bool {
+  match problem {
+    :no_strokes => strokes.size == 0
+    :outside_cell(i) => i < strokes.size and leaves_cell(strokes[i])
+    :too_short(i) => i < strokes.size and is_too_short(strokes[i])
+    :repeated_stroke(i) => i < strokes.size and any j in 0..i { lies_on(strokes[i], strokes[j]) }
+    :incomplete_order(i) => i < orders.size and not has_each_stroke_once(orders[i], strokes.size)
+  }
+}
+
+spec fn leaves_cell(points: [Point]) -> Bool {
+  any point in points { not (0.0 <= point.x <= 1.0 and 0.0 <= point.y <= 1.0) }
+}
+
+spec fn is_too_short(points: [Point]) -> Bool {
+  curve = Curve.through(points) else return true
+  curve.length < 0.02
+}
+
+spec fn lies_on(points: [Point], earlier: [Point]) -> Bool {
+  Curve.through(points) is some(a)
+    and Curve.through(earlier) is some(b)
+    and (distance_between(a, b) < 0.01 or distance_between(a.reversed(), b) < 0.01)
 }
 
 // The model stroke that a drawing is meant to be, and how well it's drawn.
