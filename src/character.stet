@@ -138,12 +138,42 @@ pub data Match { stroke: Size, quality: Quality }
 // strokes would pass for the right one.
 pub fn Character.recognize(self, drawn: Curve) -> Match? {
   claim if result is some(found) { found.stroke < @orders.stroke_count }
+  claim (result is none) == every model in @models { Fit.of(drawn, model) is none }
+
+  // The quality is that of the stroke that's named, and no other stroke is a better match.
+  claim if result is some(found) {
+    Fit.of(drawn, @models[found.stroke]) is some(fit)
+      and fit.quality == found.quality
+      and every model in @models {
+        if Fit.of(drawn, model) is some(other) { is_no_worse(fit, other) }
+      }
+  }
 
   var candidates = List<(Size, Fit)>()
   for stroke, model in @models {
+    invariant every candidate in candidates {
+      candidate.0 < stroke
+        and identical(Fit.of(drawn, @models[candidate.0]), candidate.1)
+        and not candidate.1.distance.is_nan()
+    }
+
+    invariant every i in 0..stroke {
+      if Fit.of(drawn, @models[i]) is some(fit) {
+        any candidate in candidates { identical(candidate.1, fit) }
+      }
+    }
+
     if Fit.of(drawn, model) is some(fit) { candidates.push((stroke, fit)) }
   }
 
   (stroke, fit) = try candidates.min_by(((_, fit)) => (fit.quality is :misshapen, fit.distance))
   Match { stroke, quality: fit.quality }
+}
+
+spec fn is_no_worse(fit: Fit, other: Fit) -> Bool {
+  if (fit.quality is :misshapen) == (other.quality is :misshapen) {
+    fit.distance <= other.distance
+  } else {
+    other.quality is :misshapen
+  }
 }

@@ -13,6 +13,18 @@ const max_attempt_distance = 0.22
 
 // Returns none if the drawing is too far from the model to be an attempt at it.
 pub fn Fit.of(drawn: Curve, model: Curve) -> Fit? {
+  spec forward_gap = distance_between(drawn, model)
+  spec backward_gap = distance_between(drawn.reversed(), model)
+
+  // Nothing passes far from its model, and a drawing that's near one is an attempt at it.
+  claim match result {
+    some(Fit { quality: :good, distance }) => distance == forward_gap and distance <= 0.13
+    some(Fit { quality: :backwards, distance }) => distance == backward_gap and distance <= 0.13
+    some(Fit { quality: :misshapen, distance }) =>
+      distance == min(forward_gap, backward_gap) and distance <= 0.22
+    none => not (min(forward_gap, backward_gap) <= 0.22)
+  }
+
   reversed = drawn.reversed()
   ahead = distance_between(drawn, model)
   behind = distance_between(reversed, model)
@@ -21,6 +33,13 @@ pub fn Fit.of(drawn: Curve, model: Curve) -> Fit? {
 
   distance = min(ahead, behind)
   if distance <= max_attempt_distance { Fit { quality: :misshapen, distance } } else { none }
+}
+
+// A child is told to draw from the other end just when that would have made the stroke good.
+pub proof fn backwards_means_good_when_reversed(drawn: Curve, model: Curve) {
+  claim (Fit.of(drawn, model)?.quality == :backwards)
+    == (Fit.of(drawn, model)?.quality != :good
+      and Fit.of(drawn.reversed(), model)?.quality == :good)
 }
 
 // Returns the root mean square of the gaps between two pens that draw the curves in step.
