@@ -132,9 +132,18 @@ export fn Practice.credited(self) -> List<Int> { @credited }
 // Judges one stroke, given as the pen's points from touching the display to leaving it.
 export fn Practice.attempt(edit self, points: [Point]) -> Feedback fails Refusal {
   spec before = old self
+  spec has_bad_point = any point in points { not point.x.is_finite() or not point.y.is_finite() }
   claim identical(@character, before.character)
   claim if fails { identical(self, before) }
-  claim succeeds == (before.prompt() is not none and points.size > 0 and points.all(is_finite))
+  claim succeeds == (before.prompt() is not none and points.size > 0 and not has_bad_point)
+  claim if fails refusal {
+    match refusal {
+      :finished => before.prompt() is none
+      :no_points => points.size == 0
+      :not_finite => has_bad_point
+      :wrong_level_count => false
+    }
+  }
 
   // A good stroke passes if a listed order has it next, and is an order mistake if none does.
   claim if succeeds and before.recognized(points) is some(Match { stroke, quality: :good }) {
@@ -145,6 +154,16 @@ export fn Practice.attempt(edit self, points: [Point]) -> Feedback fails Refusal
   // Nothing else passes, or is blamed on the order.
   claim if succeeds and result.verdict is :correct(stroke) | :wrong_order(stroke) {
     before.recognized(points) == Match { stroke, quality: :good }
+  }
+
+  // Any other verdict says what the recognizer found, and of which stroke, whoever's turn it is.
+  claim if succeeds {
+    match before.recognized(points) {
+      some(Match { quality: :good, .. }) => true
+      some(Match { stroke, quality: :backwards }) => result.verdict == :wrong_direction(stroke)
+      some(Match { stroke, quality: :misshapen }) => result.verdict == :wrong_shape(stroke)
+      none => result.verdict is :unrecognized
+    }
   }
 
   claim if succeeds { result.next == @prompt() }
