@@ -7,7 +7,7 @@ must not panic
 import ./src/character { Character, Match }
 import ./src/curve { Curve, Point }
 import ./src/help { Help, level_after_success, more }
-import ./src/orders { begins_with }
+import ./src/orders { begins_with, complete_means_each_stroke_once, has_each_stroke_once }
 
 // What the child drew. Each number is the model stroke that the drawing was matched to.
 pub type Verdict =
@@ -72,6 +72,10 @@ pub type Practice {
   claim if @turn is some(turn) and turn.is_first_try {
     turn.prompt.help == @levels[turn.prompt.stroke]
   }
+  // A turn begins by asking for the next stroke of the first listed order that still fits.
+  claim if @turn is some(turn) and turn.is_first_try {
+    @character.orders.teaches_next(@written, turn.prompt.stroke)
+  }
   // No stroke is credited twice.
   claim every i in 0..@credited.size {
     every j in 0..i { @credited[j] != @credited[i] }
@@ -121,7 +125,22 @@ fn next_turn(character: Character, written: [Int], levels: [Help]) -> Turn? {
 }
 
 // Returns what to ask for now, or none once the character is finished.
-export fn Practice.prompt(self) -> Prompt? { @turn?.prompt }
+export fn Practice.prompt(self) -> Prompt? {
+  // A child is never asked for a stroke that's already there, or told to stop with one missing.
+  claim if result is some(asked) {
+    @is_listed_next(asked.stroke) and not @written.has(asked.stroke)
+  }
+
+  claim if result is none {
+    has_each_stroke_once(@written, @character.orders.stroke_count)
+  }
+
+  proof if @turn is none {
+    complete_means_each_stroke_once(@written, @character.orders.stroke_count)
+  }
+
+  @turn?.prompt
+}
 
 // Returns the help that each model stroke will next begin with. Save it to resume another day.
 export fn Practice.help_levels(self) -> List<Help> { @levels }
@@ -208,6 +227,18 @@ export fn Practice.attempt(edit self, points: [Point]) -> Feedback fails Refusal
       and result.action == if next.help is :demonstration { :demonstrate } else { :hint }
   }
 
+  // The help stays with the stroke that was asked for, unless the child tried another acceptable
+  // one. It never leaves a stroke that's being demonstrated, so that's the one that's filled in.
+  claim if succeeds and result.action is :hint | :demonstrate and before.prompt() is some(asked) {
+    if result.verdict is :wrong_direction(tried) | :wrong_shape(tried)
+        and before.is_listed_next(tried)
+        and asked.help is not :demonstration {
+      result.next?.stroke == tried
+    } else {
+      result.next?.stroke == asked.stroke
+    }
+  }
+
   // A stroke that's right at the first try gets one level less help next time.
   claim if succeeds and result.verdict is :correct(stroke) and before.turn?.is_first_try == true {
     Int(@levels[stroke]) == max(Int(before.levels[stroke]) - 1, 0)
@@ -245,6 +276,7 @@ export fn Practice.attempt(edit self, points: [Point]) -> Feedback fails Refusal
 
 fn Practice.accept(edit self, turn: Turn, stroke: Int) -> Action {
   proved require @character.orders.is_due(@written, stroke)
+  claim not (old @written).has(stroke) and @written.has(stroke)
 
   needed: Help? = if turn.is_first_try { none } else { turn.prompt.help }
   @levels[stroke] = level_after_success(@levels[stroke], needed)
@@ -256,6 +288,7 @@ fn Practice.accept(edit self, turn: Turn, stroke: Int) -> Action {
 
 fn Practice.move_on(edit self, turn: Turn) -> Action {
   proved require @turn == turn
+  claim not (old @written).has(turn.prompt.stroke) and @written.has(turn.prompt.stroke)
 
   stroke = turn.prompt.stroke
   @levels[stroke] = :demonstration
