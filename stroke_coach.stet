@@ -244,7 +244,20 @@ export fn Practice.attempt(edit self, points: [Point]) -> Feedback fails Refusal
     Int(@levels[stroke]) == max(Int(before.levels[stroke]) - 1, 0)
   }
 
-  // Nothing else takes help away from a child.
+  // After a turn with mistakes, the stroke next begins one level below the help that was showing,
+  // but no lower than it began this time.
+  claim if succeeds and result.verdict is :correct(stroke) and before.turn?.is_first_try == false {
+    before.prompt() is some(asked)
+      and Int(@help_levels()[stroke]) == max(Int(asked.help) - 1, Int(before.help_levels()[stroke]))
+  }
+
+  // Only a stroke that was being demonstrated is filled in, and it's demonstrated next time too.
+  claim if succeeds and result.action is :move_on(stroke) {
+    before.prompt() == Prompt { stroke, help: :demonstration }
+      and @help_levels()[stroke] is :demonstration
+  }
+
+  // Only a success at the first try takes help away from a child.
   claim every stroke in 0..@levels.size {
     if Int(@levels[stroke]) < Int(before.levels[stroke]) {
       succeeds and result.verdict == :correct(stroke) and before.turn?.is_first_try == true
