@@ -17,6 +17,11 @@ test "a pen that trembles in one place adds no length" {
   expect (curve_of(pairs).length - 0.6).abs() < 1e-9
 }
 
+test "a movement of under 1.5% is trembling, and a longer one counts" {
+  expect (curve_of([(0.2, 0.5), (0.2, 0.5149), (0.2, 0.5), (0.8, 0.5)]).length - 0.6).abs() < 1e-9
+  expect curve_of([(0.2, 0.5), (0.2, 0.5151), (0.2, 0.5), (0.8, 0.5)]).length > 0.63
+}
+
 test "a tap is a curve with no length" {
   curve = curve_of([(0.3, 0.4)])
   expect curve.length == 0.0

@@ -1,5 +1,5 @@
 import ./curve { Point }
-import ./handwriting { by_hand, stroke }
+import ./handwriting { by_hand, shifted, stroke, toward }
 
 const horizontal = "15,50 85,50"
 const vertical = "50,10 50,90"
@@ -58,6 +58,62 @@ test judged {
 
   "15,90 85,90", horizontal                   => none
   vertical, horizontal                        => none
+}
+
+test "a stroke is good up to 13% from its model, and is an attempt at it up to 22%" {
+  for model in kinds {
+    for degrees in 0..360 by 45 {
+      moved = [12.9, 13.1, 21.9, 22.1].map(distance => shifted(stroke(model), degrees, distance))
+      expect moved.map(drawn => quality_of(drawn, model)) == [:good, :misshapen, :misshapen, none]
+      expect moved.map(drawn => quality_of(drawn.reversed(), model))
+        == [:backwards, :misshapen, :misshapen, none]
+    }
+  }
+}
+
+// Returns a downstroke whose end turns aside. A hook to the left has a positive turn.
+fn with_tail(turn: Int, length: F64) -> List<Point> {
+  stroke(vertical) + [toward(Point { x: 0.5, y: 0.9 }, 90 + turn, length)]
+}
+
+test "a flick becomes a hook at about 3%, as the pen lands or as it lifts" {
+  (turn, flick, hook) = each((90, 3.7, 3.9), (120, 2.9, 3.1), (150, 2.7, 2.9), (180, 2.9, 3.1))
+  side = each(1, -1)
+  expect quality_of(with_tail(side * turn, flick), vertical) == :good
+  expect quality_of(with_tail(side * turn, hook), vertical) == :misshapen
+
+  upward = "50,90 50,10"
+  expect quality_of(with_tail(side * turn, flick).reversed(), upward) == :good
+  expect quality_of(with_tail(side * turn, hook).reversed(), upward) == :misshapen
+}
+
+test "a flick of 2.7% is forgiven in any direction, but doesn't do for a hook" {
+  for turn in 0..360 by 5 {
+    expect quality_of(with_tail(turn, 2.7), vertical) == :good
+    expect quality_of(with_tail(turn, 2.7), hooked_vertical) == :misshapen
+  }
+}
+
+test "an end that turns by over 60 degrees is a hook" {
+  side = each(1, -1)
+  expect quality_of(with_tail(side * 59, 8.0), vertical) == :good
+  expect quality_of(with_tail(side * 61, 8.0), vertical) == :misshapen
+}
+
+test "length, slant and bend are each forgiven up to a limit" {
+  // Each row has a model, a drawing that's just good enough, and one that just isn't.
+  (model, inside, outside) = each(
+    (horizontal, "32.4,50 67.6,50", "32.6,50 67.4,50"),
+    (horizontal, "-1.4,50 101.4,50", "-1.6,50 101.6,50"),
+    (dot, "42.7,16.7 57.3,31.3", "42.6,16.6 57.4,31.4"),
+    (horizontal, "15,61.5 85,38.5", "15,61.9 85,38.1"),
+    (horizontal, "15,38.5 85,61.5", "15,38.1 85,61.9"),
+    (dot, "48.5,18.5 51.5,29.5", "48.7,18.5 51.3,29.5"),
+    (horizontal, "15,58 50,41.5 85,58", "15,58 50,40.5 85,58"),
+    (dot, "46,20 53.5,20.5 54,28", "46,20 53.8,20.2 54,28"),
+  )
+  expect judged(inside, model) == :good
+  expect judged(outside, model) == :misshapen
 }
 
 // Each pair is two of the basic strokes, drawn in the same place.

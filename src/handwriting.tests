@@ -40,6 +40,16 @@ pub fn stroke(text: Str) -> List<Point> {
 
 fn hundredths(text: Str) -> F64 { (text.to_float() else panic("not a number")) / 100.0 }
 
+// Returns the point that's `distance` hundredths from `from`. 0 degrees is right, and 90 is down.
+pub fn toward(from: Point, degrees: Int, distance: F64) -> Point {
+  angle = F64(degrees).to_radians()
+  Point { x: from.x + angle.cos() * distance / 100.0, y: from.y + angle.sin() * distance / 100.0 }
+}
+
+pub fn shifted(points: [Point], degrees: Int, distance: F64) -> List<Point> {
+  points.map(point => toward(point, degrees, distance))
+}
+
 // Copies a stroke as a careful child might: a little out of place, tilted and resized, with a
 // wavering line, at an uneven speed, on a pen that trembles.
 pub fn by_hand(model: [Point], seed: Int) -> List<Point> {
