@@ -18,7 +18,7 @@
 - The prompt follows the first listed order that fits what's written. If the child draws another acceptable stroke backwards or badly, the help switches to that one, unless a demonstration is already showing.
 - A drawing is matched to the nearest model that it has the shape of, in either direction, or else to the nearest that it's close to. Whose turn it is plays no part.
 - Position counts. A good stroke is on average within 13% of the cell (about an eighth) of its model, and nearer to it than to any other of the same shape. One that's over 22% from every model is unrecognized. No allowance is made for a whole character that's written off center or small.
-- A hook can't be added, left off or turned the wrong way. A flick of under about 3% of the cell isn't a hook, and nor is a turn of under 60 degrees.
+- A hook can't be added, left off or turned the wrong way. A flick of under about 3% of the cell isn't a hook, and nor is a turn of under 60 degrees. A hook that ends within 1% of its stem, in the model or in the drawing, counts as being on either side.
 - Drawing a stroke again once it's written is an order mistake. A backwards or misshapen stroke is reported as that, even if it's also out of turn.
 - A tap or a stray mark is a mistake, so the application should filter out accidental touches. A child's stroke may leave the cell.
 - After a turn with mistakes, the stroke next begins one level below the help that was showing, but no lower than it began this time. One that was filled in next begins with a demonstration.

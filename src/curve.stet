@@ -15,6 +15,9 @@ const min_step = 0.015
 // as long is a flick of the pen, and a longer one is a hook.
 const tip_length = 0.06
 
+// A hook that ends closer than this to its stem is hidden in the ink, and isn't on either side.
+const min_hook_gap = 0.01
+
 pub data Curve {
   // These are evenly spaced, from where the pen went down to where it was lifted.
   samples: [Vec2<F64>; sample_count],
@@ -47,6 +50,31 @@ pub fn Curve.reversed(self) -> Curve {
   samples.reverse()
   Curve { samples, length: @length, start_heading: -@end_heading, end_heading: -@start_heading }
 }
+
+// Returns the angle through which the curve winds around its own end, which is positive for a
+// clockwise hook. Returns none if it ends on itself. The first quarter is left out, since it's
+// chance which way a ring such as 〇 passes its start.
+pub fn Curve.winding(self) -> F64? {
+  last = sample_count - 1
+  var total = 0.0, later = @end_heading
+  for i in reverse sample_count / 4..last {
+    if @length * F64(last - i) / F64(last) <= tip_length { continue }
+    earlier = @samples[last] - @samples[i]
+    if closest_approach(earlier, later) < min_hook_gap { return none }
+    total += turn_between(earlier, later)
+    later = earlier
+  }
+
+  total
+}
+
+// Returns how near the line from `a` to `b` comes to the origin.
+fn closest_approach(a: Vec2<F64>, b: Vec2<F64>) -> F64 {
+  a.mix(b, (a.dot(a - b) / (a - b).length_squared()).clamp(0.0, 1.0)).length()
+}
+
+// Returns the smaller angle from `a` to `b`, which is positive if it's clockwise on the display.
+pub fn turn_between(a: Vec2<F64>, b: Vec2<F64>) -> F64 { a.cross(b).atan2(a.dot(b)) }
 
 type Polyline { start: Vec2<F64>, legs: List<Vec2<F64>> }
 

@@ -1,7 +1,8 @@
 // Judges one drawn stroke against one model stroke. Lengths are fractions of the cell's side.
 
+import math { pi }
 import vectors { Vec2 }
-import ./curve { Curve, sample_count }
+import ./curve { Curve, sample_count, turn_between }
 
 // These go from best to worst.
 pub type Quality = good | backwards | misshapen
@@ -56,6 +57,7 @@ fn is_good(drawn: Curve, model: Curve) -> Bool {
     and has_length_of(drawn, model)
     and has_ends_of(drawn, model)
     and has_form_of(drawn, model)
+    and has_hook_side_of(drawn, model)
 }
 
 fn is_in_place(drawn: Curve, model: Curve) -> Bool { distance_between(drawn, model) <= 0.13 }
@@ -69,6 +71,17 @@ fn has_ends_of(drawn: Curve, model: Curve) -> Bool {
   max_angle = 60.0.to_radians()
   angle_between(drawn.start_heading, model.start_heading) <= max_angle
     and angle_between(drawn.end_heading, model.end_heading) <= max_angle
+}
+
+// A sharp hook points nearly the same way as its mirror image, so its heading can't tell its side.
+fn has_hook_side_of(drawn: Curve, model: Curve) -> Bool {
+  // Most models never double back, and then the slower test isn't needed.
+  end = model.samples[sample_count - 1]
+  if model.samples.all(sample => (end - sample).dot(model.end_heading) >= 0.0) { return true }
+
+  drawn_winding = drawn.winding() else return true
+  model_winding = model.winding() else return true
+  (drawn_winding - model_winding).abs() <= pi
 }
 
 // Moves, turns and scales the model to lie as close to the drawing as it can (a Procrustes fit).
@@ -101,4 +114,4 @@ fn center_of(curve: Curve) -> Vec2<F64> {
   total / F64(sample_count)
 }
 
-fn angle_between(a: Vec2<F64>, b: Vec2<F64>) -> F64 { a.cross(b).atan2(a.dot(b)).abs() }
+fn angle_between(a: Vec2<F64>, b: Vec2<F64>) -> F64 { turn_between(a, b).abs() }

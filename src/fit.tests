@@ -10,12 +10,13 @@ const corner = "40,40 60,40 60,60"
 const bend_and_hook = "35,15 35,75 42,85 85,85 87,72"
 const kinds = [horizontal, vertical, hooked_vertical, left_falling, dot, corner, bend_and_hook]
 
-fn quality_of(drawn: [Point], model: Str) -> Quality? {
+fn fit_quality(drawn: [Point], model: [Point]) -> Quality? {
   drawn_curve = Curve.through(drawn) else panic("no points")
-  model_curve = Curve.through(stroke(model)) else panic("no points")
+  model_curve = Curve.through(model) else panic("no points")
   Fit.of(drawn_curve, model_curve)?.quality
 }
 
+fn quality_of(drawn: [Point], model: Str) -> Quality? { fit_quality(drawn, stroke(model)) }
 fn judged(drawn: Str, model: Str) -> Quality? { quality_of(stroke(drawn), model) }
 
 test "a careful child's stroke is good, and is backwards from its other end" (seed: Int) {
@@ -98,6 +99,59 @@ test "an end that turns by over 60 degrees is a hook" {
   side = each(1, -1)
   expect quality_of(with_tail(side * 59, 8.0), vertical) == :good
   expect quality_of(with_tail(side * 61, 8.0), vertical) == :misshapen
+}
+
+test "a hook can't be turned the wrong way, however sharp it is" {
+  for length in [5.0, 8.0, 12.0] {
+    for turn in 70..=160 by 10 {
+      for wrong_turn in 70..=160 by 10 {
+        for side in [1, -1] {
+          model = with_tail(side * turn, length)
+          drawn = with_tail(-side * wrong_turn, length)
+          expect fit_quality(drawn, model) == :misshapen
+          expect fit_quality(drawn.reversed(), model) == :misshapen
+        }
+      }
+    }
+  }
+}
+
+test "a sharp hook in a child's hand is good on its own side only" (seed: Int) {
+  for turn in [135, 150, 160] {
+    model = with_tail(turn, 9.0)
+    expect fit_quality(by_hand(model, seed), model) == :good
+    expect fit_quality(by_hand(model, seed).reversed(), model) == :backwards
+    expect fit_quality(by_hand(with_tail(-turn, 9.0), seed), model) == :misshapen
+  }
+}
+
+test "a hook that ends within 1% of its stem isn't on either side" {
+  // A hook of 8% ends 0.97% from the stem if it turns 173 degrees, and 1.11% if it turns 172.
+  sharp = with_tail(150, 8.0)
+  expect fit_quality(with_tail(-173, 8.0), sharp) == :good
+  expect fit_quality(with_tail(-172, 8.0), sharp) == :misshapen
+  expect fit_quality(sharp, with_tail(-173, 8.0)) == :good
+  expect fit_quality(sharp, with_tail(-172, 8.0)) == :misshapen
+}
+
+test "strokes that wind back toward themselves are good in a child's hand" (seed: Int) {
+  for model in [
+    "20,30 80,30 68,38",                                      // 横钩
+    "40,10 46,50 62,78 84,92 87,76",                          // 斜钩
+    "40,40 58,40 56,58 49,51",                                // a small 横折钩
+    "25,20 70,20 25,72 30,84 82,84 84,70",                    // 乙
+    "20,15 44,15 32,36 44,52 40,66 29,59",                    // the ear of 阝
+    "50,20 29,29 20,50 29,71 50,80 71,71 80,50 71,29 50,20",  // 〇
+  ] {
+    expect quality_of(by_hand(stroke(model), seed), model) == :good
+    expect quality_of(by_hand(stroke(model), seed).reversed(), model) == :backwards
+  }
+}
+
+test "a ring may stop short of its start, or pass it on either side" {
+  ring = "50,20 29,29 20,50 29,71 50,80 71,71 80,50 71,29"
+  ends = ["53,21", "50,20 47,22", "50,18 46,18"]
+  expect judged("{ring} {each(ends)}", "{ring} {each(ends)}") == :good
 }
 
 test "length, slant and bend are each forgiven up to a limit" {
