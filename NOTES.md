@@ -3,7 +3,7 @@
 ## Open questions
 - **Does the first mistake raise the help, or only the ones after it?** The spec says "per repeated mistake". Here every mistake in a turn raises it by one level, including the first, and whether or not it's of the same kind as the last.
 - **What does "move on" mean?** Here it's what the coach does when a child is stuck. After three failed tries with a demonstration, the application fills the stroke in, it earns no credit, and the next stroke is prompted. The end of a character is reported separately, as there being no next prompt.
-- **How good is a good stroke?** The spec gives no tolerances and no samples. The ones here were chosen on simulated handwriting, so a teacher should try them with real pupils.
+- **How good is a good stroke?** The spec gives no tolerances and no samples. The ones here were chosen on simulated handwriting, so a teacher should try them with real pupils. Dense characters need that most: the three strokes inside 真 are about 9% of the cell apart, so one that's drawn over 4.5% too high or low is taken for its neighbor, and can be blamed on the order or credited out of turn.
 
 ## Rules that must always hold
 1. A good stroke made out of turn is reported as an order mistake.

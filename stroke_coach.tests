@@ -1,4 +1,4 @@
-import ./src/handwriting { by_hand, characters, fire, stroke, strokes, ten }
+import ./src/handwriting { by_hand, characters, fire, stroke, strokes, ten, truth }
 
 // 火 is taught with both dots first, and this teacher also allows it from left to right.
 fn fire_practice() -> Practice {
@@ -34,6 +34,18 @@ test "a good stroke is an order mistake at every turn but its own" (seed: Int) {
       expect practice.attempt(by_hand(models[due], seed)).verdict == :correct(due)
     }
   }
+}
+
+test "the three like strokes inside 真 have to go from top to bottom, once each" (seed: Int) {
+  models = strokes(truth)
+  var practice = Practice.new(Character.new(models, []), :unaided)
+  for model in models[..4] { _ = practice.attempt(by_hand(model, seed)) }
+
+  verdicts = [6, 5, 4, 4, 6, 5, 7, 6].map(i => practice.attempt(by_hand(models[i], seed)).verdict)
+  expect verdicts[..3] == [:wrong_order(6), :wrong_order(5), :correct(4)]
+  expect verdicts[3..6] == [:wrong_order(4), :wrong_order(6), :correct(5)]
+  expect verdicts[6..] == [:wrong_order(7), :correct(6)]
+  expect practice.credited() == [0, 1, 2, 3, 4, 5, 6]
 }
 
 test "of all the ways to draw four strokes, just the listed orders pass" {

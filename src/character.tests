@@ -1,4 +1,6 @@
-import ./handwriting { by_hand, characters, shifted, stroke, strokes, ten, three, toward }
+import ./handwriting {
+  by_hand, characters, shifted, spring, stroke, strokes, ten, thanks, three, toward, truth,
+}
 
 fn recognized(character: Character, points: [Point]) -> Match? {
   character.recognize(Curve.through(points) else panic("no points"))
@@ -37,6 +39,45 @@ test "of two close parallel strokes, the nearer is meant" {
   character = Character.new(strokes("30,40 70,40; 30,48 70,48"), [])
   expect recognized(character, stroke("30,43 70,43"))?.stroke == 0
   expect recognized(character, stroke("30,45 70,45"))?.stroke == 1
+}
+
+test "in a dense character, a stroke is itself until it's halfway to its neighbor" {
+  // Each row has two like strokes, and how far the second is below the first.
+  (text, upper, lower, gap) = each(
+    (truth, 4, 5, 9.0),
+    (truth, 5, 6, 9.0),
+    (spring, 0, 1, 12.0),
+    (spring, 7, 8, 14.0),
+    (thanks, 5, 6, 11.0),
+  )
+  models = strokes(text)
+  character = Character.new(models, [])
+  for (from, to, degrees) in [(upper, lower, 90), (lower, upper, 270)] {
+    near = shifted(models[from], degrees, gap / 2.0 - 0.3)
+    far = shifted(models[from], degrees, gap / 2.0 + 0.3)
+    expect recognized(character, near) == Match { stroke: from, quality: :good }
+    expect recognized(character, far) == Match { stroke: to, quality: :good }
+    expect recognized(character, near.reversed()) == Match { stroke: from, quality: :backwards }
+    expect recognized(character, far.reversed()) == Match { stroke: to, quality: :backwards }
+  }
+}
+
+test "a bad stroke in a dense character doesn't pass for a neighbor" (seed: Int) {
+  for (text, meant, drawn) in [
+    (truth, 5, "34,59 48,45 62,59"),        // An arch for the middle one of the three
+    (truth, 5, "34,52 62,52 56,58"),        // The same stroke with a hook
+    (truth, 3, "33,31 68,31 68,72 60,66"),  // A hook on the 横折
+    (spring, 1, "30,41 50,20 70,39"),       // An arch for the second 横
+    (thanks, 4, "37,24 55,22 55,89"),       // 身 without its hook
+    (thanks, 10, "83,10 83,91"),            // 寸 without its hook
+    (thanks, 10, "83,10 83,91 88,82"),      // 寸 with a sharp hook to the right
+  ] {
+    character = Character.new(strokes(text), [])
+    expect recognized(character, stroke(drawn)) == Match { stroke: meant, quality: :misshapen }
+
+    // The hand's drift can take it nearer to a neighbor, but it's still the wrong shape.
+    expect recognized(character, by_hand(stroke(drawn), seed))?.quality == :misshapen
+  }
 }
 
 test "a stroke of the right shape is preferred to a nearer one of another shape" {

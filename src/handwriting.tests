@@ -10,6 +10,17 @@ pub const ten = "12,48 88,48; 50,10 50,92"                                      
 pub const three = "22,22 78,22; 28,50 72,50; 12,80 88,80"                                // 三
 pub const fire = "22,35 29,52; 78,30 66,47; 49,10 48,50 38,74 14,90; 50,52 64,75 88,89"  // 火
 
+// These have like strokes close together. The three inside 真 are 9% of the cell apart.
+pub const truth = "18,17 82,17; 51,4 47,30; 32,31 32,72; 33,31 68,31 68,72; 34,43 62,43; "  // 真
+  + "34,52 62,52; 34,61 62,61; 8,73 92,73; 41,80 32,89 19,95; 60,80 79,94"
+
+pub const spring = "27,19 73,17; 30,31 70,29; 9,44 91,42; 50,5 45,32 31,57 6,76; "  // 春
+  + "56,45 72,61 95,71; 36,62 36,94; 37,63 63,62 63,95; 38,77 59,76; 38,91 61,90"
+
+pub const thanks = "14,16 23,25; 4,44 19,41 17,78 28,68; 47,9 41,22; 36,23 36,60; "  // 谢
+  + "37,24 55,22 55,89 47,83; 38,36 51,35; 38,47 51,46; 28,61 53,57; 53,60 42,74 27,85; "
+  + "61,40 96,37; 83,10 83,91 73,85; 65,53 71,63"
+
 pub const characters = [
   ten,
   three,
@@ -26,6 +37,14 @@ pub const characters = [
   // 河
   "14,15 24,24; 8,39 18,48; 10,86 26,60; 34,20 94,20; 41,39 42,66; 42,39 62,39 61,62; "
     + "43,63 62,63; 79,21 79,90 68,83",
+  truth,
+  spring,
+  thanks,
+  // 赢
+  "47,3 53,10; 12,15 88,14; 25,16 25,27 80,27; 29,35 31,47; 30,36 71,35 69,46; 32,46 70,46; "
+    + "14,55 14,78 6,95; 15,56 30,55 30,94 23,89; 16,67 27,67; 16,78 27,78; 40,56 40,79; "
+    + "41,56 58,55 58,79; 49,63 47,82 36,95; 52,85 59,93; 69,55 68,78 62,94; "
+    + "70,56 83,55 83,88 88,93 96,92 97,82; 72,69 78,77",
 ]
 
 pub fn strokes(text: Str) -> List<List<Point>> { text.split(';').map(part => stroke(part)) }
