@@ -68,6 +68,8 @@ static void bad_input_throws() {
   assert(error_from([] { Character({across, down, up}); }) == "stroke 2 lies on an earlier one");
   assert(error_from([] { Character({across, down}, {{1, -1}}); }) ==
          "order 0 must list every stroke once");
+  assert(error_from([] { Character({across, down}, {{1, 0}, {0, 0}}); }) ==
+         "order 1 must list every stroke once");
 
   Character one({across});
   assert(error_from([&] { Practice::resume(one, {}); }) ==

@@ -22,6 +22,17 @@ test "a movement of under 1.5% is trembling, and a longer one counts" {
   expect curve_of([(0.2, 0.5), (0.2, 0.5151), (0.2, 0.5), (0.8, 0.5)]).length > 0.63
 }
 
+test "a curve ends where the pen was lifted, however small its last step" {
+  curve = curve_of([(0.2, 0.5), (0.6, 0.5), (0.61, 0.5)])
+  expect is_near(curve.samples[sample_count - 1], vec2(0.61, 0.5))
+}
+
+test "a curve that's shorter than a tip has one heading, from its start to its end" {
+  curve = curve_of([(0.5, 0.5), (0.52, 0.5), (0.52, 0.52)])
+  expect is_near(curve.start_heading, vec2(0.02, 0.02))
+  expect is_near(curve.end_heading, vec2(0.02, 0.02))
+}
+
 test "a tap is a curve with no length" {
   curve = curve_of([(0.3, 0.4)])
   expect curve.length == 0.0

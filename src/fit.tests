@@ -116,6 +116,11 @@ test "a hook can't be turned the wrong way, however sharp it is" {
   }
 }
 
+test "a long hook on a short stem has a side too" {
+  expect judged("50,40 50,55 47,48", "50,40 50,55 48,47") == :good
+  expect judged("50,40 50,55 52,47", "50,40 50,55 48,47") == :misshapen
+}
+
 test "a sharp hook in a child's hand is good on its own side only" (seed: Int) {
   for turn in [135, 150, 160] {
     model = with_tail(turn, 9.0)
@@ -150,7 +155,7 @@ test "strokes that wind back toward themselves are good in a child's hand" (seed
 
 test "a ring may stop short of its start, or pass it on either side" {
   ring = "50,20 29,29 20,50 29,71 50,80 71,71 80,50 71,29"
-  ends = ["53,21", "50,20 47,22", "50,18 46,18"]
+  ends = ["53,21", "50,20 47,22", "51,23 45,25", "50,17 44,18"]
   expect judged("{ring} {each(ends)}", "{ring} {each(ends)}") == :good
 }
 
