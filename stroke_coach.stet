@@ -135,6 +135,12 @@ export fn Practice.prompt(self) -> Prompt? {
     has_each_stroke_once(@written, @character.orders.stroke_count)
   }
 
+  // What the application is told is what the claims on Practice say a turn begins with.
+  claim if result is some(asked) and @turn?.is_first_try == true {
+    @character.orders.teaches_next(@written, asked.stroke)
+      and asked.help == @help_levels()[asked.stroke]
+  }
+
   proof if @turn is none {
     complete_means_each_stroke_once(@written, @character.orders.stroke_count)
   }
