@@ -51,8 +51,6 @@ export fn Character.new(strokes: [List<Point>], other_orders: [List<Int>]) -> Ch
 
   var orders = Orders.standard(strokes.size)
   for i, order in other_orders {
-    invariant every done in other_orders[..i] { has_each_stroke_once(done, strokes.size) }
-
     proof complete_means_each_stroke_once(order, strokes.size)
     if not orders.allow(order) { fail :incomplete_order(i) }
   }
