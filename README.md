@@ -46,17 +46,37 @@ Each attempt gets a **verdict** (`correct`, `wrong_order`, `wrong_direction`, `w
 A prompt names a stroke and a level of **help**: `unaided`, `start_point`, `outline` or `demonstration`. Each stroke has its own level, which falls as the child improves. Call `start_again()` for another round. To carry on another day, save `help_levels()` and pass it to `Practice::resume`.
 
 ## What's proved
-These hold for every character and every sequence of attempts. "Good" means that the recognizer found the stroke good, which is only tested.
+These hold for every character and every sequence of attempts. The proofs stop at the geometry: they take a stroke's length, its distance from a model and whether it has that model's shape as the code measures them.
+
+**The teacher's character**
+- It's refused just when it has no strokes, a stroke leaves the cell, is shorter than 2% of it or lies within 1% of an earlier one, or an order doesn't have each stroke exactly once. The refusal names a stroke or an order that has that fault.
+- Model i is made from the teacher's stroke i. The acceptable orders are the standard one and the teacher's, with none lost or added.
+
+**Verdicts**
+- A drawing is matched to the nearest model that it has the shape of, in either direction, or else to the nearest within 22% of the cell. If there's none, it's unrecognized. Whose turn it is plays no part.
+- No stroke is good that's over 13% of the cell from its model.
 - A good stroke is accepted if the standard order or one that the teacher listed has it next, and otherwise is reported as an order mistake. Nothing else is accepted, or blamed on the order.
+- A match that isn't good is reported as the wrong direction if it would be good from its other end, and otherwise as the wrong shape. Each verdict names the stroke that was matched.
 - No stroke is credited twice in a round, and only an accepted stroke is credited.
-- Each mistake raises the help by exactly one level, up to a demonstration, unless the coach moves on. It does that just when the child fails their last try at a demonstration, so no turn takes more than six attempts.
-- The coach only asks for a stroke that it would accept.
+- An attempt is refused just when it has no points, has one that isn't finite, or comes after the last stroke. That changes nothing.
+
+**Prompts and help**
+- The coach only asks for a stroke that it would accept, and only finishes when each stroke has been written or filled in, once.
+- A turn begins with the next stroke of the first listed order that fits, at that stroke's level of help. The prompt only switches to another acceptable stroke when the child draws that one backwards or badly, and never once a demonstration is showing.
+- Each mistake raises the help by exactly one level, up to a demonstration, unless the coach moves on. It does that just when the child fails their last try at a demonstration, so no turn takes more than six attempts. The stroke that's filled in is the one that was demonstrated.
 - A stroke that's right at the first try begins with one level less help next time, down to none. Nothing else lowers a stroke's level.
-- The Stet code doesn't panic. Running out of memory still ends the process.
+- After a turn with mistakes, the stroke that was accepted next begins one level below the help that was showing, but no lower than its own level was. One that was filled in next begins with a demonstration. No other stroke's level changes.
+
+The Stet code doesn't panic. Running out of memory still ends the process.
 
 ## What's only tested
-- **Recognition:** which stroke a drawing is, and whether it's good, backwards or misshapen. The tests use simulated handwriting on eight characters and ten pairs of easily confused strokes. It hasn't been tried on real children's writing.
-- Which characters are refused, which of several acceptable strokes is prompted, and how far a stroke's level rises after a hard turn.
+- **The geometry:** resampling the pen's points, measuring lengths and distances, and judging shape and hooks. So it's only tested that a well-drawn stroke is found good, and that a badly drawn one isn't.
+  - The limits on place, length, slant, bend, flicks, hooks and model strokes each have a test just inside and just outside.
+  - Simulated handwriting is tried on twelve characters of up to 17 strokes, including the dense 真, 春, 谢 and 赢, and on ten pairs of easily confused strokes. Their models were sketched by hand. Nothing has been tried on real children's writing.
+- That a child gets as many as three tries at a demonstration.
 - The C++ classes. test/hosts.sh runs cpp/tests.cpp and the demo under the address and undefined-behavior sanitizers.
+
+## What's checked at run time
+The C++ classes refuse an unknown help level, such as one from a damaged save.
 
 [NOTES.md](NOTES.md) has the open questions and the smaller rules.
