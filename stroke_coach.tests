@@ -136,6 +136,16 @@ test "a mistake never earns less help, even when the help can't rise" {
   expect practice.help_levels()[0] == :demonstration
 }
 
+test "mistakes stay with their stroke when the child writes another acceptable one first" {
+  var practice = Practice.new(Character.new(strokes(fire), [[0, 2, 1, 3]]), :start_point)
+  _ = practice.draw(0)
+  for _ in 0..4 { _ = practice.draw_backwards(1) }
+  back_to_it = practice.draw(2).next
+  for i in [1, 3] { _ = practice.draw(i) }
+  expect practice.help_levels() == [:unaided, :outline, :unaided, :unaided]
+  expect back_to_it == Prompt { stroke: 1, help: :demonstration }
+}
+
 test "bad input is refused, and so is a stroke after the last" {
   var practice = fire_practice()
   expect practice.attempt([]) fails :no_points
