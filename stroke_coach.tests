@@ -146,6 +146,59 @@ test "mistakes stay with their stroke when the child writes another acceptable o
   expect back_to_it == Prompt { stroke: 1, help: :demonstration }
 }
 
+type FireStroke = Int where 0 <= it < 4
+type Move = good(FireStroke) | backwards(FireStroke) | stray
+
+// Returns the number of the level that's `steps` above `level`, or the top or the bottom one.
+fn climb(level: Help, steps: Int) -> Int { (Int(level) + steps).clamp(0, 3) }
+
+// Plays the moves, and then follows the prompts to the end. It keeps its own count of mistakes.
+fn check_round(edit practice: Practice, moves: [Move]) {
+  levels = practice.help_levels()
+  var mistakes = [0; 4], played = 0
+  while practice.prompt() is some(asked) {
+    move = moves.get(played) else Move.good(asked.stroke)
+    played += 1
+    meant = match move {
+      :backwards(i) if practice.character.orders.is_due(practice.written, i) => Int(i)
+      else => asked.stroke
+    }
+
+    feedback = match move {
+      :good(i) => practice.draw(i)
+      :backwards(i) => practice.draw_backwards(i)
+      :stray => practice.attempt(stroke("0,0 2,2"))
+    }
+
+    if feedback.verdict is :correct(i) {
+      earned = if mistakes[i] == 0 {
+        climb(levels[i], -1)
+      } else {
+        max(climb(levels[i], mistakes[i]) - 1, Int(levels[i]))
+      }
+
+      expect Int(practice.help_levels()[i]) == earned
+    } else {
+      mistakes[meant] += 1
+    }
+
+    if feedback.action is :accept | :move_on(_) and feedback.next is some(next) {
+      expect Int(next.help) == climb(levels[next.stroke], mistakes[next.stroke])
+    }
+  }
+}
+
+test "a stroke's help follows its own mistakes" (levels: [Help; 4], rounds: [List<Move>; 2]) {
+  others: List<List<Int>> = [[0, 2, 1, 3], [1, 0, 2, 3], [2, 3, 0, 1], [2, 1, 3, 0]]
+  for count in 0..=others.size {
+    var practice = Practice.resume(Character.new(strokes(fire), others[..count]), levels)
+    for moves in rounds {
+      check_round(edit practice, moves)
+      practice.start_again()
+    }
+  }
+}
+
 test "bad input is refused, and so is a stroke after the last" {
   var practice = fire_practice()
   expect practice.attempt([]) fails :no_points
