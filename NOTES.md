@@ -21,7 +21,8 @@
 - A hook can't be added, left off or turned the wrong way. A flick of under about 3% of the cell isn't a hook, and nor is a turn of under 60 degrees. A hook that ends within 1% of its stem, in the model or in the drawing, counts as being on either side.
 - Drawing a stroke again once it's written is an order mistake. A backwards or misshapen stroke is reported as that, even if it's also out of turn.
 - A tap or a stray mark is a mistake, so the application should filter out accidental touches. A child's stroke may leave the cell.
-- After a turn with mistakes, the stroke next begins one level below the help that was showing, but no lower than it began this time. One that was filled in next begins with a demonstration.
-- Starting again partway through a turn forgets that turn's mistakes.
+- A mistake counts against the acceptable stroke that the child drew backwards or badly, or else against the one that was asked for. It raises that stroke's own help by a level until it's written, even if the child writes another one first.
+- After mistakes, a stroke next begins one level below where they raised it, but no lower than it began this time. One that was filled in next begins with a demonstration.
+- Starting again forgets the mistakes on strokes that aren't written yet.
 - Help levels belong to one character. The application chooses the level that a new character begins with.
 - A model stroke is refused if it leaves the cell, is shorter than 2% of it, or lies within 1% of an earlier stroke in either direction.

@@ -62,10 +62,11 @@ These hold for every character and every sequence of attempts. The proofs stop a
 
 **Prompts and help**
 - The coach only asks for a stroke that it would accept, and only finishes when each stroke has been written or filled in, once.
-- A turn begins with the next stroke of the first listed order that fits, at that stroke's level of help. The prompt only switches to another acceptable stroke when the child draws that one backwards or badly, and never once a demonstration is showing.
+- A turn begins with the next stroke of the first listed order that fits, at that stroke's level of help, raised by any mistakes that it has had in this round. The prompt only switches to another acceptable stroke when the child draws that one backwards or badly, and never once a demonstration is showing.
 - Each mistake raises the help by exactly one level, up to a demonstration, unless the coach moves on. It does that just when the child fails their last try at a demonstration, so no turn takes more than six attempts. The stroke that's filled in is the one that was demonstrated.
-- A stroke that's right at the first try begins with one level less help next time, down to none. Nothing else lowers a stroke's level.
-- After a turn with mistakes, the stroke that was accepted next begins one level below the help that was showing, but no lower than its own level was. One that was filled in next begins with a demonstration. No other stroke's level changes.
+- Each mistake counts against one stroke: the acceptable one that the child drew backwards or badly, or else the one that was asked for.
+- A stroke that's accepted with no mistake against it in this round begins with one level less help next time, down to none. Nothing else lowers a stroke's level.
+- A stroke that's accepted after mistakes next begins one level below where they raised it, but no lower than it began this time. One that was filled in next begins with a demonstration. No other stroke's level changes.
 
 The Stet code doesn't panic. Running out of memory still ends the process.
 

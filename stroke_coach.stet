@@ -48,34 +48,28 @@ pub type Refusal = finished | no_points | not_finite | wrong_level_count
 export const demonstration_tries = 3
 
 // A turn lasts from when a stroke is first asked for until one is written.
-data Turn { prompt: Prompt, is_first_try: Bool = true, failed_demonstrations: Size = 0 }
+data Turn { prompt: Prompt, failed_demonstrations: Size = 0 }
   where failed_demonstrations < demonstration_tries
-    and (failed_demonstrations == 0 or (prompt.help is :demonstration and not is_first_try))
+    and (failed_demonstrations == 0 or prompt.help is :demonstration)
 
 // One child's practice of one character, over any number of rounds.
 pub type Practice {
   character: Character,
-  // The help that each stroke's turn begins with. It's all that one round passes to the next.
+  // The help that each stroke begins a round with. It's all that one round passes to the next.
   levels: List<Help>,
+  // How far each stroke's own mistakes have raised that in this round, or none if it has had none.
+  raised: List<Help?>,
   // The strokes on the display, whether the child drew them or they were filled in.
   written: List<Int> = [],
   credited: List<Int> = [],
   turn: Turn?,
 }
-  claim @levels.size == @character.orders.stroke_count
+  claim @levels.size == @character.orders.stroke_count and @raised.size == @levels.size
   // The coach only asks for a stroke that it would accept, and stops when all are written.
   claim if @turn is some(turn) { @character.orders.is_due(@written, turn.prompt.stroke) }
   claim (@turn is none) == (@written.size == @character.orders.stroke_count)
   // What's written is always the start of a listed order.
   claim any order in @character.orders.all { begins_with(order, @written) }
-  // A turn begins with the help that the child has earned on its stroke.
-  claim if @turn is some(turn) and turn.is_first_try {
-    turn.prompt.help == @levels[turn.prompt.stroke]
-  }
-  // A turn begins by asking for the next stroke of the first listed order that still fits.
-  claim if @turn is some(turn) and turn.is_first_try {
-    @character.orders.teaches_next(@written, turn.prompt.stroke)
-  }
   // No stroke is credited twice.
   claim every i in 0..@credited.size {
     every j in 0..i { @credited[j] != @credited[i] }
@@ -84,44 +78,48 @@ pub type Practice {
 
 // Begins with the same help for every stroke. It keeps its own copy of the character.
 export fn Practice.new(character: Character, help: Help) -> Practice {
-  claim identical(result.character, character) and result.written.is_empty()
-  claim result.turn?.is_first_try == true
+  claim identical(result.character, character) and result.is_at_start_of_round()
   claim every level in result.help_levels() { level == help }
 
-  levels = List.filled(character.orders.stroke_count, help)
-  Practice { character, levels, turn: next_turn(character, [], levels) }
+  Practice.begin(character, List.filled(character.orders.stroke_count, help))
 }
 
 // Begins a round from what `help_levels` returned in an earlier lesson.
 export fn Practice.resume(character: Character, levels: [Help]) -> Practice fails Refusal {
   claim succeeds == (levels.size == character.orders.stroke_count)
   claim if succeeds {
-    identical(result.character, character) and result.written.is_empty()
-  }
-
-  claim if succeeds {
-    result.help_levels() == levels and result.turn?.is_first_try == true
+    identical(result.character, character)
+      and result.help_levels() == levels
+      and result.is_at_start_of_round()
   }
 
   if levels.size != character.orders.stroke_count { fail :wrong_level_count }
-  Practice { character, levels, turn: next_turn(character, [], levels) }
+  Practice.begin(character, levels)
+}
+
+fn Practice.begin(character: Character, levels: [Help]) -> Practice {
+  proved require levels.size == character.orders.stroke_count
+
+  raised = List<Help?>.filled(levels.size, none)
+  Practice { character, levels, raised, turn: next_turn(character, [], levels, raised) }
 }
 
 // Begins another round on an empty cell, whether or not this one is finished.
 export fn Practice.start_again(edit self) {
-  claim @help_levels() == (old self).help_levels() and @written.is_empty()
-  claim identical(@character, old @character) and @turn?.is_first_try == true
+  claim @help_levels() == (old self).help_levels()
+  claim identical(@character, old @character) and @is_at_start_of_round()
 
+  @raised = List<Help?>.filled(@levels.size, none)
   @written.clear()
   @credited.clear()
-  @turn = next_turn(@character, @written, @levels)
+  @turn = next_turn(@character, @written, @levels, @raised)
 }
 
-fn next_turn(character: Character, written: [Int], levels: [Help]) -> Turn? {
-  proved require levels.size == character.orders.stroke_count
+fn next_turn(character: Character, written: [Int], levels: [Help], raised: [Help?]) -> Turn? {
+  proved require levels.size == character.orders.stroke_count and raised.size == levels.size
 
   stroke = try character.orders.first_due(written)
-  Turn { prompt: Prompt { stroke, help: levels[stroke] } }
+  Turn { prompt: Prompt { stroke, help: raised[stroke] else levels[stroke] } }
 }
 
 // Returns what to ask for now, or none once the character is finished.
@@ -133,12 +131,6 @@ export fn Practice.prompt(self) -> Prompt? {
 
   claim if result is none {
     has_each_stroke_once(@written, @character.orders.stroke_count)
-  }
-
-  // What the application is told is what the claims on Practice say a turn begins with.
-  claim if result is some(asked) and @turn?.is_first_try == true {
-    @character.orders.teaches_next(@written, asked.stroke)
-      and asked.help == @help_levels()[asked.stroke]
   }
 
   proof if @turn is none {
@@ -245,16 +237,26 @@ export fn Practice.attempt(edit self, points: [Point]) -> Feedback fails Refusal
     }
   }
 
-  // A stroke that's right at the first try gets one level less help next time.
-  claim if succeeds and result.verdict is :correct(stroke) and before.turn?.is_first_try == true {
-    Int(@levels[stroke]) == max(Int(before.levels[stroke]) - 1, 0)
+  // A mistake counts against the acceptable stroke that the child tried, or else the one that was
+  // asked for. It raises that stroke's own help by one level, and no other's.
+  claim if succeeds and before.prompt() is some(asked) {
+    every stroke in 0..@levels.size {
+      if before.counts_against(result.verdict, asked, stroke) {
+        @raised[stroke] is some(help)
+          and Int(help) == min(Int(before.own_help(stroke)) + 1, Int(Help.demonstration))
+      } else {
+        @raised[stroke] == before.raised[stroke]
+      }
+    }
   }
 
-  // After a turn with mistakes, the stroke next begins one level below the help that was showing,
-  // but no lower than it began this time.
-  claim if succeeds and result.verdict is :correct(stroke) and before.turn?.is_first_try == false {
-    before.prompt() is some(asked)
-      and Int(@help_levels()[stroke]) == max(Int(asked.help) - 1, Int(before.help_levels()[stroke]))
+  // A stroke that's right at the first try gets one level less help next time. After mistakes, it
+  // next begins one level below where they raised it, but no lower than it began this time.
+  claim if succeeds and result.verdict is :correct(stroke) {
+    Int(@help_levels()[stroke]) == match before.raised[stroke] {
+      none => max(Int(before.help_levels()[stroke]) - 1, 0)
+      some(help) => max(Int(help) - 1, Int(before.help_levels()[stroke]))
+    }
   }
 
   // Only a stroke that was being demonstrated is filled in, and it's demonstrated next time too.
@@ -266,13 +268,13 @@ export fn Practice.attempt(edit self, points: [Point]) -> Feedback fails Refusal
   // Only a success at the first try takes help away from a child.
   claim every stroke in 0..@levels.size {
     if Int(@levels[stroke]) < Int(before.levels[stroke]) {
-      succeeds and result.verdict == :correct(stroke) and before.turn?.is_first_try == true
+      succeeds and result.verdict == :correct(stroke) and before.raised[stroke] is none
     }
   }
 
-  // A turn is on its first try until there's a mistake, and a stroke's level lasts until it's
-  // written.
-  claim if succeeds and @turn is some(turn) { turn.is_first_try == (@written != before.written) }
+  claim if @written != before.written { @is_at_start_of_turn() }
+
+  // A stroke's level lasts until it's written.
   claim every stroke in 0..@levels.size {
     if @written.has(stroke) == before.written.has(stroke) {
       @levels[stroke] == before.levels[stroke]
@@ -285,24 +287,31 @@ export fn Practice.attempt(edit self, points: [Point]) -> Feedback fails Refusal
 
   verdict = @judge(@character.recognize(drawn))
   action = match verdict {
-    :correct(stroke) => @accept(turn, stroke)
-    _ if turn.failed_demonstrations + 1 == demonstration_tries => @move_on(turn)
-    else => @give_help(turn, verdict)
+    :correct(stroke) => @accept(stroke)
+    else => @answer_mistake(turn, @stroke_to_teach(turn.prompt, verdict))
   }
 
   Feedback { verdict, action, next: @prompt() }
 }
 
-fn Practice.accept(edit self, turn: Turn, stroke: Int) -> Action {
+fn Practice.accept(edit self, stroke: Int) -> Action {
   proved require @character.orders.is_due(@written, stroke)
   claim not (old @written).has(stroke) and @written.has(stroke)
 
-  needed: Help? = if turn.is_first_try { none } else { turn.prompt.help }
-  @levels[stroke] = level_after_success(@levels[stroke], needed)
+  @levels[stroke] = level_after_success(@levels[stroke], @raised[stroke])
   @written.push(stroke)
   @credited.push(stroke)
-  @turn = next_turn(@character, @written, @levels)
+  @turn = next_turn(@character, @written, @levels, @raised)
   :accept
+}
+
+// `stroke` is the one that the mistake counts against.
+fn Practice.answer_mistake(edit self, turn: Turn, stroke: Int) -> Action {
+  proved require @turn == turn and @character.orders.is_due(@written, stroke)
+
+  @raised[stroke] = more(@raised[stroke] else @levels[stroke])
+  if turn.failed_demonstrations + 1 == demonstration_tries { return @move_on(turn) }
+  @give_help(turn, stroke)
 }
 
 fn Practice.move_on(edit self, turn: Turn) -> Action {
@@ -312,27 +321,22 @@ fn Practice.move_on(edit self, turn: Turn) -> Action {
   stroke = turn.prompt.stroke
   @levels[stroke] = :demonstration
   @written.push(stroke)
-  @turn = next_turn(@character, @written, @levels)
+  @turn = next_turn(@character, @written, @levels, @raised)
   :move_on(stroke)
 }
 
-fn Practice.give_help(edit self, turn: Turn, verdict: Verdict) -> Action {
+fn Practice.give_help(edit self, turn: Turn, stroke: Int) -> Action {
   proved require @turn == turn and turn.failed_demonstrations + 1 < demonstration_tries
+  proved require @character.orders.is_due(@written, stroke)
 
   // Once a stroke has been demonstrated the coach stays with it, so that the child can copy it.
   if turn.prompt.help is :demonstration {
-    @turn = Turn {
-      ..turn,
-      is_first_try: false,
-      failed_demonstrations: turn.failed_demonstrations + 1,
-    }
-
+    @turn = Turn { ..turn, failed_demonstrations: turn.failed_demonstrations + 1 }
     return :demonstrate
   }
 
   help = more(turn.prompt.help)
-  prompt = Prompt { stroke: @stroke_to_teach(turn.prompt, verdict), help }
-  @turn = Turn { prompt, is_first_try: false }
+  @turn = Turn { prompt: Prompt { stroke, help } }
   if help is :demonstration { :demonstrate } else { :hint }
 }
 
@@ -353,6 +357,33 @@ spec fn Practice.recognized(self, points: [Point]) -> Match? {
 
 spec fn Practice.is_listed_next(self, stroke: Int) -> Bool {
   any order in @character.orders.all { begins_with(order, @written + [stroke]) }
+}
+
+spec fn Practice.counts_against(self, verdict: Verdict, asked: Prompt, stroke: Int) -> Bool {
+  match verdict {
+    :correct(_) => false
+    :wrong_direction(tried) | :wrong_shape(tried) if @is_listed_next(tried) => stroke == tried
+    else => stroke == asked.stroke
+  }
+}
+
+spec fn Practice.own_help(self, stroke: Int) -> Help {
+  require 0 <= stroke < @levels.size
+
+  @raised[stroke] else @help_levels()[stroke]
+}
+
+// A turn begins by asking for the next stroke of the first listed order that still fits, with that
+// stroke's own help, and with no try at a demonstration used up.
+spec fn Practice.is_at_start_of_turn(self) -> Bool {
+  asked = @prompt() else return true
+  @character.orders.teaches_next(@written, asked.stroke)
+    and asked.help == @own_help(asked.stroke)
+    and @turn?.failed_demonstrations == 0
+}
+
+spec fn Practice.is_at_start_of_round(self) -> Bool {
+  @written.is_empty() and @is_at_start_of_turn() and every help in @raised { help is none }
 }
 
 // Counts the attempts that the current turn can still take.

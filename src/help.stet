@@ -23,8 +23,8 @@ table less(help: Help) -> Help {
 }
 
 // Returns the help that a stroke begins with next time, now that the child has drawn it correctly.
-// It began with `level` this time, and `needed` is what was showing if it took more than one try.
-pub fn level_after_success(level: Help, needed: Help?) -> Help {
-  shown = needed else return less(level)
-  if Int(shown) > Int(level) { less(shown) } else { level }
+// It began with `level` this time, and `raised` is where its mistakes took that, if it had any.
+pub fn level_after_success(level: Help, raised: Help?) -> Help {
+  needed = raised else return less(level)
+  if Int(needed) > Int(level) { less(needed) } else { level }
 }
