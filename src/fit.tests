@@ -95,6 +95,11 @@ test "a flick of 2.7% is forgiven in any direction, but doesn't do for a hook" {
   }
 }
 
+test "a model whose tip folds straight back on itself can be copied" {
+  model = stroke("50,10 50,50 50,47")
+  expect fit_quality(shifted(model, each(0..90), 2.0), model) == :good
+}
+
 test "an end that turns by over 60 degrees is a hook" {
   side = each(1, -1)
   expect quality_of(with_tail(side * 59, 8.0), vertical) == :good
