@@ -100,6 +100,31 @@ test "a model whose tip folds straight back on itself can be copied" {
   expect fit_quality(shifted(model, each(0..90), 2.0), model) == :good
 }
 
+// Returns slanted strokes with every kind of flick and small hook, at one end or the other.
+fn tailed_strokes() -> List<List<Point>> {
+  var all = List<List<Point>>()
+  start = Point { x: 0.5, y: 0.5 }
+  for degrees in [10, 135, 260] {
+    bend = toward(start, degrees, 30.0)
+    for turn in 0..360 by 10 {
+      for quarters in 1..=24 {
+        points: List<Point> = [start, bend, toward(bend, degrees + turn, F64(quarters) / 4.0)]
+        all.push(points.reversed())
+        all.push(points)
+      }
+    }
+  }
+
+  all
+}
+
+test "a copy that's a little out of place is good, however its model ends" {
+  degrees = each(0, 70, 200)
+  for model in tailed_strokes() {
+    expect fit_quality(shifted(model, degrees, 1.0), model) == :good
+  }
+}
+
 test "an end that turns by over 60 degrees is a hook" {
   side = each(1, -1)
   expect quality_of(with_tail(side * 59, 8.0), vertical) == :good
