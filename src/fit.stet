@@ -68,9 +68,13 @@ fn has_length_of(drawn: Curve, model: Curve) -> Bool {
 
 // A hook is too small to change the form much, but it tells 亅 from 丨.
 fn has_ends_of(drawn: Curve, model: Curve) -> Bool {
-  max_angle = 60.0.to_radians()
-  angle_between(drawn.start_heading, model.start_heading) <= max_angle
-    and angle_between(drawn.end_heading, model.end_heading) <= max_angle
+  headings_agree(drawn.start_heading, model.start_heading)
+    and headings_agree(drawn.end_heading, model.end_heading)
+}
+
+// A tip that folds back on itself goes almost nowhere, and then it's chance which way it points.
+fn headings_agree(a: Vec2<F64>, b: Vec2<F64>) -> Bool {
+  angle_between(a, b) <= 60.0.to_radians() or (a - b).length() < 0.01
 }
 
 // A sharp hook points nearly the same way as its mirror image, so its heading can't tell its side.
