@@ -1,5 +1,5 @@
 import ./curve { Point }
-import ./handwriting { by_hand, shifted, stroke, toward }
+import ./handwriting { by_hand, shifted, stroke, toward, traced }
 
 const horizontal = "15,50 85,50"
 const vertical = "50,10 50,90"
@@ -123,6 +123,13 @@ test "a copy that's a little out of place is good, however its model ends" {
   for model in tailed_strokes() {
     expect fit_quality(shifted(model, degrees, 1.0), model) == :good
   }
+}
+
+test "a small, sharp hook isn't lost among a real pen's points" {
+  hooked = with_tail(160, 4.0)
+  drawn = traced(hooked, each(0.2, 0.4, 0.6, 0.8, 1.0))
+  expect fit_quality(drawn, hooked) == :good
+  expect quality_of(drawn, vertical) == :misshapen
 }
 
 test "an end that turns by over 60 degrees is a hook" {

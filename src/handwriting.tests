@@ -69,6 +69,22 @@ pub fn shifted(points: [Point], degrees: Int, distance: F64) -> List<Point> {
   points.map(point => toward(point, degrees, distance))
 }
 
+// Follows a stroke exactly, with a pen that reports a point at least every `gap` hundredths.
+pub fn traced(model: [Point], gap: F64) -> List<Point> {
+  corners = model.map(point => vec2(point.x, point.y))
+  var points: List<Point> = [model[0]]
+  for i in 1..corners.size {
+    length = (corners[i] - corners[i - 1]).length()
+    steps = (100.0 * length / gap).ceil().to_int() else panic("too many steps")
+    for step in 1..=steps {
+      place = corners[i - 1].mix(corners[i], F64(step) / F64(steps))
+      points.push(Point { x: place.x, y: place.y })
+    }
+  }
+
+  points
+}
+
 // Copies a stroke as a careful child might: a little out of place, tilted and resized, with a
 // wavering line, at an uneven speed, on a pen that trembles.
 pub fn by_hand(model: [Point], seed: Int) -> List<Point> {
