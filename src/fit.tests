@@ -132,6 +132,26 @@ test "a small, sharp hook isn't lost among a real pen's points" {
   expect quality_of(drawn, vertical) == :misshapen
 }
 
+test "an exact trace is good however fast the child's pen or the teacher's moved" {
+  gap = each(0.2, 0.7, 1.4, 2.3)
+  for model in tailed_strokes() {
+    drawn = traced(model, gap)
+    expect fit_quality(drawn, model) == :good
+    expect fit_quality(drawn, traced(model, 0.5)) == :good
+    expect fit_quality(drawn.reversed(), model) == :backwards
+  }
+}
+
+test "a flick becomes a hook at the same length however fast the pen moved" {
+  (turn, flick, hook) = each((90, 3.7, 3.9), (120, 2.9, 3.1), (150, 2.7, 2.9), (180, 2.9, 3.1))
+  upward = "50,90 50,10"
+  for tenths in 1..=30 {
+    drawn = [flick, hook].map(length => traced(with_tail(turn, length), F64(tenths) / 10.0))
+    expect drawn.map(points => quality_of(points, vertical)) == [:good, :misshapen]
+    expect drawn.map(points => quality_of(points.reversed(), upward)) == [:good, :misshapen]
+  }
+}
+
 test "an end that turns by over 60 degrees is a hook" {
   side = each(1, -1)
   expect quality_of(with_tail(side * 59, 8.0), vertical) == :good
