@@ -11,6 +11,9 @@ pub const sample_count = 32
 // The pen has to move this far to count, or its trembling would add to a stroke's length.
 const min_step = 0.015
 
+// A sharper turn than this is a corner. Gentler ones can come from trembling.
+const min_corner_angle = 60.0.to_radians()
+
 // A stroke's heading at each end is measured over this length. A turn that's less than about half
 // as long is a flick of the pen, and a longer one is a hook.
 const tip_length = 0.06
@@ -78,19 +81,43 @@ pub fn turn_between(a: Vec2<F64>, b: Vec2<F64>) -> F64 { a.cross(b).atan2(a.dot(
 
 type Polyline { start: Vec2<F64>, legs: List<Vec2<F64>> }
 
+// Follows the pen in steps that are too long to be trembling. A step could cut across a corner, and
+// take much of a small hook with it, so there it goes by way of the corner's point.
 fn Polyline.through(points: [Point]) -> Polyline? {
-  first = try points.first()
-  start = vec2(first.x, first.y)
-  var legs = List<Vec2<F64>>(), corner = start
-  for i, point in points {
-    next = vec2(point.x, point.y)
-    if (next - corner).length() >= min_step or i == points.size - 1 {
-      legs.push(next - corner)
-      corner = next
+  places = points.map(point => vec2(point.x, point.y))
+  start = try places.first()
+  steps = steps_along(places)
+  var legs = List<Vec2<F64>>()
+  for i, step in steps {
+    incoming = steps[max(i - 1, 0)].whole
+    outgoing = steps[min(i + 1, steps.size - 1)].whole
+    if turn_between(incoming, outgoing).abs() > min_corner_angle {
+      legs.extend([step.to_widest, step.whole - step.to_widest])
+    } else {
+      legs.push(step.whole)
     }
   }
 
   Polyline { start, legs }
+}
+
+// These lead from a step's start to its end, and to the point that's furthest out of its way.
+data Step { whole: Vec2<F64>, to_widest: Vec2<F64> }
+
+fn steps_along(places: [Vec2<F64>]) -> List<Step> {
+  var steps = List<Step>(), from = 0
+  for to in 1..places.size {
+    start = places[from]
+    end = places[to]
+    if (end - start).length() < min_step and to < places.size - 1 { continue }
+
+    skipped = places[from + 1..to]
+    widest = skipped.max_by(place => (place - start).length() + (end - place).length()) else end
+    steps.push(Step { whole: end - start, to_widest: widest - start })
+    from = to
+  }
+
+  steps
 }
 
 fn Polyline.length(self) -> F64 { @legs.sum(leg => leg.length()) }
