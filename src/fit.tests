@@ -178,6 +178,11 @@ test "a long hook on a short stem has a side too" {
   expect judged("50,40 50,55 52,47", "50,40 50,55 48,47") == :misshapen
 }
 
+test "a sharp hook where the pen lands has a side too" {
+  expect judged("46,17.5 50,10 50,90", "46,17 50,10 50,90") == :good
+  expect judged("54,17.5 50,10 50,90", "46,17 50,10 50,90") == :misshapen
+}
+
 test "a sharp hook in a child's hand is good on its own side only" (seed: Int) {
   for turn in [135, 150, 160] {
     model = with_tail(turn, 9.0)
