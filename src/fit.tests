@@ -183,6 +183,17 @@ test "a sharp hook where the pen lands has a side too" {
   expect judged("54,17.5 50,10 50,90", "46,17 50,10 50,90") == :misshapen
 }
 
+test "both ends of a stroke are judged alike" {
+  length = each(4.0, 8.0, 12.0)
+  for model_turn in 0..360 by 7 {
+    for drawn_turn in 0..360 by 7 {
+      model = with_tail(model_turn, length)
+      drawn = with_tail(drawn_turn, length)
+      expect fit_quality(drawn.reversed(), model.reversed()) == fit_quality(drawn, model)
+    }
+  }
+}
+
 test "a sharp hook in a child's hand is good on its own side only" (seed: Int) {
   for turn in [135, 150, 160] {
     model = with_tail(turn, 9.0)
