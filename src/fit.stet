@@ -58,6 +58,7 @@ fn is_good(drawn: Curve, model: Curve) -> Bool {
     and has_ends_of(drawn, model)
     and has_form_of(drawn, model)
     and has_hook_side_of(drawn, model)
+    and has_hook_side_of(drawn.reversed(), model.reversed())
 }
 
 fn is_in_place(drawn: Curve, model: Curve) -> Bool { distance_between(drawn, model) <= 0.13 }
