@@ -216,3 +216,9 @@ test "a stroke that goes absurdly far outside the cell is unrecognized" {
     == :unrecognized
   expect practice.attempt(strokes(fire)[0] + [Point { x: far, y: 0.5 }]).verdict == :unrecognized
 }
+
+test "a stroke that comes back from absurdly far away is unrecognized too" {
+  var practice = fire_practice()
+  points = stroke("22,35") + [Point { x: 1e200, y: 0.35 }] + stroke("22,35 40,52")
+  expect practice.attempt(points).verdict == :unrecognized
+}
