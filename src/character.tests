@@ -92,6 +92,18 @@ test "a bad stroke is matched to the model that it's near, if there is one" {
   expect recognized(character, stroke("95,5 95,95")) is none
 }
 
+test "one wild point makes any stroke unrecognized, wherever it comes and however far it is" {
+  far = each(1.0, -1.0) * each(1e3, 1e17, 1e153, 1e155, 1e300, F64.max_value())
+  character = Character.new(strokes(thanks), [])
+  for model in strokes(thanks) {
+    for at in 0..=model.size {
+      for (x, y) in [(far, 0.5), (0.5, far), (far, -far)] {
+        expect recognized(character, model[..at] + [Point { x, y }] + model[at..]) is none
+      }
+    }
+  }
+}
+
 test "a character that can't be taught is refused" {
   expect Character.new([], []) fails :no_strokes
   expect Character.new(strokes("10,10 90,10; 10,50 400,50"), []) fails :outside_cell(1)
