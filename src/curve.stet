@@ -8,6 +8,9 @@ pub data Point { x: F64, y: F64 }
 
 pub const sample_count = 32
 
+// A point this far out is nowhere near any model, and a much further one would overflow a length.
+const horizon = 1e6
+
 // The pen has to move this far to count, or its trembling would add to a stroke's length.
 const min_step = 0.015
 
@@ -84,7 +87,7 @@ type Polyline { start: Vec2<F64>, legs: List<Vec2<F64>> }
 // Follows the pen in steps that are too long to be trembling. A step could cut across a corner, and
 // take much of a small hook with it, so there it goes by way of the corner's point.
 fn Polyline.through(points: [Point]) -> Polyline? {
-  places = points.map(point => vec2(point.x, point.y))
+  places = points.map(place_of)
   start = try places.first()
   steps = steps_along(places)
   var legs = List<Vec2<F64>>()
@@ -99,6 +102,10 @@ fn Polyline.through(points: [Point]) -> Polyline? {
   }
 
   Polyline { start, legs }
+}
+
+fn place_of(point: Point) -> Vec2<F64> {
+  vec2(point.x.clamp(-horizon, horizon), point.y.clamp(-horizon, horizon))
 }
 
 // These lead from a step's start to its end, and to the point that's furthest out of its way.
