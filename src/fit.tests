@@ -95,6 +95,15 @@ test "a flick of 2.7% is forgiven in any direction, but doesn't do for a hook" {
   }
 }
 
+test "flicks of 2% are forgiven when both the teacher and the child make one" {
+  for model_turn in 0..360 by 10 {
+    model = traced(with_tail(model_turn, 2.0), 0.2)
+    for drawn_turn in 0..360 by 10 {
+      expect fit_quality(traced(with_tail(drawn_turn, 2.0), 0.2), model) == :good
+    }
+  }
+}
+
 test "a model whose tip folds straight back on itself can be copied" {
   model = stroke("50,10 50,50 50,47")
   expect fit_quality(shifted(model, each(0..90), 2.0), model) == :good
@@ -176,6 +185,12 @@ test "a hook can't be turned the wrong way, however sharp it is" {
 test "a long hook on a short stem has a side too" {
   expect judged("50,40 50,55 47,48", "50,40 50,55 48,47") == :good
   expect judged("50,40 50,55 52,47", "50,40 50,55 48,47") == :misshapen
+}
+
+test "a hook may wind much tighter than its model, as long as it keeps to its side" {
+  small_corner_and_hook = "40,40 58,40 56,58 49,51"
+  expect judged("37,40 58,42 52,58 54,49", small_corner_and_hook) == :good
+  expect judged("37,40 58,42 52,58 57,49", small_corner_and_hook) == :misshapen
 }
 
 test "a sharp hook where the pen lands has a side too" {
