@@ -63,7 +63,7 @@ These hold for every character and every sequence of attempts. The proofs stop a
 **Prompts and help**
 - The coach only asks for a stroke that it would accept, and only finishes when each stroke has been written or filled in, once.
 - A turn begins with the next stroke of the first listed order that fits, at that stroke's level of help, raised by any mistakes that it has had in this round. The prompt only switches to another acceptable stroke when the child draws that one backwards or badly, and never once a demonstration is showing.
-- Each mistake raises the help by exactly one level, up to a demonstration, unless the coach moves on. It does that just when the child fails their last try at a demonstration, so no turn takes more than six attempts. The stroke that's filled in is the one that was demonstrated.
+- Each mistake raises the help by exactly one level, up to a demonstration, unless the coach moves on. It does that just when the child fails their third try at a demonstration, so no turn takes more than six attempts. The stroke that's filled in is the one that was demonstrated.
 - Each mistake counts against one stroke: the acceptable one that the child drew backwards or badly, or else the one that was asked for.
 - A stroke that's accepted with no mistake against it in this round begins with one level less help next time, down to none. Nothing else lowers a stroke's level.
 - A stroke that's accepted after mistakes next begins one level below where they raised it, but no lower than it began this time. One that was filled in next begins with a demonstration. No other stroke's level changes.
@@ -74,7 +74,6 @@ The Stet code doesn't panic. Running out of memory still ends the process.
 - **The geometry:** resampling the pen's points, measuring lengths and distances, and judging shape and hooks. So it's only tested that a well-drawn stroke is found good, and that a badly drawn one isn't.
   - The limits on place, length, slant, bend, flicks, hooks and model strokes each have a test just inside and just outside.
   - Simulated handwriting is tried on twelve characters of up to 17 strokes, including the dense 真, 春, 谢 and 赢, and on ten pairs of easily confused strokes. Their models were sketched by hand. Nothing has been tried on real children's writing.
-- That a child gets as many as three tries at a demonstration.
 - The C++ classes. test/hosts.sh runs cpp/tests.cpp and the demo under the address and undefined-behavior sanitizers.
 
 ## What's checked at run time

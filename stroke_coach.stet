@@ -87,6 +87,7 @@ export fn Practice.new(character: Character, help: Help) -> Practice {
 // Begins a round from what `help_levels` returned in an earlier lesson.
 export fn Practice.resume(character: Character, levels: [Help]) -> Practice fails Refusal {
   claim succeeds == (levels.size == character.orders.stroke_count)
+  claim if fails refusal { refusal is :wrong_level_count }
   claim if succeeds {
     identical(result.character, character)
       and result.help_levels() == levels
@@ -198,10 +199,9 @@ export fn Practice.attempt(edit self, points: [Point]) -> Feedback fails Refusal
       }
   }
 
-  // The coach moves on when a child fails their last try at a demonstration, and only then.
+  // The coach moves on when a child fails their third try at a demonstration, and only then.
   claim if succeeds and result.verdict is not :correct(_) and before.turn is some(turn) {
-    if turn.prompt.help is :demonstration
-        and turn.failed_demonstrations == demonstration_tries - 1 {
+    if turn.prompt.help is :demonstration and turn.failed_demonstrations == 2 {
       result.action == :move_on(turn.prompt.stroke)
     } else {
       result.action is :hint | :demonstrate
