@@ -73,6 +73,7 @@ The Stet code doesn't panic. Running out of memory still ends the process.
 ## What's only tested
 - **The geometry:** resampling the pen's points, measuring lengths and distances, and judging shape and hooks. So it's only tested that a well-drawn stroke is found good, and that a badly drawn one isn't.
   - The limits on place, length, slant, bend, flicks, hooks and model strokes each have a test just inside and just outside.
+  - Strokes with flicks and small hooks at either end are traced exactly at several pen speeds.
   - Simulated handwriting is tried on twelve characters of up to 17 strokes, including the dense 真, 春, 谢 and 赢, and on ten pairs of easily confused strokes. Their models were sketched by hand. Nothing has been tried on real children's writing.
 - The C++ classes. test/hosts.sh runs cpp/tests.cpp and the demo under the address and undefined-behavior sanitizers.
 

@@ -17,7 +17,7 @@ pub type Verdict =
   // A stroke that would be good if it had been drawn from its other end.
   | wrong_direction(Size)
   | wrong_shape(Size)
-  // It isn't near any model stroke.
+  // Taken as a whole, it isn't near any model stroke.
   | unrecognized
 
 // What the application should do about a stroke.
