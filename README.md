@@ -45,6 +45,11 @@ Each attempt gets a **verdict** (`correct`, `wrong_order`, `wrong_direction`, `w
 
 A prompt names a stroke and a level of **help**: `unaided`, `start_point`, `outline` or `demonstration`. Each stroke has its own level, which falls as the child improves. Call `start_again()` for another round. To carry on another day, save `help_levels()` and pass it to `Practice::resume`.
 
+## How a stroke is judged
+Lengths here are percentages of the cell's side.
+
+**Place.** Each stroke is judged by its place in the cell, and no allowance is made for a whole character that's written small or off center. A good stroke is on average within 13% of its model, and nearer to it than to any other of the same shape. So in a dense character, a stroke that's over halfway to its neighbor is taken for that neighbor, and is blamed on the order or credited in its place. A perfect 真 that's written 5% too low, or 春 at 80% of its size, has two strokes blamed on the order.
+
 ## What's proved
 These hold for every character and every sequence of attempts. The proofs stop at the geometry: they take a stroke's length, its distance from a model and whether it has that model's shape as the code measures them.
 
@@ -80,4 +85,4 @@ The Stet code doesn't panic. Running out of memory still ends the process.
 ## What's checked at run time
 The C++ classes refuse an unknown help level, such as one from a damaged save.
 
-[NOTES.md](NOTES.md) has the open questions and the smaller rules.
+[NOTES.md](NOTES.md) has the smaller rules.
