@@ -37,7 +37,8 @@ pub fn Curve.through(points: [Point]) -> Curve? {
   line = try Polyline.through(points)
   length = line.length()
   tip = min(tip_length, length)
-  var samples = [line.start; sample_count]
+  start = line.at(0.0)
+  var samples = [start; sample_count]
   for i in 1..sample_count {
     samples[i] = line.at(length * F64(i) / F64(sample_count - 1))
   }
@@ -45,7 +46,7 @@ pub fn Curve.through(points: [Point]) -> Curve? {
   Curve {
     samples,
     length,
-    start_heading: line.at(tip) - line.start,
+    start_heading: line.at(tip) - start,
     end_heading: line.at(length) - line.at(length - tip),
   }
 }
@@ -82,7 +83,10 @@ fn closest_approach(a: Vec2<F64>, b: Vec2<F64>) -> F64 {
 // Returns the smaller angle from `a` to `b`, which is positive if it's clockwise on the display.
 pub fn turn_between(a: Vec2<F64>, b: Vec2<F64>) -> F64 { a.cross(b).atan2(a.dot(b)) }
 
-type Polyline { start: Vec2<F64>, legs: List<Vec2<F64>> }
+type Polyline { vertices: List<Vertex> } where vertices.size >= 1
+
+// `distance` is how far the pen had traveled when it got there.
+data Vertex { place: Vec2<F64>, distance: F64 }
 
 // Follows the pen in steps that are too long to be trembling. A step could cut across a corner, and
 // take much of a small hook with it, so there it goes by way of the corner's point.
@@ -90,18 +94,24 @@ fn Polyline.through(points: [Point]) -> Polyline? {
   places = points.map(place_of)
   start = try places.first()
   steps = steps_along(places)
-  var legs = List<Vec2<F64>>()
+  var line = Polyline { vertices: [Vertex { place: start, distance: 0.0 }] }
   for i, step in steps {
     incoming = steps[max(i - 1, 0)].whole
     outgoing = steps[min(i + 1, steps.size - 1)].whole
     if turn_between(incoming, outgoing).abs() > min_corner_angle {
-      legs.extend([step.to_widest, step.whole - step.to_widest])
+      line.add_leg(step.to_widest)
+      line.add_leg(step.whole - step.to_widest)
     } else {
-      legs.push(step.whole)
+      line.add_leg(step.whole)
     }
   }
 
-  Polyline { start, legs }
+  line
+}
+
+fn Polyline.add_leg(edit self, leg: Vec2<F64>) {
+  Vertex { place, distance } = @vertices[@vertices.size - 1]
+  @vertices.push(Vertex { place: place + leg, distance: distance + leg.length() })
 }
 
 fn place_of(point: Point) -> Vec2<F64> {
@@ -127,17 +137,12 @@ fn steps_along(places: [Vec2<F64>]) -> List<Step> {
   steps
 }
 
-fn Polyline.length(self) -> F64 { @legs.sum(leg => leg.length()) }
+fn Polyline.length(self) -> F64 { @vertices[@vertices.size - 1].distance }
 
-// Returns where the pen was once it had traveled `distance`.
+// Returns where the pen was once it had traveled `distance`, or the nearer end if it never had.
 fn Polyline.at(self, distance: F64) -> Vec2<F64> {
-  var place = @start, left = distance
-  for leg in @legs {
-    length = leg.length()
-    if left < length { return place + leg * (left / length) }
-    place += leg
-    left -= length
-  }
-
-  place
+  next = @vertices.partition_point(vertex => vertex.distance <= distance)
+  from = @vertices.get(next - 1) else return @vertices[0].place
+  to = @vertices.get(next) else return from.place
+  from.place.mix(to.place, (distance - from.distance) / (to.distance - from.distance))
 }
