@@ -1,4 +1,4 @@
-import ./src/handwriting { by_hand, characters, fire, stroke, strokes, ten, truth }
+import ./src/handwriting { by_hand, characters, fire, moon, stroke, strokes, ten, traced, truth }
 
 // 火 is taught with both dots first, and this teacher also allows it from left to right.
 fn fire_practice() -> Practice {
@@ -17,6 +17,49 @@ test "order, direction and shape are told apart" {
   expect practice.attempt(stroke("5,5 15,15")).verdict == :unrecognized
   expect practice.credited().is_empty()
   expect practice.attempt(stroke("14,50 86,47")).verdict == :correct(0)
+}
+
+// Starts a character unaided, and traces its first strokes exactly.
+fn after_tracing(text: Str, count: Int) -> Practice {
+  var practice = Practice.new(Character.new(strokes(text), []), :unaided)
+  for model in strokes(text)[..count] { _ = practice.attempt(model) }
+  practice
+}
+
+// Tries a drawing on a copy of the practice, from a pen that reports just these points and from
+// ones that report many more. They have to get the same answer.
+fn answer(practice: Practice, drawn: Str) -> Feedback {
+  var sparse = copy practice
+  feedback = sparse.attempt(stroke(drawn))
+  expect (sparse.credited() != practice.credited()) == (feedback.verdict is :correct(_))
+  for gap in [0.1, 0.4, 1.0, 2.3] {
+    var dense = copy practice
+    expect dense.attempt(traced(stroke(drawn), gap)) == feedback
+  }
+
+  feedback
+}
+
+fn first_hint(verdict: Verdict, stroke: Int) -> Feedback {
+  Feedback { verdict, action: :hint, next: Prompt { stroke, help: :start_point } }
+}
+
+test "竖 and 竖撇 don't pass for each other, and nor do 竖钩 and 弯钩" {
+  (model, drawn) = each(
+    (moon, "33,13 33,91"),
+    ("33,13 33,91", "33,13 33,55 28,75 15,91"),
+    ("50,10 50,90 40,83", "44,10 53,30 56,55 54,78 50,90 40,83"),
+    ("44,10 53,30 56,55 54,78 50,90 40,83", "50,10 50,90 40,83"),
+  )
+  expect answer(after_tracing(model, 0), drawn) == first_hint(:wrong_shape(0), 0)
+}
+
+test "a zigzag isn't a 横, but a slight bow or a waver is" {
+  practice = after_tracing(ten, 0)
+  expect answer(practice, "12,48 31,45 50,44 69,45 88,48").verdict == :correct(0)
+  expect answer(practice, "12,48 18,46 31,50 44,46 56,50 69,46 82,50 88,48").verdict == :correct(0)
+  expect answer(practice, "12,48 18,42 31,54 44,42 56,54 69,42 82,54 88,48").verdict
+    == :wrong_shape(0)
 }
 
 test "a good stroke is an order mistake at every turn but its own" (seed: Int) {

@@ -6,9 +6,10 @@ import vectors { vec2 }
 import ./curve { Point }
 
 // Each of these is a character's strokes in their standard order, with a ";" between strokes.
-pub const ten = "12,48 88,48; 50,10 50,92"                                               // 十
-pub const three = "22,22 78,22; 28,50 72,50; 12,80 88,80"                                // 三
-pub const fire = "22,35 29,52; 78,30 66,47; 49,10 48,50 38,74 14,90; 50,52 64,75 88,89"  // 火
+pub const ten = "12,48 88,48; 50,10 50,92"                                                     // 十
+pub const three = "22,22 78,22; 28,50 72,50; 12,80 88,80"                                      // 三
+pub const fire = "22,35 29,52; 78,30 66,47; 49,10 48,50 38,74 14,90; 50,52 64,75 88,89"        // 火
+pub const moon = "33,13 33,55 28,75 15,91; 34,14 70,12 70,91 59,84; 35,37 60,36; 34,58 60,57"  // 月
 
 // These have like strokes close together. The three inside 真 are 9% of the cell apart.
 pub const truth = "18,17 82,17; 51,4 47,30; 32,31 32,72; 33,31 68,31 68,72; 34,43 62,43; "  // 真
