@@ -1,3 +1,5 @@
+import random
+import vectors { vec2 }
 import ./curve { Point }
 import ./handwriting { by_hand, shifted, stroke, toward, traced }
 
@@ -261,6 +263,115 @@ test "length, slant and bend are each forgiven up to a limit" {
   )
   expect judged(inside, model) == :good
   expect judged(outside, model) == :misshapen
+}
+
+// A stroke with no corner, apart from its hooks. Lengths are in hundredths of the cell.
+data Sweep { degrees: F64, length: F64, bow: F64, opening: Tail?, closing: Tail? }
+
+// A hook or a flick, which turns by so many degrees from the stroke that it's on.
+data Tail { turn: F64, length: F64 }
+
+// How a drawing strays to the side. A kink is a bow of two straight lines.
+type Stray = arc | kink(F64) | zigzag(Int) | wave(F64, F64)
+
+// Returns how far it has strayed, from -1 to 1, at `part` of the way along the stroke.
+fn Stray.at(self, part: F64) -> F64 {
+  match self {
+    :arc => 4.0 * part * (1.0 - part)
+    :kink(peak) => min(part / peak, (1.0 - part) / (1.0 - peak))
+    :zigzag(teeth) => (pi * F64(teeth) * part).sin().asin() * 2.0 / pi
+    :wave(crests, phase) => (pi * crests * part + phase).sin()
+  }
+}
+
+fn direction(degrees: F64) -> Vec2<F64> {
+  vec2(degrees.to_radians().cos(), degrees.to_radians().sin())
+}
+
+fn Sweep.points(self, stray: Stray = :arc, amount: F64 = 0.0) -> List<Point> {
+  var places = List.filled_by(121, i => {
+    part = F64(i) / 120.0
+    vec2((part - 0.5) * @length, @bow * Stray.arc.at(part) + amount * stray.at(part))
+  })
+
+  lean = (4.0 * @bow / @length).atan().to_degrees()
+  if @closing is some(tail) {
+    places.push(places[120] + direction(tail.turn - lean) * tail.length)
+  }
+
+  if @opening is some(tail) {
+    places.insert(0, places[0] - direction(tail.turn + lean) * tail.length)
+  }
+
+  places.map(place => {
+    turned = place.rotate(direction(@degrees)) / 100.0
+    Point { x: 0.5 + turned.x, y: 0.5 + turned.y }
+  })
+}
+
+fn between(edit rng: random.Rng, low: F64, high: F64) -> F64 { low + (high - low) * rng.float() }
+
+fn either_side(edit rng: random.Rng) -> F64 {
+  if rng.below(2) == 0 { 1.0 } else { -1.0 }
+}
+
+// Returns an end of a model and of a fair copy: both plain, a flick in the copy, or a hook in both.
+fn any_ends(edit rng: random.Rng, max_hook: F64) -> (Tail?, Tail?) {
+  turn = either_side(edit rng) * between(edit rng, 90.0, 135.0)
+  length = between(edit rng, 6.0, max_hook)
+  match rng.below(4) {
+    0 => (Tail { turn, length }, Tail { turn, length: length * between(edit rng, 0.8, 1.3) })
+    1 => (none, Tail { turn, length: 1.6 })
+    else => (none, none)
+  }
+}
+
+// Returns a model of at least `min_length`, and a copy of it at another slant and size.
+fn any_sweeps(edit rng: random.Rng, min_length: F64) -> (Sweep, Sweep) {
+  degrees = between(edit rng, 0.0, 360.0)
+  length = between(edit rng, min_length, 85.0)
+  bow = if rng.below(2) == 0 { 0.0 } else { between(edit rng, -0.15, 0.15) * length }
+  openings = any_ends(edit rng, 9.0)
+  closings = any_ends(edit rng, min(16.0, length / 3.0))
+  scale = between(edit rng, 0.85, 1.15)
+  copied = Sweep {
+    degrees: degrees + between(edit rng, -8.0, 8.0),
+    length: length * scale,
+    bow: bow * scale,
+    opening: openings.1,
+    closing: closings.1,
+  }
+
+  (Sweep { degrees, length, bow, opening: openings.0, closing: closings.0 }, copied)
+}
+
+test "no stroke is good that bows 8% more or less than its model, or zigzags 5%" (seed: Int) {
+  var rng = random.new(seed)
+  (model, copied) = any_sweeps(edit rng, 20.0)
+  for (stray, amount) in [
+    (Stray.arc, 8.0),
+    (Stray.kink(between(edit rng, 0.25, 0.75)), 8.0),
+    (Stray.zigzag(rng.between(2, 12)), 5.0),
+  ] {
+    drawn = shifted(copied.points(stray, either_side(edit rng) * amount), rng.below(360), 3.0)
+    expect fit_quality(drawn, model.points()) is none | some(:misshapen)
+    expect fit_quality(drawn.reversed(), model.points()) is none | some(:misshapen)
+  }
+}
+
+test "a long stroke is good if it bows 4% more or less than its model, or wavers 2%" (seed: Int) {
+  var rng = random.new(seed)
+  (model, copied) = any_sweeps(edit rng, 60.0)
+  for (stray, amount) in [
+    (Stray.arc, 4.0),
+    (Stray.kink(between(edit rng, 0.25, 0.75)), 4.0),
+    (Stray.zigzag(rng.between(2, 8)), 2.0),
+    (Stray.wave(between(edit rng, 2.0, 5.0), between(edit rng, 0.0, pi)), 2.0),
+  ] {
+    drawn = shifted(copied.points(stray, either_side(edit rng) * amount), rng.below(360), 3.0)
+    expect fit_quality(drawn, model.points()) == :good
+    expect fit_quality(drawn.reversed(), model.points()) == :backwards
+  }
 }
 
 // Each pair is two of the basic strokes, drawn in the same place.
