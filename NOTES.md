@@ -8,8 +8,9 @@
 2. Any order that the teacher lists passes, and no other does.
 3. Each mistake raises the help by exactly one level, up to a demonstration. That includes the first, whatever its kind.
 4. Each model stroke is credited only once in a round, and only when the child drew it well.
-5. A child who gets a stroke right at the first try gets less help with it next time.
-6. A child is never stuck on one stroke forever, and is never moved on without a demonstration.
+5. A stroke with the wrong curve earns no credit. If its model has no corner apart from a hook, that's one that bows 8% of the cell more or less than the model, or zigzags 5% either way.
+6. A child who gets a stroke right at the first try gets less help with it next time.
+7. A child is never stuck on one stroke forever, and is never moved on without a demonstration.
 
 ## Other rules
 - Moving on is a fill-in without credit, after three failed tries at a demonstration. The end of a character is reported separately, as there being no next prompt.
@@ -19,6 +20,8 @@
 - A drawing is matched to the nearest model that it has the shape of, in either direction, or else to the nearest that it's close to. Whose turn it is plays no part.
 - Position counts. A good stroke is on average within 13% of the cell (about an eighth) of its model, and nearer to it than to any other of the same shape. One that's over 22% from every model is unrecognized.
 - A hook can't be added, left off or turned the wrong way. A flick of under about 3% of the cell isn't a hook, and nor is a turn of under 60 degrees. A blunt hook has to be longer: 4% at a right angle, and 5% at 70 degrees. A hook that ends within 1% of its stem, in the model or in the drawing, counts as being on either side.
+- A corner is a turn of over 60 degrees, measured over 6% of the cell on each side. What follows a model's last corner is a hook if it's under 18% of the cell, and what comes before its first is one if it's under 10%, or 14% if it folds back by over 110 degrees. Either has to be under a third of the stroke too, unless it's an opening flick.
+- The last tenth of a ring such as 〇 is left out when its curve is judged, so it may pass its start on either side.
 - A flick in the teacher's model counts as part of it, and leaves less room for the child's. If both have one, 2% each is forgiven.
 - A movement of under 1.5% of the cell is trembling. The application should smooth a pen that jitters more than that. A stroke that doubles back twice within a few percent of the cell can be misjudged, even if it's traced exactly.
 - Drawing a stroke again once it's written is an order mistake. A backwards or misshapen stroke is reported as that, even if it's also out of turn.

@@ -50,6 +50,8 @@ Lengths here are percentages of the cell's side.
 
 **Place.** Each stroke is judged by its place in the cell, and no allowance is made for a whole character that's written small or off center. A good stroke is on average within 13% of its model, and nearer to it than to any other of the same shape. So in a dense character, a stroke that's over halfway to its neighbor is taken for that neighbor, and is blamed on the order or credited in its place. A perfect 真 that's written 5% too low, or 春 at 80% of its size, has two strokes blamed on the order.
 
+**Curve.** If a model has no corner apart from its hooks, it's moved, turned and scaled to lie on the drawing, and the hooks of both are left aside. The drawing then has to stay within a band 6% wide along it. So the limit is a bow of about 6% more or less than the model's, or a zigzag of about 3% either way. That tells 竖 from 竖撇, and 竖钩 from 弯钩. A short stroke has less room, and one with a corner has a looser limit, which grows with its size.
+
 ## What's proved
 These hold for every character and every sequence of attempts. The proofs stop at the geometry: they take a stroke's length, its distance from a model and whether it has that model's shape as the code measures them.
 
@@ -77,7 +79,8 @@ The Stet code doesn't panic. Running out of memory still ends the process.
 
 ## What's only tested
 - **The geometry:** resampling the pen's points, measuring lengths and distances, and judging shape and hooks. So it's only tested that a well-drawn stroke is found good, and that a badly drawn one isn't.
-  - The limits on place, length, slant, bend, flicks, hooks and model strokes each have a test just inside and just outside.
+  - The limits on place, length, slant, bend, curve, flicks, hooks and model strokes each have a test just inside and just outside.
+  - Bows and zigzags are tried on generated strokes, straight and curved, with and without hooks.
   - Strokes with flicks and small hooks at either end are traced exactly at several pen speeds.
   - Simulated handwriting is tried on twelve characters of up to 17 strokes, including the dense 真, 春, 谢 and 赢, and on ten pairs of easily confused strokes. Their models were sketched by hand. Nothing has been tried on real children's writing.
 - The C++ classes. test/hosts.sh runs cpp/tests.cpp and the demo under the address and undefined-behavior sanitizers.

@@ -19,43 +19,77 @@ const min_corner_angle = 60.0.to_radians()
 
 // A stroke's heading at each end is measured over this length. A turn that's less than about half
 // as long is a flick of the pen, and a longer one is a hook.
-const tip_length = 0.06
+pub const tip_length = 0.06
 
 // A hook that ends closer than this to its stem is hidden in the ink, and isn't on either side.
 const min_hook_gap = 0.01
 
+pub type Samples = [Vec2<F64>; sample_count]
+
 pub data Curve {
   // These are evenly spaced, from where the pen went down to where it was lifted.
-  samples: [Vec2<F64>; sample_count],
+  samples: Samples,
   length: F64,
   start_heading: Vec2<F64>,
   end_heading: Vec2<F64>,
+  // It runs between these distances along the pen's line, which its parts and its reverse share.
+  line: Frozen<Polyline>,
+  from: F64,
+  to: F64,
 }
 
 // Returns none if there are no points.
 pub fn Curve.through(points: [Point]) -> Curve? {
-  line = try Polyline.through(points)
-  length = line.length()
+  line = Frozen.of(try Polyline.through(points))
+  Curve.along(line, 0.0, line.length())
+}
+
+fn Curve.along(line: Frozen<Polyline>, from: F64, to: F64) -> Curve {
+  length = (to - from).abs()
   tip = min(tip_length, length)
-  start = line.at(0.0)
+  start = line.at(from)
   var samples = [start; sample_count]
   for i in 1..sample_count {
-    samples[i] = line.at(length * F64(i) / F64(sample_count - 1))
+    samples[i] = line.at(advance(from, to, length * F64(i) / F64(sample_count - 1)))
   }
 
-  Curve {
-    samples,
-    length,
-    start_heading: line.at(tip) - start,
-    end_heading: line.at(length) - line.at(length - tip),
-  }
+  start_heading = line.at(advance(from, to, tip)) - start
+  end_heading = line.at(to) - line.at(advance(to, from, tip))
+  Curve { samples, length, start_heading, end_heading, line, from, to }
+}
+
+fn advance(from: F64, toward: F64, distance: F64) -> F64 {
+  if from <= toward { from + distance } else { from - distance }
+}
+
+// Returns what lies between two distances from the curve's start.
+pub fn Curve.part(self, start: F64, end: F64) -> Curve {
+  Curve.along(@line, advance(@from, @to, start), advance(@from, @to, end))
 }
 
 // Returns the same curve, drawn from its other end.
 pub fn Curve.reversed(self) -> Curve {
   var samples = @samples
   samples.reverse()
-  Curve { samples, length: @length, start_heading: -@end_heading, end_heading: -@start_heading }
+  Curve {
+    ..self,
+    samples,
+    start_heading: -@end_heading,
+    end_heading: -@start_heading,
+    from: @to,
+    to: @from,
+  }
+}
+
+// `distance` is from the curve's start, and `turn` is an angle to either side.
+pub data Corner { distance: F64, turn: F64 }
+
+// Returns the corners from first to last, including those of hooks and flicks.
+pub fn Curve.corners(self) -> List<Corner> {
+  @line.corners()
+    .filter(corner => min(@from, @to) < corner.distance < max(@from, @to))
+    .map(corner => Corner { ..corner, distance: (corner.distance - @from).abs() })
+    .sorted_by(corner => corner.distance)
 }
 
 // Returns the angle through which the curve winds around its own end, which is positive for a
@@ -145,4 +179,27 @@ fn Polyline.at(self, distance: F64) -> Vec2<F64> {
   from = @vertices.get(next - 1) else return @vertices[0].place
   to = @vertices.get(next) else return from.place
   from.place.mix(to.place, (distance - from.distance) / (to.distance - from.distance))
+}
+
+// A turn is measured over a tip's length on each side, so that a rounded corner counts too. That
+// makes the vertices next to a corner look sharp as well, and only the sharpest of them is kept.
+fn Polyline.corners(self) -> List<Corner> {
+  var corners = List<Corner>()
+  for vertex in @vertices {
+    Vertex { place, distance } = vertex
+    if min(distance, @length() - distance) < min_step { continue }
+    incoming = place - @at(distance - tip_length)
+    outgoing = @at(distance + tip_length) - place
+    turn = turn_between(incoming, outgoing).abs()
+    if turn <= min_corner_angle { continue }
+
+    if corners.last() is some(last) and distance - last.distance < tip_length {
+      if turn <= last.turn { continue }
+      _ = corners.pop()
+    }
+
+    corners.push(Corner { distance, turn })
+  }
+
+  corners
 }

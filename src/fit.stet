@@ -1,8 +1,10 @@
 // Judges one drawn stroke against one model stroke. Lengths are fractions of the cell's side.
 
+import arrays
 import math { pi }
 import vectors { Vec2 }
-import ./curve { Curve, sample_count, turn_between }
+import ./body { Bodies }
+import ./curve { Curve, Samples, sample_count, turn_between }
 
 // These go from best to worst.
 pub type Quality = good | backwards | misshapen
@@ -25,6 +27,10 @@ pub fn Fit.of(drawn: Curve, model: Curve) -> Fit? {
       distance == min(forward_gap, backward_gap) and distance <= 0.22
     none => not (min(forward_gap, backward_gap) <= 0.22)
   }
+
+  claim (result?.quality == :good) == is_good(drawn, model)
+  claim (result?.quality == :backwards)
+    == (not is_good(drawn, model) and is_good(drawn.reversed(), model))
 
   reversed = drawn.reversed()
   ahead = distance_between(drawn, model)
@@ -59,6 +65,7 @@ fn is_good(drawn: Curve, model: Curve) -> Bool {
     and has_form_of(drawn, model)
     and has_hook_side_of(drawn, model)
     and has_hook_side_of(drawn.reversed(), model.reversed())
+    and has_curve_of(drawn, model)
 }
 
 fn is_in_place(drawn: Curve, model: Curve) -> Bool { distance_between(drawn, model) <= 0.13 }
@@ -89,33 +96,79 @@ fn has_hook_side_of(drawn: Curve, model: Curve) -> Bool {
   (drawn_winding - model_winding).abs() <= pi
 }
 
-// Moves, turns and scales the model to lie as close to the drawing as it can (a Procrustes fit).
-// The form is right if it needn't turn far, and little difference is left.
+// The form is right if the model needn't turn far to lie on the drawing, and little difference is
+// left.
 fn has_form_of(drawn: Curve, model: Curve) -> Bool {
+  overlay = Overlay.of(drawn.samples, model.samples)
+  center = center_of(drawn.samples)
+  var spread = 0.0, unexplained = 0.0
+  for i, sample in drawn.samples {
+    spread += (sample - center).length_squared()
+    unexplained += (sample - overlay.samples[i]).length_squared()
+  }
+
+  max_slant = 16.0.to_radians() + (0.03 / model.length).atan()
+  max_bend = 0.008 + 0.2 * (spread / F64(sample_count)).sqrt()
+  overlay.slant <= max_slant and (unexplained / F64(sample_count)).sqrt() <= max_bend
+}
+
+// The limit on form grows with the stroke, to leave room for corners that are a little out of
+// place. That's too loose for a stroke without any, where the curve alone tells 竖 from 竖撇.
+fn has_curve_of(drawn: Curve, model: Curve) -> Bool {
+  bodies = Bodies.of(drawn, model) else return true
+  sway_between(bodies.drawn.samples, bodies.model.samples) <= 0.06
+}
+
+// Returns how wide a band along the model the drawing takes up. That's the depth of a bow, and
+// twice what a zigzag strays either way.
+fn sway_between(drawn: Samples, model: Samples) -> F64 {
+  laid = Overlay.of(drawn, model).samples
+
+  // One pen can get ahead of the other without leaving the line. That would pull the overlay off
+  // center, so each of the model's samples slides along until it's abreast of the drawing's.
+  var headings = [Vec2<F64>.zero(); sample_count], abreast = copy laid
+  for i, sample in drawn {
+    headings[i] = (laid[min(i + 1, sample_count - 1)] - laid[max(i - 1, 0)]).normalize_or_zero()
+    abreast[i] += headings[i] * headings[i].dot(sample - laid[i])
+  }
+
+  var left = 0.0, right = 0.0
+  for i, sample in Overlay.of(drawn, abreast).samples {
+    aside = headings[i].cross(drawn[i] - sample)
+    left = min(left, aside)
+    right = max(right, aside)
+  }
+
+  right - left
+}
+
+// A model that's been moved, turned and scaled to lie as close to a drawing as it can (a Procrustes
+// fit). `slant` is how far it was turned.
+data Overlay { samples: Samples, slant: F64 }
+
+fn Overlay.of(drawn: Samples, model: Samples) -> Overlay {
   drawn_center = center_of(drawn)
   model_center = center_of(model)
-  var along = 0.0, across = 0.0, drawn_spread = 0.0, model_spread = 0.0
-  for i, sample in drawn.samples {
+  var along = 0.0, across = 0.0, model_spread = 0.0
+  for i, sample in drawn {
     d = sample - drawn_center
-    m = model.samples[i] - model_center
+    m = model[i] - model_center
     along += m.dot(d)
     across += m.cross(d)
-    drawn_spread += d.length_squared()
     model_spread += m.length_squared()
   }
 
-  slant = across.atan2(along).abs()
-  max_slant = 16.0.to_radians() + (0.03 / model.length).atan()
+  samples = arrays.map(model, sample => {
+    m = sample - model_center
+    drawn_center + (m * along + m.perpendicular() * across) / model_spread
+  })
 
-  // Rounding can take a perfect fit's remainder below zero, so it's compared without a root.
-  unexplained = drawn_spread - (along * along + across * across) / model_spread
-  max_bend = 0.008 + 0.2 * (drawn_spread / F64(sample_count)).sqrt()
-  slant <= max_slant and unexplained / F64(sample_count) <= max_bend * max_bend
+  Overlay { samples, slant: across.atan2(along).abs() }
 }
 
-fn center_of(curve: Curve) -> Vec2<F64> {
+fn center_of(samples: Samples) -> Vec2<F64> {
   var total = Vec2<F64>.zero()
-  for sample in curve.samples { total += sample }
+  for sample in samples { total += sample }
   total / F64(sample_count)
 }
 

@@ -258,7 +258,13 @@ test "length, slant and bend are each forgiven up to a limit" {
     (horizontal, "15,61.5 85,38.5", "15,61.9 85,38.1"),
     (horizontal, "15,38.5 85,61.5", "15,38.1 85,61.9"),
     (dot, "48.5,18.5 51.5,29.5", "48.7,18.5 51.3,29.5"),
-    (horizontal, "15,58 50,41.5 85,58", "15,58 50,40.5 85,58"),
+    (horizontal, "15,53 50,46.7 85,53", "15,53 50,46.6 85,53"),
+    (
+      horizontal,
+      "15,50 22,46.9 36,53.1 50,46.9 64,53.1 78,46.9 85,50",
+      "15,50 22,46.8 36,53.2 50,46.8 64,53.2 78,46.8 85,50",
+    ),
+    ("20,30 80,30 80,80", "20,30 50,48 80,30 80,80", "20,30 50,49 80,30 80,80"),
     (dot, "46,20 53.5,20.5 54,28", "46,20 53.8,20.2 54,28"),
   )
   expect judged(inside, model) == :good

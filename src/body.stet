@@ -1,0 +1,83 @@
+// Tells a stroke's body from the hooks and flicks at its ends. Lengths are fractions of the cell.
+
+import ./curve { Corner, Curve, sample_count, tip_length }
+
+// A longer last leg is part of the body, like the 竖 of a 横折.
+const max_closing_hook = 0.18
+
+// A narrow 横折 has a short first leg, so an opening hook has to be shorter still, or fold back.
+const max_opening_hook = 0.1
+const max_folded_opening_hook = 0.14
+const min_fold = 110.0.to_radians()
+
+const max_flick = tip_length / 2.0
+
+// Says whether all that comes before this corner of the stroke is a flick or a hook.
+fn ends_opening_hook(corner: Corner, stroke: Curve) -> Bool {
+  longest = if corner.turn > min_fold { max_folded_opening_hook } else { max_opening_hook }
+  corner.distance < max_flick or corner.distance < min(longest, stroke.length / 3.0)
+}
+
+fn starts_closing_hook(corner: Corner, stroke: Curve) -> Bool {
+  stroke.length - corner.distance < min(max_closing_hook, stroke.length / 3.0)
+}
+
+// A drawing and its model, without their hooks and flicks.
+pub data Bodies { drawn: Curve, model: Curve }
+
+// Returns none if the model has a corner apart from its hooks.
+pub fn Bodies.of(drawn: Curve, model: Curve) -> Bodies? {
+  var opening = 0.0, closing = 0.0
+  for corner in model.corners() {
+    if ends_opening_hook(corner, model) {
+      opening = max(opening, corner.distance)
+    } else if starts_closing_hook(corner, model) {
+      closing = max(closing, model.length - corner.distance)
+    } else {
+      return none
+    }
+  }
+
+  // A ring such as 〇 may pass its start on either side, so its end is left aside like a hook.
+  if is_ring(model) {
+    return Bodies {
+      drawn: without_ends(drawn, 0.0, drawn.length / 10.0),
+      model: without_ends(model, 0.0, model.length / 10.0),
+    }
+  }
+
+  corners = drawn.corners()
+  scale = drawn.length / model.length
+  from_start = corners.map(corner => corner.distance)
+  from_end = corners.map(corner => drawn.length - corner.distance)
+  drawn_opening = drawn_hook(from_start, drawn.length, opening * scale)
+  drawn_closing = drawn_hook(from_end, drawn.length, closing * scale)
+  Bodies {
+    drawn: without_ends(drawn, drawn_opening, drawn_closing),
+    model: without_ends(model, opening, closing),
+  }
+}
+
+fn is_ring(stroke: Curve) -> Bool {
+  (stroke.samples[sample_count - 1] - stroke.samples[0]).length() < stroke.length / 10.0
+}
+
+// Returns how much of one end of a drawing is a hook or a flick. `corners` are distances from that
+// end, and `expected` is how long the model's hook is there.
+fn drawn_hook(corners: [F64], length: F64, expected: F64) -> F64 {
+  if expected < max_flick {
+    return corners.filter(corner => corner < min(tip_length, length / 3.0)).max() else 0.0
+  }
+
+  // A child's hook can be longer or shorter than the model's, or too round to have a corner.
+  corners
+      .filter(corner => min(max_flick, expected / 2.0) <= corner < length / 3.0)
+      .min_by(corner => (corner - expected).abs())
+    else expected
+}
+
+// This takes a sliver more off each end, where the pen may already be turning.
+fn without_ends(curve: Curve, opening: F64, closing: F64) -> Curve {
+  sliver = (curve.length - opening - closing) / 80.0
+  curve.part(opening + sliver, curve.length - closing - sliver)
+}
