@@ -62,6 +62,32 @@ test "a zigzag isn't a 横, but a slight bow or a waver is" {
     == :wrong_shape(0)
 }
 
+test "a 横折 that's broken off at its corner is the wrong shape, whoever's turn it is" {
+  expect answer(after_tracing(truth, 3), "33,31 68,31") == first_hint(:wrong_shape(3), 3)
+  expect answer(after_tracing(truth, 4), "33,31 68,31") == first_hint(:wrong_shape(3), 4)
+
+  // This one is under a third of its stroke.
+  expect answer(after_tracing(moon, 1), "34,14 70,12") == first_hint(:wrong_shape(1), 1)
+}
+
+test "a stroke that's nearer to a whole 横 than to the top of a 横折 is still that 横" {
+  expect answer(after_tracing(truth, 3), "34,40 62,40").verdict == :wrong_order(4)
+}
+
+test "half of a 横 is the wrong shape, but most of it passes, and a stub is unrecognized" {
+  practice = after_tracing(ten, 0)
+  expect answer(practice, "12,48 45,48") == first_hint(:wrong_shape(0), 0)
+  expect answer(practice, "12,48 80,48").verdict == :correct(0)
+  expect answer(practice, "12,48 20,48").verdict == :unrecognized
+}
+
+test "the help switches to a broken-off stroke only if that one is acceptable now" {
+  expect answer(after_tracing(ten, 0), "50,10 50,45") == first_hint(:wrong_shape(1), 0)
+
+  either_order = Practice.new(Character.new(strokes(ten), [[1, 0]]), :unaided)
+  expect answer(either_order, "50,10 50,45") == first_hint(:wrong_shape(1), 1)
+}
+
 test "a good stroke is an order mistake at every turn but its own" (seed: Int) {
   for text in characters {
     models = strokes(text)
