@@ -1,5 +1,7 @@
+import random
 import ./handwriting {
-  by_hand, characters, shifted, spring, stroke, strokes, ten, thanks, three, toward, truth,
+  broken_off, by_hand, characters, shifted, spring, stroke, strokes, ten, thanks, three, toward,
+  truth,
 }
 
 fn recognized(character: Character, points: [Point]) -> Match? {
@@ -14,6 +16,34 @@ test "each stroke of real characters is recognized in a child's hand" (seed: Int
       expect recognized(character, drawn) == Match { stroke: i, quality: :good }
       expect recognized(character, drawn.reversed()) == Match { stroke: i, quality: :backwards }
     }
+  }
+}
+
+// A stroke that's only a little short is good for its model, and isn't broken off.
+fn is_whole(drawn: [Point], model: [Point]) -> Bool {
+  recognized(Character.new([model], []), drawn)?.quality == :good
+}
+
+test "a stroke that's broken off anywhere is the wrong shape for that stroke" {
+  models = strokes(each(characters))
+  character = Character.new(models, [])
+  for i, model in models {
+    for drawn in broken_off(model) {
+      if is_whole(drawn, model) { continue }
+      expect recognized(character, drawn) == Match { stroke: i, quality: :misshapen }
+    }
+  }
+}
+
+test "a stroke that's broken off in a child's hand is named too" (seed: Int) {
+  var rng = random.new(seed)
+  models = strokes(characters[rng.below(characters.size)])
+  character = Character.new(models, [])
+  for i, model in models {
+    beginnings = broken_off(model)
+    drawn = by_hand(beginnings[rng.below(beginnings.size)], seed)
+    if is_whole(drawn, model) { continue }
+    expect recognized(character, drawn) == Match { stroke: i, quality: :misshapen }
   }
 }
 

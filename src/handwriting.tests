@@ -2,8 +2,8 @@
 
 import math { tau }
 import random
-import vectors { vec2 }
-import ./curve { Point }
+import vectors { Vec2, vec2 }
+import ./curve { Point, turn_between }
 
 // Each of these is a character's strokes in their standard order, with a ";" between strokes.
 pub const ten = "12,48 88,48; 50,10 50,92"                                                     // 十
@@ -85,6 +85,26 @@ pub fn traced(model: [Point], gap: F64) -> List<Point> {
 
   points
 }
+
+// Returns each way to break a stroke off: at a corner, or anywhere from a third of its length on.
+// The model has no opening hook, and has a single point at each corner.
+pub fn broken_off(model: [Point]) -> List<List<Point>> {
+  var all = List<List<Point>>()
+  for i in 1..model.size - 1 {
+    turn = turn_between(leg(model[i - 1], model[i]), leg(model[i], model[i + 1]))
+    if turn.abs() > 60.0.to_radians() { all.push(model[..i + 1]) }
+  }
+
+  points = traced(model, 0.7)
+  gaps = List.filled_by(points.size - 1, i => leg(points[i], points[i + 1]).length())
+  for i in 1..gaps.size {
+    if gaps[..i].sum() >= gaps.sum() / 3.0 { all.push(points[..i + 1]) }
+  }
+
+  all
+}
+
+fn leg(from: Point, to: Point) -> Vec2<F64> { vec2(to.x - from.x, to.y - from.y) }
 
 // Copies a stroke as a careful child might: a little out of place, tilted and resized, with a
 // wavering line, at an uneven speed, on a pen that trembles.
