@@ -1,7 +1,7 @@
 # Notes
 
 ## Open questions
-- **What is a stroke that's broken off?** Here a drawing is only compared with whole models. So the first half of 十's 横 is unrecognized, two thirds of 春's 撇 is a misshapen 横, and the top of 真's 横折 is a good stroke out of turn, namely the 横 12% below it. The alternative is to match the beginnings of models too, which would call some good strokes misshapen when they're a little out of place.
+- **What if one model stroke lies along the beginning of another?** Then rule 7 and the rule for broken-off strokes clash. An exact trace of the shorter one passes, as a tie, but a careful copy can be nearer to some beginning of the longer one, and is called broken off. None of the characters that were tried has such a pair, and the teacher's character isn't refused for one.
 
 ## Rules that must always hold
 1. A good stroke made out of turn is reported as an order mistake.
@@ -9,18 +9,21 @@
 3. Each mistake raises the help by exactly one level, up to a demonstration. That includes the first, whatever its kind.
 4. Each model stroke is credited only once in a round, and only when the child drew it well.
 5. A stroke with the wrong curve earns no credit. If its model has no corner apart from a hook, that's one that bows 8% of the cell more or less than the model, or zigzags 5% either way.
-6. A child who gets a stroke right at the first try gets less help with it next time.
-7. A child is never stuck on one stroke forever, and is never moved on without a demonstration.
+6. A drawing that's matched to a model's beginning is never credited, or blamed on the order.
+7. A careful child's whole stroke is accepted in its turn, and is an order mistake out of turn, in dense characters too.
+8. A child who gets a stroke right at the first try gets less help with it next time.
+9. A child is never stuck on one stroke forever, and is never moved on without a demonstration.
 
 ## Other rules
 - Moving on is a fill-in without credit, after three failed tries at a demonstration. The end of a character is reported separately, as there being no next prompt.
 - The tolerances were chosen on simulated handwriting, and stand until there's a trial with pupils.
 - The order in which the teacher supplies the strokes is always acceptable. The child has to follow one order throughout, and can't mix two.
 - The prompt follows the first listed order that fits what's written. If the child draws another acceptable stroke backwards or badly, the help switches to that one, unless a demonstration is already showing.
-- A drawing is matched to the nearest model that it has the shape of, in either direction, or else to the nearest that it's close to. Whose turn it is plays no part.
-- Position counts. A good stroke is on average within 13% of the cell (about an eighth) of its model, and nearer to it than to any other of the same shape. One that's over 22% from every model is unrecognized.
+- A drawing is matched to the nearest model that it has the shape of, in either direction, or whose beginning it's a broken-off copy of. Failing both, it's matched to the nearest that it's close to. Whose turn it is plays no part.
+- Position counts. A good stroke is on average within 13% of the cell (about an eighth) of its model, and no nearer to any other model or beginning of the same shape. One that's over 22% from every model is unrecognized, unless it's a broken-off copy.
 - A hook can't be added, left off or turned the wrong way. A flick of under about 3% of the cell isn't a hook, and nor is a turn of under 60 degrees. A blunt hook has to be longer: 4% at a right angle, and 5% at 70 degrees. A hook that ends within 1% of its stem, in the model or in the drawing, counts as being on either side.
 - A corner is a turn of over 60 degrees, measured over 6% of the cell on each side. What follows a model's last corner is a hook if it's under 18% of the cell, and what comes before its first is one if it's under 10%, or 14% if it folds back by over 110 degrees. Either has to be under a third of the stroke too, unless it's an opening flick.
+- Beginnings are tried at each corner, at the drawing's own length, and at 48 evenly spaced places in the model's last two thirds. If two models' beginnings are equally near, the one that's listed first is named.
 - The last tenth of a ring such as 〇 is left out when its curve is judged, so it may pass its start on either side.
 - A flick in the teacher's model counts as part of it, and leaves less room for the child's. If both have one, 2% each is forgiven.
 - A movement of under 1.5% of the cell is trembling. The application should smooth a pen that jitters more than that. A stroke that doubles back twice within a few percent of the cell can be misjudged, even if it's traced exactly.

@@ -48,22 +48,30 @@ A prompt names a stroke and a level of **help**: `unaided`, `start_point`, `outl
 ## How a stroke is judged
 Lengths here are percentages of the cell's side.
 
-**Place.** Each stroke is judged by its place in the cell, and no allowance is made for a whole character that's written small or off center. A good stroke is on average within 13% of its model, and nearer to it than to any other of the same shape. So in a dense character, a stroke that's over halfway to its neighbor is taken for that neighbor, and is blamed on the order or credited in its place. A perfect 真 that's written 5% too low, or 春 at 80% of its size, has two strokes blamed on the order.
+**Place.** Each stroke is judged by its place in the cell, and no allowance is made for a whole character that's written small or off center. A good stroke is on average within 13% of its model, and no nearer to any other model or beginning of the same shape. So in a dense character, a stroke that's over halfway to its neighbor is taken for that neighbor, and is blamed on the order or credited in its place. A perfect 真 that's written 5% too low, or 春 at 80% of its size, has two strokes blamed on the order.
 
 **Curve.** If a model has no corner apart from its hooks, it's moved, turned and scaled to lie on the drawing, and the hooks of both are left aside. The drawing then has to stay within a band 6% wide along it. So the limit is a bow of about 6% more or less than the model's, or a zigzag of about 3% either way. That tells 竖 from 竖撇, and 竖钩 from 弯钩. A short stroke has less room, and one with a corner has a looser limit, which grows with its size.
 
+**Broken-off strokes.** A model's *beginning* runs from its start to one of its corners, or for a third of its length or more. An opening flick or hook alone isn't one. A drawing is a broken-off copy if it isn't good for the whole model, but would be good for a beginning, drawn forwards. That beginning competes with the models whose shape the drawing has. The nearest wins, and a whole model wins a tie, which is a difference of up to 0.05%. If the beginning wins, the verdict is `wrong_shape` for its model.
+
+The points can't always settle what the child meant, so this rule has limits:
+- A broken-off stroke that's at least as near to a whole model of its shape is taken for that model, and is blamed on the order or credited in its place. In 真, that happens to the top of the 横折 once it's about 6% too low, halfway to the 横 below it. Likewise, that 横 is called a broken-off 横折 once it's about 6% too high.
+- A stroke that's still good for its whole model isn't broken off. A straight one passes with half its length, if it's within 13% of its place.
+- A stub with under half the length of the shortest beginning isn't a copy of it. That's a sixth of a plain stroke.
+
 ## What's proved
-These hold for every character and every sequence of attempts. The proofs stop at the geometry: they take a stroke's length, its distance from a model and whether it has that model's shape as the code measures them.
+These hold for every character and every sequence of attempts. The proofs stop at the geometry: they take a stroke's length, its distance from a model, whether it has that model's shape and which beginning it copies as the code measures them.
 
 **The teacher's character**
 - It's refused just when it has no strokes, a stroke leaves the cell, is shorter than 2% of it or lies within 1% of an earlier one, or an order doesn't have each stroke exactly once. The refusal names a stroke or an order that has that fault.
 - Model i is made from the teacher's stroke i. The acceptable orders are the standard one and the teacher's, with none lost or added.
 
 **Verdicts**
-- A drawing is matched to the nearest model that it has the shape of, in either direction, or else to the nearest within 22% of the cell. If there's none, it's unrecognized. Whose turn it is plays no part.
+- A drawing is matched to the nearest model that it has the shape of, in either direction, or to the nearest beginning that it was found to copy, if that's nearer by over 0.05% of the cell. Failing both, it's matched to the nearest model within 22% of the cell. If there's none, it's unrecognized. Whose turn it is plays no part.
+- A drawing that's matched to a beginning is the wrong shape for that model, so it's never credited or blamed on the order. One that's good for a whole model isn't a broken-off copy of it. Finding the beginnings is only tested.
 - No stroke is good that's over 13% of the cell from its model.
 - A good stroke is accepted if the standard order or one that the teacher listed has it next, and otherwise is reported as an order mistake. Nothing else is accepted, or blamed on the order.
-- A match that isn't good is reported as the wrong direction if it would be good from its other end, and otherwise as the wrong shape. Each verdict names the stroke that was matched.
+- A match with a whole model that isn't good is reported as the wrong direction if it would be good from its other end, and otherwise as the wrong shape. Each verdict names the stroke that was matched.
 - No stroke is credited twice in a round, and only an accepted stroke is credited.
 - An attempt is refused just when it has no points, has one that isn't finite, or comes after the last stroke. That changes nothing.
 
@@ -78,9 +86,10 @@ These hold for every character and every sequence of attempts. The proofs stop a
 The Stet code doesn't panic. Running out of memory still ends the process.
 
 ## What's only tested
-- **The geometry:** resampling the pen's points, measuring lengths and distances, and judging shape and hooks. So it's only tested that a well-drawn stroke is found good, and that a badly drawn one isn't.
+- **The geometry:** resampling the pen's points, measuring lengths and distances, judging shape, curve and hooks, and finding corners and beginnings. So it's only tested that a well-drawn stroke is found good, and that a badly drawn one isn't.
   - The limits on place, length, slant, bend, curve, flicks, hooks and model strokes each have a test just inside and just outside.
   - Bows and zigzags are tried on generated strokes, straight and curved, with and without hooks.
+  - Each stroke of the twelve characters below is broken off at its corners and all along its last two thirds.
   - Strokes with flicks and small hooks at either end are traced exactly at several pen speeds.
   - Simulated handwriting is tried on twelve characters of up to 17 strokes, including the dense 真, 春, 谢 and 赢, and on ten pairs of easily confused strokes. Their models were sketched by hand. Nothing has been tried on real children's writing.
 - The C++ classes. test/hosts.sh runs cpp/tests.cpp and the demo under the address and undefined-behavior sanitizers.

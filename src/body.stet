@@ -12,7 +12,11 @@ const min_fold = 110.0.to_radians()
 
 const max_flick = tip_length / 2.0
 
-// Says whether all that comes before this corner of the stroke is a flick or a hook.
+// Returns the length of the flick or hook that a model begins with, or 0 if it has none.
+pub fn opening_hook(model: Curve) -> F64 {
+  model.corners().last_where(corner => ends_opening_hook(corner, model))?.distance else 0.0
+}
+
 fn ends_opening_hook(corner: Corner, stroke: Curve) -> Bool {
   longest = if corner.turn > min_fold { max_folded_opening_hook } else { max_opening_hook }
   corner.distance < max_flick or corner.distance < min(longest, stroke.length / 3.0)
@@ -27,15 +31,12 @@ pub data Bodies { drawn: Curve, model: Curve }
 
 // Returns none if the model has a corner apart from its hooks.
 pub fn Bodies.of(drawn: Curve, model: Curve) -> Bodies? {
-  var opening = 0.0, closing = 0.0
+  opening = opening_hook(model)
+  var closing = 0.0
   for corner in model.corners() {
-    if ends_opening_hook(corner, model) {
-      opening = max(opening, corner.distance)
-    } else if starts_closing_hook(corner, model) {
-      closing = max(closing, model.length - corner.distance)
-    } else {
-      return none
-    }
+    if corner.distance <= opening { continue }
+    if not starts_closing_hook(corner, model) { return none }
+    closing = max(closing, model.length - corner.distance)
   }
 
   // A ring such as 〇 may pass its start on either side, so its end is left aside like a hook.

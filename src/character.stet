@@ -1,5 +1,6 @@
 // A character as the teacher supplies it, and which of its strokes a drawing is meant to be.
 
+import ./beginning { broken_off_distance }
 import ./curve { Curve, Point }
 import ./fit { Fit, Quality, distance_between }
 import ./orders { Orders, complete_means_each_stroke_once, has_each_stroke_once }
@@ -131,17 +132,60 @@ spec fn lies_on(points: [Point], earlier: [Point]) -> Bool {
 // The model stroke that a drawing is meant to be, and how well it's drawn.
 pub data Match { stroke: Size, quality: Quality }
 
-// Returns the nearest stroke that the drawing has the shape of, or failing that, the nearest that
-// it's an attempt at. This mustn't favor the stroke that's due, or the wrong one of two parallel
-// strokes would pass for the right one.
+// A beginning that's no more than this nearer than a whole model ties with it. It can gain almost
+// that much just by where it stops, such as a hair past its corner.
+const tie_margin = 0.0005
+
+// Returns the stroke with the nearest whole or beginning that the drawing has the shape of, or
+// failing that, the nearest that it's an attempt at. This mustn't favor the stroke that's due, or
+// the wrong one of two parallel strokes would pass for the right one.
 pub fn Character.recognize(self, drawn: Curve) -> Match? {
   claim if result is some(found) { found.stroke < @orders.stroke_count }
-  claim (result is none) == every model in @models { Fit.of(drawn, model) is none }
+  claim (result is none) == every model in @models {
+    Fit.of(drawn, model) is none and broken_off_distance(drawn, model) is none
+  }
 
-  // The quality is that of the stroke that's named, and no other stroke is a better match.
+  // No other stroke is a better match than the one that's named, as a whole or by its beginning.
   claim if result is some(found) {
-    Fit.of(drawn, @models[found.stroke]) is some(fit)
-      and fit.quality == found.quality
+    @wins_as_whole(drawn, found) or @wins_as_beginning(drawn, found)
+  }
+
+  // A drawing that's nearer to the beginning of a stroke than to a whole one can't pass for that.
+  claim if result is some(Match { stroke, quality: :good }) {
+    every model in @models {
+      if broken_off_distance(drawn, model) is some(distance) {
+        distance_between(drawn, @models[stroke]) <= distance + 0.0005
+      }
+    }
+  }
+
+  whole = @best_whole(drawn)
+  if @nearest_beginning(drawn) is some((stroke, distance)) {
+    is_beaten = whole is some((_, fit))
+      and fit.quality is not :misshapen
+      and fit.distance <= distance + tie_margin
+    if not is_beaten { return Match { stroke, quality: :misshapen } }
+
+    prove every model in @models {
+      if broken_off_distance(drawn, model) is some(other) { distance + 0.0005 <= other + 0.0005 }
+    } by {
+      margin_keeps_order(distance, broken_off_distance(drawn, model) else 0.0)
+    }
+  }
+
+  (stroke, fit) = try whole
+  Match { stroke, quality: fit.quality }
+}
+
+proof fn margin_keeps_order(a: F64, b: F64) {
+  claim if a <= b { a + 0.0005 <= b + 0.0005 }
+}
+
+fn Character.best_whole(self, drawn: Curve) -> (Size, Fit)? {
+  claim (result is none) == every model in @models { Fit.of(drawn, model) is none }
+  claim if result is some((stroke, fit)) {
+    stroke < @models.size
+      and identical(Fit.of(drawn, @models[stroke]), fit)
       and every model in @models {
         if Fit.of(drawn, model) is some(other) { is_no_worse(fit, other) }
       }
@@ -164,8 +208,59 @@ pub fn Character.recognize(self, drawn: Curve) -> Match? {
     if Fit.of(drawn, model) is some(fit) { candidates.push((stroke, fit)) }
   }
 
-  (stroke, fit) = try candidates.min_by(((_, fit)) => (fit.quality is :misshapen, fit.distance))
-  Match { stroke, quality: fit.quality }
+  candidates.min_by(((_, fit)) => (fit.quality is :misshapen, fit.distance))
+}
+
+// Returns a stroke that the drawing is a broken-off copy of, and its distance from that beginning.
+fn Character.nearest_beginning(self, drawn: Curve) -> (Size, F64)? {
+  claim is_nearest_beginning(result, drawn, @models)
+
+  var nearest: (Size, F64)? = none
+  for stroke, model in @models {
+    invariant is_nearest_beginning(nearest, drawn, @models[..stroke])
+
+    distance = broken_off_distance(drawn, model) else continue
+    if nearest is some((_, least)) and least <= distance { continue }
+    nearest = (stroke, distance)
+  }
+
+  nearest
+}
+
+spec fn is_nearest_beginning(found: (Size, F64)?, drawn: Curve, models: [Curve]) -> Bool {
+  match found {
+    none => every model in models { broken_off_distance(drawn, model) is none }
+    some((stroke, distance)) => stroke < models.size
+      and identical(broken_off_distance(drawn, models[stroke]), distance)
+      and every model in models {
+        if broken_off_distance(drawn, model) is some(other) { distance <= other }
+      }
+  }
+}
+
+// A whole model beats a beginning only if the drawing has its shape, and then it wins a tie.
+spec fn beats_beginning(fit: Fit, distance: F64) -> Bool {
+  fit.quality is not :misshapen and fit.distance <= distance + 0.0005
+}
+
+spec fn Character.wins_as_whole(self, drawn: Curve, found: Match) -> Bool {
+  found.stroke < @models.size
+    and Fit.of(drawn, @models[found.stroke]) is some(fit)
+    and fit.quality == found.quality
+    and every model in @models {
+      (if Fit.of(drawn, model) is some(other) { is_no_worse(fit, other) })
+        and if broken_off_distance(drawn, model) is some(other) { beats_beginning(fit, other) }
+    }
+}
+
+spec fn Character.wins_as_beginning(self, drawn: Curve, found: Match) -> Bool {
+  found.stroke < @models.size
+    and found.quality is :misshapen
+    and broken_off_distance(drawn, @models[found.stroke]) is some(distance)
+    and every model in @models {
+      (if Fit.of(drawn, model) is some(other) { not beats_beginning(other, distance) })
+        and if broken_off_distance(drawn, model) is some(other) { distance <= other }
+    }
 }
 
 spec fn is_no_worse(fit: Fit, other: Fit) -> Bool {

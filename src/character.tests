@@ -1,7 +1,7 @@
 import random
 import ./handwriting {
   broken_off, by_hand, characters, shifted, spring, stroke, strokes, ten, thanks, three, toward,
-  truth,
+  traced, truth,
 }
 
 fn recognized(character: Character, points: [Point]) -> Match? {
@@ -112,7 +112,50 @@ test "a bad stroke in a dense character doesn't pass for a neighbor" (seed: Int)
 
 test "a stroke of the right shape is preferred to a nearer one of another shape" {
   character = Character.new(strokes("45,20 45,80; 55,20 55,80 47,74"), [])
-  expect recognized(character, stroke("52,20 52,80")) == Match { stroke: 0, quality: :good }
+  expect recognized(character, stroke("48,20 48,80 40,74")) == Match { stroke: 1, quality: :good }
+
+  // A plain 竖 has the shape of the 竖钩's beginning too, so there the nearer one is meant.
+  expect recognized(character, stroke("49,20 49,80")) == Match { stroke: 0, quality: :good }
+  expect recognized(character, stroke("52,20 52,80")) == Match { stroke: 1, quality: :misshapen }
+}
+
+test "a whole stroke wins a tie with a beginning, whichever is listed first" {
+  (text, whole, bent) =
+    each(("30,31 70,31 70,80; 30,43 70,43", 1, 0), ("30,43 70,43; 30,31 70,31 70,80", 0, 1))
+  character = Character.new(strokes(text), [])
+  for gap in [0.1, 0.7, 2.3, 100.0] {
+    halfway = traced(stroke("30,37 70,37"), gap)
+    expect recognized(character, halfway) == Match { stroke: whole, quality: :good }
+    expect recognized(character, shifted(halfway, 270, 0.03))
+      == Match { stroke: bent, quality: :misshapen }
+  }
+}
+
+test "a stroke that lies on the beginning of another can be traced" {
+  character = Character.new(strokes("20,30 60,30 60,80; 20,30 60,30"), [])
+  drawn = traced(stroke("20,30 60,30"), each(0.1, 0.7, 2.3, 100.0))
+  expect recognized(character, drawn) == Match { stroke: 1, quality: :good }
+}
+
+test "a beginning is drawn forwards, and competes with a whole stroke that's drawn backwards" {
+  character = Character.new(strokes("30,31 70,31 70,80; 70,43 30,43"), [])
+  expect recognized(character, stroke("70,31 30,31")) == Match { stroke: 1, quality: :good }
+  expect recognized(character, stroke("30,36 70,36")) == Match { stroke: 0, quality: :misshapen }
+  expect recognized(character, stroke("30,38 70,38")) == Match { stroke: 1, quality: :backwards }
+}
+
+test "a drawing needs half the length of the shortest beginning" {
+  character = Character.new(strokes("5,50 95,50"), [])
+  expect recognized(character, stroke("5,50 20.1,50")) == Match { stroke: 0, quality: :misshapen }
+  expect recognized(character, stroke("5,50 19.9,50")) is none
+}
+
+test "an opening flick or hook alone isn't a beginning, but a longer first leg is" {
+  (start, is_beginning) =
+    each(("48,9", false), ("40.1,10", false), ("39.9,10", true), ("42,21", false), ("41,22", true))
+  character = Character.new(strokes("{start} 50,10 50,90"), [])
+  expect recognized(character, stroke("{start} 50,10"))
+    == if is_beginning { Match { stroke: 0, quality: :misshapen } } else { none }
 }
 
 test "a bad stroke is matched to the model that it's near, if there is one" {

@@ -58,9 +58,9 @@ pub fn distance_between(a: Curve, b: Curve) -> F64 {
 
 // Some of these tolerances have a fixed part as well as a proportional one, because a child's hand
 // strays about as far on a dot as on a long stroke.
-fn is_good(drawn: Curve, model: Curve) -> Bool {
+pub fn is_good(drawn: Curve, model: Curve) -> Bool {
   is_in_place(drawn, model)
-    and has_length_of(drawn, model)
+    and allows_length(drawn.length, model.length)
     and has_ends_of(drawn, model)
     and has_form_of(drawn, model)
     and has_hook_side_of(drawn, model)
@@ -70,9 +70,7 @@ fn is_good(drawn: Curve, model: Curve) -> Bool {
 
 fn is_in_place(drawn: Curve, model: Curve) -> Bool { distance_between(drawn, model) <= 0.13 }
 
-fn has_length_of(drawn: Curve, model: Curve) -> Bool {
-  0.5 * model.length <= drawn.length <= 1.4 * model.length + 0.05
-}
+pub fn allows_length(drawn: F64, model: F64) -> Bool { 0.5 * model <= drawn <= 1.4 * model + 0.05 }
 
 // A hook is too small to change the form much, but it tells 亅 from 丨.
 fn has_ends_of(drawn: Curve, model: Curve) -> Bool {

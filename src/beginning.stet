@@ -1,0 +1,36 @@
+// Finds the beginning of a model stroke that a drawing copies, if the child lifted the pen early.
+
+import ./body { opening_hook }
+import ./curve { Curve }
+import ./fit { allows_length, distance_between, is_good }
+
+// A beginning can stop anywhere in a model's last two thirds, so this many places are tried there.
+const stop_count = 48
+
+// Returns how far the drawing is from the nearest beginning that it's good for. Returns none if
+// there isn't one, or if the drawing is good for the whole model.
+pub fn broken_off_distance(drawn: Curve, model: Curve) -> F64? {
+  // A stroke that's only a little short isn't broken off, and nor is one that's out of place.
+  claim if result is some(distance) { not is_good(drawn, model) and distance <= 0.13 }
+
+  if is_good(drawn, model) { return none }
+  beginning_lengths(model, drawn.length)
+    .filter(length => allows_length(drawn.length, length))
+    .filter_map(length => distance_if_good(drawn, model.part(0.0, length)))
+    .min()
+}
+
+fn distance_if_good(drawn: Curve, beginning: Curve) -> F64? {
+  if is_good(drawn, beginning) { distance_between(drawn, beginning) } else { none }
+}
+
+// The drawing's own length is among these, so that an exact trace has an exact match.
+fn beginning_lengths(model: Curve, drawn_length: F64) -> List<F64> {
+  third = model.length / 3.0
+  var lengths = List.filled_by(stop_count, i => third + 2.0 * third * F64(i) / F64(stop_count))
+  if third < drawn_length < model.length { lengths.push(drawn_length) }
+  for corner in model.corners() { lengths.push(corner.distance) }
+
+  hook = opening_hook(model)
+  lengths.filter(length => length > hook)
+}
