@@ -1,8 +1,9 @@
 // Finds the beginning of a model stroke that a drawing copies, if the child lifted the pen early.
 
+import vectors { Vec2 }
 import ./body { opening_hook }
 import ./curve { Curve }
-import ./fit { allows_length, distance_between, is_good }
+import ./fit { allows_length, center_of, distance_between, is_good, max_good_distance }
 
 // A beginning can stop anywhere in a model's last two thirds, so this many places are tried there.
 const stop_count = 48
@@ -14,10 +15,17 @@ pub fn broken_off_distance(drawn: Curve, model: Curve) -> F64? {
   claim if result is some(distance) { not is_good(drawn, model) and distance <= 0.13 }
 
   if is_good(drawn, model) { return none }
+  center = center_of(drawn.samples)
   beginning_lengths(model, drawn.length)
-    .filter(length => allows_length(drawn.length, length))
+    .filter(length => allows_length(drawn.length, length) and is_near(center, model, length))
     .filter_map(length => distance_if_good(drawn, model.part(0.0, length)))
     .min()
+}
+
+// Rules out most beginnings without sampling them. A beginning's center is within about a quarter
+// of its length of its midpoint, and a good drawing's center is no further off than its samples.
+fn is_near(drawn_center: Vec2<F64>, model: Curve, length: F64) -> Bool {
+  (drawn_center - model.at(length / 2.0)).length() <= max_good_distance + 0.26 * length
 }
 
 fn distance_if_good(drawn: Curve, beginning: Curve) -> F64? {

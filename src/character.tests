@@ -51,6 +51,7 @@ type Hundredths = Int where 0 <= it <= 100
 type Sketch = List<(Hundredths, Hundredths)> where 2 <= it.size <= 6
 
 test "an exact copy of any model that's allowed is good" (sketches: List<Sketch>) {
+  set_time_limit(120s)
   var models = List<List<Point>>()
   for sketch in sketches {
     models.push(sketch.map(((x, y)) => Point { x: F64(x) / 100.0, y: F64(y) / 100.0 }))

@@ -62,6 +62,8 @@ fn advance(from: F64, toward: F64, distance: F64) -> F64 {
   if from <= toward { from + distance } else { from - distance }
 }
 
+pub fn Curve.at(self, distance: F64) -> Vec2<F64> { @line.at(advance(@from, @to, distance)) }
+
 // Returns what lies between two distances from the curve's start.
 pub fn Curve.part(self, start: F64, end: F64) -> Curve {
   Curve.along(@line, advance(@from, @to, start), advance(@from, @to, end))
@@ -86,7 +88,7 @@ pub data Corner { distance: F64, turn: F64 }
 
 // Returns the corners from first to last, including those of hooks and flicks.
 pub fn Curve.corners(self) -> List<Corner> {
-  @line.corners()
+  @line.corners
     .filter(corner => min(@from, @to) < corner.distance < max(@from, @to))
     .map(corner => Corner { ..corner, distance: (corner.distance - @from).abs() })
     .sorted_by(corner => corner.distance)
@@ -117,7 +119,7 @@ fn closest_approach(a: Vec2<F64>, b: Vec2<F64>) -> F64 {
 // Returns the smaller angle from `a` to `b`, which is positive if it's clockwise on the display.
 pub fn turn_between(a: Vec2<F64>, b: Vec2<F64>) -> F64 { a.cross(b).atan2(a.dot(b)) }
 
-type Polyline { vertices: List<Vertex> } where vertices.size >= 1
+type Polyline { vertices: List<Vertex>, corners: List<Corner> = [] } where vertices.size >= 1
 
 // `distance` is how far the pen had traveled when it got there.
 data Vertex { place: Vec2<F64>, distance: F64 }
@@ -140,6 +142,7 @@ fn Polyline.through(points: [Point]) -> Polyline? {
     }
   }
 
+  line.corners = line.find_corners()
   line
 }
 
@@ -183,7 +186,7 @@ fn Polyline.at(self, distance: F64) -> Vec2<F64> {
 
 // A turn is measured over a tip's length on each side, so that a rounded corner counts too. That
 // makes the vertices next to a corner look sharp as well, and only the sharpest of them is kept.
-fn Polyline.corners(self) -> List<Corner> {
+fn Polyline.find_corners(self) -> List<Corner> {
   var corners = List<Corner>()
   for vertex in @vertices {
     Vertex { place, distance } = vertex

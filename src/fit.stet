@@ -11,6 +11,8 @@ pub type Quality = good | backwards | misshapen
 
 pub data Fit { quality: Quality, distance: F64 }
 
+pub const max_good_distance = 0.13
+
 // A drawing that's further than this from a model isn't an attempt at it.
 const max_attempt_distance = 0.22
 
@@ -68,7 +70,9 @@ pub fn is_good(drawn: Curve, model: Curve) -> Bool {
     and has_curve_of(drawn, model)
 }
 
-fn is_in_place(drawn: Curve, model: Curve) -> Bool { distance_between(drawn, model) <= 0.13 }
+fn is_in_place(drawn: Curve, model: Curve) -> Bool {
+  distance_between(drawn, model) <= max_good_distance
+}
 
 pub fn allows_length(drawn: F64, model: F64) -> Bool { 0.5 * model <= drawn <= 1.4 * model + 0.05 }
 
@@ -164,7 +168,7 @@ fn Overlay.of(drawn: Samples, model: Samples) -> Overlay {
   Overlay { samples, slant: across.atan2(along).abs() }
 }
 
-fn center_of(samples: Samples) -> Vec2<F64> {
+pub fn center_of(samples: Samples) -> Vec2<F64> {
   var total = Vec2<F64>.zero()
   for sample in samples { total += sample }
   total / F64(sample_count)
