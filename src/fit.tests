@@ -380,6 +380,25 @@ test "a long stroke is good if it bows 4% more or less than its model, or wavers
   }
 }
 
+test "a small drawing can't hide the wrong curve, and may still bow 4% or waver 2%" {
+  straight = Sweep { degrees: 90.0, length: 80.0, bow: 0.0, opening: none, closing: none }
+  curved = Sweep { ..straight, bow: 8.0 }
+  scale = each(0.65, 0.7, 0.8, 0.9, 1.0, 1.3)
+  drawn = Sweep { ..straight, length: 80.0 * scale }
+  expect fit_quality(drawn.points(), curved.points()) == :misshapen
+  expect fit_quality(drawn.points(:arc, 8.0 * scale), curved.points()) == :good
+  expect fit_quality(drawn.points(:arc, 8.0), straight.points()) == :misshapen
+  expect fit_quality(drawn.points(:arc, 4.0), straight.points()) == :good
+  expect fit_quality(drawn.points(:zigzag(6), 2.0), straight.points()) == :good
+}
+
+test "a bow that runs into the hook of a short stroke is still too deep" {
+  hook = Tail { turn: 110.0, length: 7.4 }
+  model = Sweep { degrees: 154.5, length: 25.75, bow: 2.75, opening: none, closing: hook }
+  drawn = Sweep { ..model, length: 28.5, bow: 3.04, closing: Tail { ..hook, length: 6.1 } }
+  expect fit_quality(drawn.points(:kink(0.742), -8.0), model.points()) == :misshapen
+}
+
 // Each pair is two of the basic strokes, drawn in the same place.
 const lookalikes = [
   ("20,50 80,50", "20,50 80,50 73,59"),                          // 横 and 横钩
