@@ -24,6 +24,7 @@
 - A hook can't be added, left off or turned the wrong way. A flick of under about 3% of the cell isn't a hook, and nor is a turn of under 60 degrees. A blunt hook has to be longer: 4% at a right angle, and 5% at 70 degrees. A hook that ends within 1% of its stem, in the model or in the drawing, counts as being on either side.
 - A corner is a turn of over 60 degrees, measured over 6% of the cell on each side. What follows a model's last corner is a hook if it's under 18% of the cell, and what comes before its first is one if it's under 10%, or 14% if it folds back by over 110 degrees. Either has to be under a third of the stroke too, unless it's an opening flick.
 - Beginnings are tried at each corner, at the drawing's own length, and at 48 evenly spaced places in the model's last two thirds. If two models' beginnings are equally near, the one that's listed first is named.
+- An end that turns too little to be a hook is part of the stroke's curve, so one that's 8% long and turns 59 degrees is the wrong shape.
 - The last tenth of a ring such as 〇 is left out when its curve is judged, so it may pass its start on either side.
 - A flick in the teacher's model counts as part of it, and leaves less room for the child's. If both have one, 2% each is forgiven.
 - A movement of under 1.5% of the cell is trembling. The application should smooth a pen that jitters more than that. A stroke that doubles back twice within a few percent of the cell can be misjudged, even if it's traced exactly.

@@ -47,12 +47,9 @@ pub fn Bodies.of(drawn: Curve, model: Curve) -> Bodies? {
     }
   }
 
-  corners = drawn.corners()
   scale = drawn.length / model.length
-  from_start = corners.map(corner => corner.distance)
-  from_end = corners.map(corner => drawn.length - corner.distance)
-  drawn_opening = drawn_hook(from_start, drawn.length, opening * scale)
-  drawn_closing = drawn_hook(from_end, drawn.length, closing * scale)
+  drawn_opening = drawn_hook(drawn, opening * scale)
+  drawn_closing = drawn_hook(drawn.reversed(), closing * scale)
   Bodies {
     drawn: without_ends(drawn, drawn_opening, drawn_closing),
     model: without_ends(model, opening, closing),
@@ -63,18 +60,27 @@ fn is_ring(stroke: Curve) -> Bool {
   (stroke.samples[sample_count - 1] - stroke.samples[0]).length() < stroke.length / 10.0
 }
 
-// Returns how much of one end of a drawing is a hook or a flick. `corners` are distances from that
-// end, and `expected` is how long the model's hook is there.
-fn drawn_hook(corners: [F64], length: F64, expected: F64) -> F64 {
-  if expected < max_flick {
-    return corners.filter(corner => corner < min(tip_length, length / 3.0)).max() else 0.0
+// Returns how much of a drawing's start is a hook or a flick, given how long the model's is there.
+fn drawn_hook(drawn: Curve, expected: F64) -> F64 {
+  corners = drawn.corners().map(corner => corner.distance).filter(at => at < drawn.length / 3.0)
+  if expected < max_flick { return corners.filter(at => at < tip_length).max() else 0.0 }
+
+  // A child's hook can be longer or shorter than the model's, or too blunt to have a corner.
+  nearest =
+    corners.filter(at => at >= min(max_flick, expected / 2.0)).min_by(at => (at - expected).abs())
+  nearest else sharpest_turn_near(drawn, expected)
+}
+
+fn sharpest_turn_near(stroke: Curve, distance: F64) -> F64 {
+  // A longer reach could take in a bend of the body instead.
+  reach = 0.02
+  var sharpest = distance
+  for tenths in 7..=13 {
+    at = distance * F64(tenths) / 10.0
+    if stroke.turn_at(at, reach) > stroke.turn_at(sharpest, reach) { sharpest = at }
   }
 
-  // A child's hook can be longer or shorter than the model's, or too round to have a corner.
-  corners
-      .filter(corner => min(max_flick, expected / 2.0) <= corner < length / 3.0)
-      .min_by(corner => (corner - expected).abs())
-    else expected
+  sharpest
 }
 
 // This takes a sliver more off each end, where the pen may already be turning.

@@ -64,6 +64,11 @@ fn advance(from: F64, toward: F64, distance: F64) -> F64 {
 
 pub fn Curve.at(self, distance: F64) -> Vec2<F64> { @line.at(advance(@from, @to, distance)) }
 
+// Returns the angle between the line's headings over `reach` on each side of a place.
+pub fn Curve.turn_at(self, distance: F64, reach: F64) -> F64 {
+  @line.turn_at(advance(@from, @to, distance), reach)
+}
+
 // Returns what lies between two distances from the curve's start.
 pub fn Curve.part(self, start: F64, end: F64) -> Curve {
   Curve.along(@line, advance(@from, @to, start), advance(@from, @to, end))
@@ -184,16 +189,19 @@ fn Polyline.at(self, distance: F64) -> Vec2<F64> {
   from.place.mix(to.place, (distance - from.distance) / (to.distance - from.distance))
 }
 
+fn Polyline.turn_at(self, distance: F64, reach: F64) -> F64 {
+  place = @at(distance)
+  turn_between(place - @at(distance - reach), @at(distance + reach) - place).abs()
+}
+
 // A turn is measured over a tip's length on each side, so that a rounded corner counts too. That
 // makes the vertices next to a corner look sharp as well, and only the sharpest of them is kept.
 fn Polyline.find_corners(self) -> List<Corner> {
   var corners = List<Corner>()
   for vertex in @vertices {
-    Vertex { place, distance } = vertex
+    distance = vertex.distance
     if min(distance, @length() - distance) < min_step { continue }
-    incoming = place - @at(distance - tip_length)
-    outgoing = @at(distance + tip_length) - place
-    turn = turn_between(incoming, outgoing).abs()
+    turn = @turn_at(distance, tip_length)
     if turn <= min_corner_angle { continue }
 
     if corners.last() is some(last) and distance - last.distance < tip_length {

@@ -1,6 +1,5 @@
 // Judges one drawn stroke against one model stroke. Lengths are fractions of the cell's side.
 
-import arrays
 import math { pi }
 import vectors { Vec2 }
 import ./body { Bodies }
@@ -118,7 +117,11 @@ fn has_form_of(drawn: Curve, model: Curve) -> Bool {
 // place. That's too loose for a stroke without any, where the curve alone tells 竖 from 竖撇.
 fn has_curve_of(drawn: Curve, model: Curve) -> Bool {
   bodies = Bodies.of(drawn, model) else return true
-  sway_between(bodies.drawn.samples, bodies.model.samples) <= 0.06
+
+  // Shrinking the model to a small drawing flattens its curve, so the limit has to shrink too. The
+  // hand strays as far as ever, so it doesn't shrink in full.
+  scale = min(drawn.length / model.length, 1.0)
+  sway_between(bodies.drawn.samples, bodies.model.samples) <= 0.055 * scale.sqrt()
 }
 
 // Returns how wide a band along the model the drawing takes up. That's the depth of a bow, and
@@ -160,10 +163,11 @@ fn Overlay.of(drawn: Samples, model: Samples) -> Overlay {
     model_spread += m.length_squared()
   }
 
-  samples = arrays.map(model, sample => {
+  var samples = model
+  for edit sample in samples {
     m = sample - model_center
-    drawn_center + (m * along + m.perpendicular() * across) / model_spread
-  })
+    sample = drawn_center + (m * along + m.perpendicular() * across) / model_spread
+  }
 
   Overlay { samples, slant: across.atan2(along).abs() }
 }

@@ -165,8 +165,8 @@ test "a flick becomes a hook at the same length however fast the pen moved" {
 
 test "an end that turns by over 60 degrees is a hook" {
   side = each(1, -1)
-  expect quality_of(with_tail(side * 59, 8.0), vertical) == :good
-  expect quality_of(with_tail(side * 61, 8.0), vertical) == :misshapen
+  expect quality_of(with_tail(side * 59, 7.0), vertical) == :good
+  expect quality_of(with_tail(side * 61, 7.0), vertical) == :misshapen
 }
 
 test "a hook can't be turned the wrong way, however sharp it is" {
@@ -258,11 +258,11 @@ test "length, slant and bend are each forgiven up to a limit" {
     (horizontal, "15,61.5 85,38.5", "15,61.9 85,38.1"),
     (horizontal, "15,38.5 85,61.5", "15,38.1 85,61.9"),
     (dot, "48.5,18.5 51.5,29.5", "48.7,18.5 51.3,29.5"),
-    (horizontal, "15,53 50,46.7 85,53", "15,53 50,46.6 85,53"),
+    (horizontal, "15,53 50,47.2 85,53", "15,53 50,47.1 85,53"),
     (
       horizontal,
-      "15,50 22,46.9 36,53.1 50,46.9 64,53.1 78,46.9 85,50",
-      "15,50 22,46.8 36,53.2 50,46.8 64,53.2 78,46.8 85,50",
+      "15,50 22,47.1 36,52.9 50,47.1 64,52.9 78,47.1 85,50",
+      "15,50 22,47 36,53 50,47 64,53 78,47 85,50",
     ),
     ("20,30 80,30 80,80", "20,30 50,48 80,30 80,80", "20,30 50,49 80,30 80,80"),
     (dot, "46,20 53.5,20.5 54,28", "46,20 53.8,20.2 54,28"),
@@ -397,6 +397,21 @@ test "a bow that runs into the hook of a short stroke is still too deep" {
   model = Sweep { degrees: 154.5, length: 25.75, bow: 2.75, opening: none, closing: hook }
   drawn = Sweep { ..model, length: 28.5, bow: 3.04, closing: Tail { ..hook, length: 6.1 } }
   expect fit_quality(drawn.points(:kink(0.742), -8.0), model.points()) == :misshapen
+}
+
+test "the peak of a bow isn't taken for the corner of an opening hook" {
+  hook = Tail { turn: 97.5, length: 8.6 }
+  model = Sweep { degrees: 20.7, length: 23.5, bow: -1.65, opening: hook, closing: none }
+  flick = Tail { turn: 98.4, length: 1.6 }
+  drawn = Sweep { ..model, length: 21.0, opening: Tail { ..hook, length: 7.3 }, closing: flick }
+  expect fit_quality(drawn.points(:kink(0.276), 8.0), model.points()) == :misshapen
+}
+
+test "one zigzag each way is too much, though a slant would take up some of it" {
+  hook = Tail { turn: -99.9, length: 8.7 }
+  model = Sweep { degrees: 264.9, length: 44.4, bow: 4.3, opening: hook, closing: none }
+  drawn = Sweep { ..model, length: 44.8, closing: Tail { turn: 92.6, length: 1.6 } }
+  expect fit_quality(drawn.points(:zigzag(2), -5.0), model.points()) == :misshapen
 }
 
 // Each pair is two of the basic strokes, drawn in the same place.
