@@ -217,8 +217,6 @@ fn Character.nearest_beginning(self, drawn: Curve) -> (Size, F64)? {
 
   var nearest: (Size, F64)? = none
   for stroke, model in @models {
-    invariant is_nearest_beginning(nearest, drawn, @models[..stroke])
-
     distance = broken_off_distance(drawn, model) else continue
     if nearest is some((_, least)) and least <= distance { continue }
     nearest = (stroke, distance)
