@@ -50,7 +50,7 @@ Lengths here are percentages of the cell's side.
 
 **Place.** Each stroke is judged by its place in the cell, and no allowance is made for a whole character that's written small or off center. A good stroke is on average within 13% of its model, and no nearer to any other model or beginning of the same shape. So in a dense character, a stroke that's over halfway to its neighbor is taken for that neighbor, and is blamed on the order or credited in its place. A perfect 真 that's written 5% too low, or 春 at 80% of its size, has two strokes blamed on the order.
 
-**Curve.** If a model has no corner apart from its hooks, it's moved, turned and scaled to lie on the drawing, and the hooks of both are left aside. The drawing then has to stay within a band 5.5% wide along it. So the limit is a bow of a little under 6% more or less than the model's, or a zigzag of a little under 3% either way. That tells 竖 from 竖撇, and 竖钩 from 弯钩. The band narrows for a drawing that's smaller than its model, to 4.6% at 70% of the size. A short stroke has less room too, and one with a corner has a looser limit, which grows with its size.
+**Curve.** If a model has no corner apart from its hooks, it's moved, turned and scaled to lie on the drawing, and the hooks of both are left aside. The drawing then has to stay within a band 5.5% wide along it. So the limit is a bow of a little under 6% more or less than the model's, or a zigzag of a little under 3% either way. That tells 竖 from 竖撇, and 竖钩 from 弯钩. The band narrows for a drawing that's under 84% of its model's size, to 5% at 70%. A short stroke has less room too, and one with a corner has a looser limit, which grows with its size.
 
 **Broken-off strokes.** A model's *beginning* runs from its start to one of its corners, or for a third of its length or more. An opening flick or hook alone isn't one. A drawing is a broken-off copy if it isn't good for the whole model, but would be good for a beginning, drawn forwards. That beginning competes with the models whose shape the drawing has. The nearest wins, and a whole model wins a tie, which is a difference of up to 0.05%. If the beginning wins, the verdict is `wrong_shape` for its model.
 

@@ -120,8 +120,8 @@ fn has_curve_of(drawn: Curve, model: Curve) -> Bool {
 
   // Shrinking the model to a small drawing flattens its curve, so the limit has to shrink too. The
   // hand strays as far as ever, so it doesn't shrink in full.
-  scale = min(drawn.length / model.length, 1.0)
-  sway_between(bodies.drawn.samples, bodies.model.samples) <= 0.055 * scale.sqrt()
+  max_sway = min(0.055, 0.06 * (drawn.length / model.length).sqrt())
+  sway_between(bodies.drawn.samples, bodies.model.samples) <= max_sway
 }
 
 // Returns how wide a band along the model the drawing takes up. That's the depth of a bow, and

@@ -414,6 +414,12 @@ test "one zigzag each way is too much, though a slant would take up some of it" 
   expect fit_quality(drawn.points(:zigzag(2), -5.0), model.points()) == :misshapen
 }
 
+test "one slow waver passes on a drawing that's a little small" {
+  model = Sweep { degrees: 212.9, length: 62.5, bow: -5.84, opening: none, closing: none }
+  drawn = Sweep { ..model, length: 54.0, bow: -5.05, closing: Tail { turn: 95.5, length: 1.6 } }
+  expect fit_quality(drawn.points(:wave(2.2, 0.53), each(2.0, -2.0)), model.points()) == :good
+}
+
 // Each pair is two of the basic strokes, drawn in the same place.
 const lookalikes = [
   ("20,50 80,50", "20,50 80,50 73,59"),                          // 横 and 横钩
