@@ -1,20 +1,28 @@
 # Notes
 
 ## Open questions
-- **What if one model stroke lies along the beginning of another?** Then rule 7 and the rule for broken-off strokes clash. An exact trace of the shorter one passes, as a tie, but a careful copy can be nearer to some beginning of the longer one, and is called broken off. None of the characters that were tried has such a pair, and the teacher's character isn't refused for one.
+None.
 
 ## Rules that must always hold
-1. A good stroke made out of turn is reported as an order mistake.
+1. A stroke that's good at the current placing, but out of turn, is reported as an order mistake.
 2. Any order that the teacher lists passes, and no other does.
 3. Each mistake raises the help by exactly one level, up to a demonstration. That includes the first, whatever its kind.
 4. Each model stroke is credited only once in a round, and only when the child drew it well.
 5. A stroke with the wrong curve earns no credit. If its model has no corner apart from a hook, that's one that bows 8% of the cell more or less than the model, or zigzags 5% either way.
 6. A drawing that's matched to a model's beginning is never credited, or blamed on the order.
-7. A careful child's whole stroke is accepted in its turn, and is an order mistake out of turn, in dense characters too.
+7. A careful child's whole stroke is accepted in its turn, and is an order mistake out of turn, in dense characters too. Where one model stroke lies along another's beginning, rule 6 wins. In a practice that's following, this holds at the current placing, and rule 12 says how well that's found.
 8. A child who gets a stroke right at the first try gets less help with it next time.
 9. A child is never stuck on one stroke forever, and is never moved on without a demonstration.
+10. Within a round, only a credited stroke moves the placing. Its size stays from 0.6 to 1.2, and the placed character never leaves the cell. Without following, it's always the teacher's.
+11. A child who traces the prompted stroke exactly where it's shown is accepted, within the limits that apply at the teacher's placing.
+12. Once their first stroke is accepted, at least 98 in 100 characters are finished without a mistake by a careful child who's being followed. That's at any allowed placing of size 0.7 to 1.1 with a shift of up to 10% on each axis, and in the teacher's place, with the dense characters included.
+13. A remark isn't a mistake, and changes no help or credit.
 
 ## Other rules
+- A drawing is judged with the current placing undone, so each limit on a drawing below shrinks or grows with the placing's size.
+- Whether a practice is following is chosen when it starts or resumes, and lasts for all its rounds. A placing isn't saved with the help levels.
+- A placing that's given to a practice that isn't following is refused for that reason, even if it's the teacher's or isn't finite.
+- Remarks come in the order size, across, down.
 - Moving on is a fill-in without credit, after three failed tries at a demonstration. The end of a character is reported separately, as there being no next prompt.
 - The tolerances were chosen on simulated handwriting, and stand until there's a trial with pupils.
 - The order in which the teacher supplies the strokes is always acceptable. The child has to follow one order throughout, and can't mix two.
