@@ -4,6 +4,7 @@ import math { tau }
 import random
 import vectors { Vec2, vec2 }
 import ./curve { Point, turn_between }
+import ./placing { Placing }
 
 // Each of these is a character's strokes in their standard order, with a ";" between strokes.
 pub const ten = "12,48 88,48; 50,10 50,92"                                                     // 十
@@ -68,6 +69,29 @@ pub fn toward(from: Point, degrees: Int, distance: F64) -> Point {
 
 pub fn shifted(points: [Point], degrees: Int, distance: F64) -> List<Point> {
   points.map(point => toward(point, degrees, distance))
+}
+
+// The shifts are in hundredths of the cell.
+pub fn placing(size: F64, right: F64, down: F64) -> Placing {
+  Placing { size, right: right / 100.0, down: down / 100.0 }
+}
+
+// Returns a stroke as it's written at a placing. It doesn't use the code that it's there to test.
+pub fn written_at(at: Placing, points: [Point]) -> List<Point> {
+  points.map(point => Point {
+    x: 0.5 + at.size * (point.x - 0.5) + at.right,
+    y: 0.5 + at.size * (point.y - 0.5) + at.down,
+  })
+}
+
+// Says whether two placings differ by no more than `margin` in their size and in each shift.
+pub fn is_within(margin: F64, a: Placing, b: Placing) -> Bool {
+  [a.size - b.size, a.right - b.right, a.down - b.down].all(gap => gap.abs() <= margin)
+}
+
+// Says whether two strokes have the same points, apart from rounding.
+pub fn are_same(a: [Point], b: [Point]) -> Bool {
+  a.size == b.size and every i in 0..a.size { leg(a[i], b[i]).length() < 1e-12 }
 }
 
 // Follows a stroke exactly, with a pen that reports a point at least every `gap` hundredths.

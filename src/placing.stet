@@ -1,0 +1,68 @@
+// How large a character is written and where, and which placings keep it inside its cell.
+
+import ./curve { Point }
+
+// The whole character is scaled by `size` about the cell's center, and then moved right and down by
+// these fractions of the cell.
+pub data Placing { size: F64, right: F64, down: F64 }
+
+pub const teachers_placing = Placing { size: 1.0, right: 0.0, down: 0.0 }
+
+const min_size = 0.6
+const max_size = 1.2
+
+pub fn Placing.apply(self, point: Point) -> Point {
+  Point { x: scaled(point.x, @size) + @right, y: scaled(point.y, @size) + @down }
+}
+
+// Returns where a point on the display would be at the teacher's placing.
+pub fn Placing.undo(self, point: Point) -> Point {
+  Point { x: unscaled(point.x - @right, @size), y: unscaled(point.y - @down, @size) }
+}
+
+// These are arranged so that nothing is rounded at size 1.
+fn scaled(at: F64, size: F64) -> F64 { at * size + (1.0 - size) / 2.0 }
+fn unscaled(at: F64, size: F64) -> F64 { (at - (1.0 - size) / 2.0) / size }
+
+// The smallest box around a character at the teacher's placing.
+pub data Bounds { x: Span, y: Span }
+pub data Span { low: F64, high: F64 }
+
+pub fn Bounds.around(strokes: [List<Point>]) -> Bounds {
+  var x = Span { low: 1.0, high: 0.0 }, y = x
+  for points in strokes {
+    for point in points {
+      x = x.including(point.x)
+      y = y.including(point.y)
+    }
+  }
+
+  Bounds { x, y }
+}
+
+fn Span.including(self, at: F64) -> Span { Span { low: min(@low, at), high: max(@high, at) } }
+
+// Returns the allowed placing that's nearest in size, and then in shift. Returns none if `wanted`
+// isn't finite.
+pub fn Bounds.confine(self, wanted: Placing) -> Placing? {
+  if not (wanted.size.is_finite() and wanted.right.is_finite() and wanted.down.is_finite()) {
+    return none
+  }
+
+  size = @y.fitting_size(@x.fitting_size(wanted.size.clamp(min_size, max_size)))
+  Placing {
+    size,
+    right: @x.fitting_shift(size, wanted.right),
+    down: @y.fitting_shift(size, wanted.down),
+  }
+}
+
+fn Span.fitting_size(self, size: F64) -> F64 {
+  length = @high - @low
+  if size * length > 1.0 { 1.0 / length } else { size }
+}
+
+// If the span fills the cell, rounding can make these limits cross, which `clamp` doesn't allow.
+fn Span.fitting_shift(self, size: F64, shift: F64) -> F64 {
+  max(min(shift, 1.0 - scaled(@high, size)), -scaled(@low, size))
+}
