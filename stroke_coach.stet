@@ -8,6 +8,7 @@ import ./src/character { Character, Match }
 import ./src/curve { Curve, Point }
 import ./src/help { Help, level_after_success, more }
 import ./src/orders { begins_with, complete_means_each_stroke_once, has_each_stroke_once }
+import ./src/placing { Placing, teachers_placing }
 
 // What the child drew. Each number is the model stroke that the drawing was matched to.
 pub type Verdict =
@@ -42,7 +43,14 @@ pub data Feedback {
 }
 
 // Why a call was refused. A refusal changes nothing, and isn't the child's mistake.
-pub type Refusal = finished | no_points | not_finite | wrong_level_count
+pub type Refusal =
+  | finished
+  | no_points
+  | not_finite
+  | wrong_level_count
+  | not_following
+  | placing_not_finite
+  | no_such_stroke
 
 // How many times a child may try to copy a demonstration before the coach moves on.
 export const demonstration_tries = 3
@@ -63,6 +71,9 @@ pub type Practice {
   written: List<Int> = [],
   credited: List<Int> = [],
   turn: Turn?,
+  // Whether the placing may differ from the teacher's.
+  is_following: Bool = false,
+  placing: Placing = teachers_placing,
 }
   claim @levels.size == @character.orders.stroke_count and @raised.size == @levels.size
   // The coach only asks for a stroke that it would accept, and stops when all are written.
@@ -98,6 +109,24 @@ export fn Practice.resume(character: Character, levels: [Help]) -> Practice fail
   Practice.begin(character, levels)
 }
 
+// Like `new`, but follows the child's own placing. The first round opens as in `start_again_at`.
+export fn Practice.new_following(character: Character, help: Help, opening: Placing) -> Practice
+    fails Refusal {
+  Practice.resume_following(character, List.filled(character.orders.stroke_count, help), opening)
+}
+
+// Like `resume`, but follows the child's own placing. The round opens as in `start_again_at`.
+export fn Practice.resume_following(
+  character: Character,
+  levels: [Help],
+  opening: Placing,
+) -> Practice fails Refusal {
+  var practice = Practice.resume(character, levels)
+  practice.is_following = true
+  practice.start_again_at(opening)
+  practice
+}
+
 fn Practice.begin(character: Character, levels: [Help]) -> Practice {
   proved require levels.size == character.orders.stroke_count
 
@@ -105,7 +134,8 @@ fn Practice.begin(character: Character, levels: [Help]) -> Practice {
   Practice { character, levels, raised, turn: next_turn(character, [], levels, raised) }
 }
 
-// Begins another round on an empty cell, whether or not this one is finished.
+// Begins another round on an empty cell, whether or not this one is finished. It opens at the
+// teacher's placing.
 export fn Practice.start_again(edit self) {
   claim @help_levels() == (old self).help_levels()
   claim identical(@character, old @character) and @is_at_start_of_round()
@@ -114,6 +144,16 @@ export fn Practice.start_again(edit self) {
   @written.clear()
   @credited.clear()
   @turn = next_turn(@character, @written, @levels, @raised)
+  @placing = teachers_placing
+}
+
+// Begins another round at `opening`, such as the child's last placing in any character. Its size is
+// brought into range and reduced to fit the cell, and then it's moved just enough to be inside.
+export fn Practice.start_again_at(edit self, opening: Placing) fails Refusal {
+  if not @is_following { fail :not_following }
+  placing = @character.bounds.confine(opening) else fail :placing_not_finite
+  @start_again()
+  @placing = placing
 }
 
 fn next_turn(character: Character, written: [Int], levels: [Help], raised: [Help?]) -> Turn? {
@@ -147,6 +187,14 @@ export fn Practice.help_levels(self) -> List<Help> { @levels }
 // Returns the strokes that the child has drawn correctly in this round, in the order drawn.
 export fn Practice.credited(self) -> List<Int> { @credited }
 
+// Returns how large the character is now taken to be, and where.
+export fn Practice.placing(self) -> Placing { @placing }
+
+// Returns a model stroke's points as they're now placed, for a hint, a demonstration or a fill-in.
+export fn Practice.placed_stroke(self, stroke: Int) -> List<Point> fails Refusal {
+  @character.placed_stroke(stroke, @placing) else fail :no_such_stroke
+}
+
 // Judges one stroke, given as the pen's points from touching the display to leaving it.
 export fn Practice.attempt(edit self, points: [Point]) -> Feedback fails Refusal {
   spec before = old self
@@ -159,7 +207,7 @@ export fn Practice.attempt(edit self, points: [Point]) -> Feedback fails Refusal
       :finished => before.prompt() is none
       :no_points => points.size == 0
       :not_finite => has_bad_point
-      :wrong_level_count => false
+      :wrong_level_count | :not_following | :placing_not_finite | :no_such_stroke => false
     }
   }
 
@@ -283,7 +331,7 @@ export fn Practice.attempt(edit self, points: [Point]) -> Feedback fails Refusal
 
   turn = @turn else fail :finished
   if not points.all(is_finite) { fail :not_finite }
-  drawn = Curve.through(points) else fail :no_points
+  drawn = Curve.through(points.map(point => @placing.undo(point))) else fail :no_points
 
   verdict = @judge(@character.recognize(drawn))
   action = match verdict {
@@ -352,7 +400,7 @@ fn Practice.stroke_to_teach(self, asked: Prompt, verdict: Verdict) -> Int {
 fn is_finite(point: Point) -> Bool { point.x.is_finite() and point.y.is_finite() }
 
 spec fn Practice.recognized(self, points: [Point]) -> Match? {
-  @character.recognize(try Curve.through(points))
+  @character.recognize(try Curve.through(points.map(point => @placing.undo(point))))
 }
 
 spec fn Practice.is_listed_next(self, stroke: Int) -> Bool {

@@ -1,4 +1,8 @@
-import ./src/handwriting { by_hand, characters, fire, moon, stroke, strokes, ten, traced, truth }
+import random
+import ./src/handwriting {
+  are_same, by_hand, characters, fire, is_within, moon, placing, stroke, strokes, ten, traced,
+  truth, written_at,
+}
 
 // 火 is taught with both dots first, and this teacher also allows it from left to right.
 fn fire_practice() -> Practice {
@@ -290,4 +294,109 @@ test "a stroke that comes back from absurdly far away is unrecognized too" {
   var practice = fire_practice()
   points = stroke("22,35") + [Point { x: 1e200, y: 0.35 }] + stroke("22,35 40,52")
   expect practice.attempt(points).verdict == :unrecognized
+}
+
+// The 春 of the ticket on following, which differs a little from the one in handwriting.tests.
+const other_spring = "29,19 72,17; 31,32 69,30; 10,46 90,43; 50,5 44,36 30,58 7,75; "
+  + "58,45 73,60 94,70; 36,61 36,93; 37,62 64,61 64,94; 38,76 57,75; 38,90 62,89"
+
+fn following(text: Str, opening: Placing = teachers_placing) -> Practice {
+  Practice.new_following(Character.new(strokes(text), []), :unaided, opening)
+}
+
+// Chooses a pen that reports just a stroke's own points, or one that reports many more.
+fn each_pen() -> F64 { each(1000.0, 2.3, 1.0, 0.1) }
+
+fn Practice.write(edit self, at: Placing, model: [Point], pen: F64) -> Feedback {
+  @attempt(traced(written_at(at, model), pen))
+}
+
+test "an opening placing is brought inside the cell, and the strokes are shown there" {
+  var practice = following(ten, placing(0.5, 40.0, 0.0))
+  expect is_within(1e-12, practice.placing(), placing(0.6, 27.2, 0.0))
+  expect are_same(practice.placed_stroke(0), stroke("54.4,48.8 100,48.8"))
+  expect practice.placed_stroke(each(2, -1, Int.max_value())) fails :no_such_stroke
+
+  practice.start_again_at(placing(1.5, 0.0, 0.0))
+  expect is_within(1e-12, practice.placing(), placing(1.2, 0.0, -0.4))
+  largest = following(truth, placing(1.2, 0.0, 0.0)).placing()
+  expect is_within(1e-3, largest, placing(1.099, 0.0, 0.55))
+}
+
+test "an opening placing that isn't finite is refused, and the round goes on as it was" {
+  bad = placing(F64.nan(), 0.0, 0.0)
+  var practice = following(ten, placing(0.7, 3.0, 0.0))
+  _ = practice.attempt(practice.placed_stroke(0))
+  _ = practice.attempt(stroke("0,0 2,2"))
+  before = practice.placing()
+  expect practice.start_again_at(bad) fails :placing_not_finite
+  expect practice.placing() == before and practice.credited() == [0]
+  expect practice.prompt() == Prompt { stroke: 1, help: :start_point }
+  expect following(ten, bad) fails :placing_not_finite
+}
+
+test "without following, an opening placing is refused, and the teacher's points are shown" {
+  var practice = after_tracing(truth, 2)
+  expect practice.start_again_at(
+    each(teachers_placing, placing(0.7, 0.0, 0.0))
+  ) fails :not_following
+  expect practice.credited() == [0, 1] and practice.placing() == placing(1.0, 0.0, 0.0)
+  for i, model in strokes(truth) { expect practice.placed_stroke(i) == model }
+}
+
+test "a practice can resume with following" {
+  character = Character.new(strokes(ten), [])
+  small = placing(0.7, 2.0, -3.0)
+  practice = Practice.resume_following(character, [:outline, :unaided], small)
+  expect practice.placing() == small and practice.prompt() == Prompt { stroke: 0, help: :outline }
+  expect Practice.resume_following(character, [:outline], small) fails :wrong_level_count
+}
+
+test "the limit on a stroke's place shrinks with the size" {
+  practice = following(ten, placing(0.6, 0.0, 0.0))
+  expect answer(practice, "27,56 73,56").verdict == :correct(0)
+  expect answer(practice, "27,58 73,58").verdict == :wrong_shape(0)
+}
+
+test "a small 春 needs its opening placing, which lasts for one round" {
+  pen = each_pen()
+  small = placing(0.7, 0.0, 0.0)
+  var practice = following(other_spring)
+  expect practice.write(small, strokes(other_spring)[0], pen).verdict == :wrong_order(1)
+  expect practice.placing() == teachers_placing
+
+  practice.start_again_at(small)
+  for i, model in strokes(other_spring) {
+    expect practice.write(small, model, pen).verdict == :correct(i)
+  }
+
+  practice.start_again()
+  expect practice.placing() == placing(1.0, 0.0, 0.0)
+}
+
+// Returns a placing that may be out of range, or outside the cell.
+fn any_placing(edit rng: random.Rng) -> Placing {
+  placing(0.5 + 0.8 * rng.float(), 60.0 * rng.float() - 30.0, 60.0 * rng.float() - 30.0)
+}
+
+test "a drawing gets the answer that it would get with the placing undone" (seed: Int) {
+  var rng = random.new(seed)
+  text = characters[rng.below(characters.size)]
+  models = strokes(text)
+  var placed = following(text, any_placing(edit rng)), plain = after_tracing(text, 0)
+  while plain.prompt() is some(asked) {
+    model = models[if rng.chance(0.6) { asked.stroke } else { rng.below(models.size) }]
+    var drawn = written_at(placing(1.0, 0.0, 20.0 * rng.float().powi(4)), model)
+    drawn = by_hand(if rng.chance(0.2) { drawn.reversed() } else { drawn }, rng.below(1000))
+    expect placed.attempt(written_at(placed.placing(), drawn)) == plain.attempt(drawn)
+  }
+
+  expect placed.credited() == plain.credited() and placed.help_levels() == plain.help_levels()
+}
+
+test "a point that overflows when the placing is undone is still just a stray mark" {
+  var practice = following(ten, placing(0.6, 0.0, 0.0))
+  far = F64.max_value()
+  expect practice.attempt([Point { x: -far, y: far }, Point { x: far, y: -far }]).verdict
+    == :unrecognized
 }

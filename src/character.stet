@@ -4,6 +4,7 @@ import ./beginning { broken_off_distance }
 import ./curve { Curve, Point }
 import ./fit { Fit, Quality, distance_between }
 import ./orders { Orders, complete_means_each_stroke_once, has_each_stroke_once }
+import ./placing { Bounds, Placing }
 
 // Why a character was refused. Each number is a position in a list that the teacher supplied.
 pub type BadCharacter =
@@ -20,8 +21,15 @@ const min_stroke_length = 0.02
 const min_stroke_gap = 0.01
 
 // A character's model strokes, and the orders in which they may be written.
-pub type Character { models: List<Curve>, pub readonly orders: Orders }
+pub type Character {
+  // The teacher's own points, which are shown to the child. Drawings are judged against `models`.
+  strokes: Frozen<List<List<Point>>>,
+  models: List<Curve>,
+  pub readonly bounds: Bounds,
+  pub readonly orders: Orders,
+}
   claim @models.size == @orders.stroke_count and @models.size >= 1
+  claim @strokes.size == @models.size
 
 // Takes the strokes in their standard order, and any other orders that are acceptable. Each of
 // those lists the strokes by their positions in `strokes`.
@@ -56,7 +64,18 @@ export fn Character.new(strokes: [List<Point>], other_orders: [List<Int>]) -> Ch
     if not orders.allow(order) { fail :incomplete_order(i) }
   }
 
-  Character { models, orders }
+  Character { strokes: Frozen.of(copy strokes), models, bounds: Bounds.around(strokes), orders }
+}
+
+// Returns a stroke's points at an allowed placing, or none if there's no such stroke.
+pub fn Character.placed_stroke(self, stroke: Int, placing: Placing) -> List<Point>? {
+  points = try @strokes.get(stroke)
+  points.map(point => onto_cell(placing.apply(point)))
+}
+
+// Rounding can put a point that's placed on the cell's edge a hair outside it.
+fn onto_cell(point: Point) -> Point {
+  Point { x: point.x.clamp(0.0, 1.0), y: point.y.clamp(0.0, 1.0) }
 }
 
 fn models_of(strokes: [List<Point>]) -> List<Curve> fails BadCharacter {

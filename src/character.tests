@@ -1,7 +1,7 @@
 import random
 import ./handwriting {
-  broken_off, by_hand, characters, shifted, spring, stroke, strokes, ten, thanks, three, toward,
-  traced, truth,
+  broken_off, by_hand, characters, placing, shifted, spring, stroke, strokes, ten, thanks, three,
+  toward, traced, truth,
 }
 
 fn recognized(character: Character, points: [Point]) -> Match? {
@@ -64,6 +64,29 @@ test "an exact copy of any model that's allowed is good" (sketches: List<Sketch>
       expect recognized(character, model) == Match { stroke: i, quality: :good }
     }
   }
+}
+
+fn check_trace_as_placed(model: [Point], seed: Int) {
+  var rng = random.new(seed)
+  character = Character.new([model], []) catch _ { return }
+  wanted = placing(0.5 + 0.8 * rng.float(), 100.0 * rng.float() - 50.0, 100.0 * rng.float() - 50.0)
+  at = character.bounds.confine(wanted) else panic("not finite")
+  shown = character.placed_stroke(0, at) else panic("no stroke")
+  expect shown.all(is_in_cell)
+  expect recognized(character, shown.map(point => at.undo(point)))
+    == Match { stroke: 0, quality: :good }
+}
+
+test "any model is good when it's traced as placed" (sketch: Sketch, seed: Int) {
+  check_trace_as_placed(
+    sketch.map(((x, y)) => Point { x: F64(x) / 100.0, y: F64(y) / 100.0 }),
+    seed,
+  )
+}
+
+test "rounding doesn't spoil the trace of a model whose corner is just on a limit" {
+  model = stroke(each("2,2 1,0 2,2 1,0", "24,23 24,20 18,20 16,0"))
+  for seed in 0..20 { check_trace_as_placed(model, seed) }
 }
 
 test "of two close parallel strokes, the nearer is meant" {

@@ -17,12 +17,16 @@ pub fn Placing.apply(self, point: Point) -> Point {
 
 // Returns where a point on the display would be at the teacher's placing.
 pub fn Placing.undo(self, point: Point) -> Point {
+  if self == teachers_placing { return point }
   Point { x: unscaled(point.x - @right, @size), y: unscaled(point.y - @down, @size) }
 }
 
-// These are arranged so that nothing is rounded at size 1.
+// This is arranged so that nothing is rounded at size 1.
 fn scaled(at: F64, size: F64) -> F64 { at * size + (1.0 - size) / 2.0 }
-fn unscaled(at: F64, size: F64) -> F64 { (at - (1.0 - size) / 2.0) / size }
+
+// Keeping 12 decimal places gives an exact trace the teacher's own numbers back. An error in the
+// last bit could change its verdict, if the model has a corner that's just on a limit.
+fn unscaled(at: F64, size: F64) -> F64 { ((at - (1.0 - size) / 2.0) / size * 1e12).round() / 1e12 }
 
 // The smallest box around a character at the teacher's placing.
 pub data Bounds { x: Span, y: Span }
