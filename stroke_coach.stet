@@ -6,6 +6,7 @@ must not panic
 
 import ./src/character { Character, Match }
 import ./src/curve { Curve, Point }
+import ./src/follow { Ink, fit_placing }
 import ./src/help { Help, level_after_success, more }
 import ./src/orders { begins_with, complete_means_each_stroke_once, has_each_stroke_once }
 import ./src/placing { Placing, teachers_placing }
@@ -74,6 +75,9 @@ pub type Practice {
   // Whether the placing may differ from the teacher's.
   is_following: Bool = false,
   placing: Placing = teachers_placing,
+  // What the placing is fitted to: the one that this round opened at, and its credited strokes.
+  opening: Placing = teachers_placing,
+  ink: List<Ink> = [],
 }
   claim @levels.size == @character.orders.stroke_count and @raised.size == @levels.size
   // The coach only asks for a stroke that it would accept, and stops when all are written.
@@ -145,6 +149,8 @@ export fn Practice.start_again(edit self) {
   @credited.clear()
   @turn = next_turn(@character, @written, @levels, @raised)
   @placing = teachers_placing
+  @opening = teachers_placing
+  @ink.clear()
 }
 
 // Begins another round at `opening`, such as the child's last placing in any character. Its size is
@@ -154,6 +160,7 @@ export fn Practice.start_again_at(edit self, opening: Placing) fails Refusal {
   placing = @character.bounds.confine(opening) else fail :placing_not_finite
   @start_again()
   @placing = placing
+  @opening = placing
 }
 
 fn next_turn(character: Character, written: [Int], levels: [Help], raised: [Help?]) -> Turn? {
@@ -339,7 +346,17 @@ export fn Practice.attempt(edit self, points: [Point]) -> Feedback fails Refusal
     else => @answer_mistake(turn, @stroke_to_teach(turn.prompt, verdict))
   }
 
+  if @is_following and verdict is :correct(stroke) { @follow(stroke, drawn) }
   Feedback { verdict, action, next: @prompt() }
+}
+
+fn Practice.follow(edit self, stroke: Size, drawn: Curve) {
+  proved require @is_following and stroke < @character.models.size
+
+  @ink.push(Ink.of(drawn, @character.models[stroke], @placing))
+  if fit_placing(@ink, @character.models.size, @opening, @character.bounds) is some(fitted) {
+    @placing = fitted
+  }
 }
 
 fn Practice.accept(edit self, stroke: Int) -> Action {

@@ -400,3 +400,120 @@ test "a point that overflows when the placing is undone is still just a stray ma
   expect practice.attempt([Point { x: -far, y: far }, Point { x: far, y: -far }]).verdict
     == :unrecognized
 }
+
+const small_and_aside = Placing { size: 0.7, right: -0.08, down: -0.08 }
+
+fn is_near(a: Placing, b: Placing) -> Bool {
+  (a.size - b.size).abs() <= 0.03 and is_within(0.02, Placing { ..a, size: b.size }, b)
+}
+
+// Writes a character's strokes exactly, from the one that's asked for up to `end`.
+fn Practice.write_up_to(edit self, end: Int, text: Str, at: Placing, pen: F64) {
+  first = @prompt()?.stroke else panic("finished")
+  for i in first..end {
+    expect @write(at, strokes(text)[i], pen).verdict == :correct(i)
+  }
+}
+
+test "a small 真 that's off center passes if it's followed, and not otherwise" {
+  pen = each_pen()
+  var practice = following(truth)
+  practice.write_up_to(10, truth, small_and_aside, pen)
+  expect is_near(practice.placing(), small_and_aside)
+
+  var plain = after_tracing(truth, 0)
+  plain.write_up_to(3, truth, small_and_aside, pen)
+  expect plain.write(small_and_aside, strokes(truth)[3], pen).verdict != :correct(3)
+  expect plain.placing() == placing(1.0, 0.0, 0.0)
+}
+
+test "mistakes are told apart at the child's placing, and don't move it" {
+  pen = each_pen()
+  models = strokes(truth)
+  var practice = following(truth)
+  practice.write_up_to(4, truth, small_and_aside, pen)
+  before = practice.placing()
+
+  steps = [models[5], models[4].reversed(), models[3][..2]].map(
+    model => practice.write(small_and_aside, model, pen)
+  )
+  expect steps.map(step => step.verdict) == [:wrong_order(5), :wrong_direction(4), :wrong_shape(3)]
+  expect steps.map(step => step.action) == [:hint, :hint, :demonstrate]
+  expect practice.placing() == before
+  expect practice.attempt(traced(practice.placed_stroke(4), pen)).verdict == :correct(4)
+}
+
+test "a fill-in doesn't move the placing, and the child carries on there" {
+  pen = each_pen()
+  var practice = following(truth)
+  practice.write_up_to(4, truth, small_and_aside, pen)
+  before = practice.placing()
+
+  steps = List.filled_by(6, _ => practice.attempt(traced(stroke("150,150 190,170"), pen)))
+  expect steps[5].action == :move_on(4) and practice.placing() == before
+  practice.write_up_to(10, truth, small_and_aside, pen)
+  expect practice.credited().size == 9
+}
+
+test "the character stays in the cell when the child's writing runs out of it" {
+  pen = each_pen()
+  var practice = following(ten)
+  expect practice.attempt(traced(stroke("12,60 88,60"), pen)).verdict == :correct(0)
+  expect are_same(practice.placed_stroke(1), stroke("50,18 50,100"))
+  expect practice.attempt(traced(stroke("50,22 50,104"), pen)).verdict == :correct(1)
+}
+
+test "a character that's traced in the teacher's place stays there" {
+  var practice = following(truth)
+  practice.write_up_to(10, truth, teachers_placing, each_pen())
+  expect is_near(practice.placing(), placing(1.0, 0.0, 0.0))
+}
+
+test "a whole character that's written exactly ends at its own placing, wherever it opened" {
+  text = each("12,48 88,48", ten, fire)
+  var practice = following(text, placing(each(0.7, 1.0), 0.0, 0.0))
+  practice.write_up_to(strokes(text).size, text, placing(0.8, 5.0, -3.0), 1000.0)
+  expect practice.placing() == placing(0.8, 5.0, -3.0)
+}
+
+test "an earlier round's strokes play no part in the fit" {
+  var practice = following(truth, small_and_aside)
+  practice.write_up_to(6, truth, small_and_aside, 1000.0)
+  practice.start_again()
+  practice.write_up_to(1, truth, teachers_placing, 1000.0)
+  expect practice.placing() == teachers_placing
+}
+
+test "an opening dot that's a quarter too short or half too long doesn't throw the rest off" {
+  var practice = following(fire)
+  dot = stroke(each("22.9,37.1 28.1,49.9", "20.2,30.7 30.8,56.3"))
+  expect practice.attempt(dot).verdict == :correct(0)
+  practice.write_up_to(4, fire, teachers_placing, 1000.0)
+}
+
+test "wherever it's shown, a trace is accepted in its turn and is out of turn otherwise" (
+  seed: Int,
+) {
+  var rng = random.new(seed)
+  text = characters[rng.below(characters.size)]
+  var practice = following(text, any_placing(edit rng))
+  pen = 0.5 + 3.0 * rng.float()
+  while practice.prompt() is some(asked) {
+    for i in 0..strokes(text).size {
+      expect practice.placed_stroke(i).all(point => 0.0 <= point.x <= 1.0 and 0.0 <= point.y <= 1.0)
+      expect are_same(practice.placed_stroke(i), written_at(practice.placing(), strokes(text)[i]))
+    }
+
+    for i in [asked.stroke, rng.below(strokes(text).size)] {
+      var trial = copy practice
+      expect trial.attempt(traced(practice.placed_stroke(i), pen)).verdict
+        == if i == asked.stroke { :correct(i) } else { :wrong_order(i) }
+    }
+
+    // A careless stroke pulls the placing about, but only if it's credited.
+    before = practice.placing()
+    careless = written_at(placing(0.9 + 0.2 * rng.float(), 3.0, 3.0), strokes(text)[asked.stroke])
+    feedback = practice.attempt(by_hand(written_at(before, careless), rng.below(1000)))
+    if feedback.action is not :accept { expect practice.placing() == before }
+  }
+}

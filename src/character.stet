@@ -24,7 +24,7 @@ const min_stroke_gap = 0.01
 pub type Character {
   // The teacher's own points, which are shown to the child. Drawings are judged against `models`.
   strokes: Frozen<List<List<Point>>>,
-  models: List<Curve>,
+  pub readonly models: List<Curve>,
   pub readonly bounds: Bounds,
   pub readonly orders: Orders,
 }

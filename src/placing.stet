@@ -53,12 +53,17 @@ pub fn Bounds.confine(self, wanted: Placing) -> Placing? {
     return none
   }
 
-  size = @y.fitting_size(@x.fitting_size(wanted.size.clamp(min_size, max_size)))
+  size = @allowed_size(wanted.size)
   Placing {
     size,
     right: @x.fitting_shift(size, wanted.right),
     down: @y.fitting_shift(size, wanted.down),
   }
+}
+
+// Brings a size into range, and then reduces it if the character is too big for the cell.
+pub fn Bounds.allowed_size(self, wanted: F64) -> F64 {
+  @y.fitting_size(@x.fitting_size(wanted.clamp(min_size, max_size)))
 }
 
 fn Span.fitting_size(self, size: F64) -> F64 {
