@@ -517,3 +517,62 @@ test "wherever it's shown, a trace is accepted in its turn and is out of turn ot
     if feedback.action is not :accept { expect practice.placing() == before }
   }
 }
+
+// Where a simulated child writes. In a small character, a hand may stray less, or as far as ever.
+type Writer = in_teachers_place | hand_to_scale | hand_at_full_size
+
+fn careful_placing(character: Character, edit rng: random.Rng) -> Placing {
+  loop {
+    at = placing(0.7 + 0.4 * rng.float(), 20.0 * rng.float() - 10.0, 20.0 * rng.float() - 10.0)
+    if character.bounds.confine(at) == at { return at }
+  }
+}
+
+// Returns how many strokes are accepted before the first mistake. Each strays in its own way.
+fn accepted_in_a_row(character: Character, text: Str, writer: Writer, edit rng: random.Rng) -> Int {
+  at = if writer is :in_teachers_place {
+    teachers_placing
+  } else {
+    careful_placing(character, edit rng)
+  }
+
+  var practice = Practice.new_following(character, :unaided, teachers_placing)
+  for model in strokes(text) {
+    seed = rng.below(1_000_000_000)
+    drawn = match writer {
+      :in_teachers_place | :hand_to_scale => written_at(at, by_hand(model, seed))
+      :hand_at_full_size => by_hand(written_at(at, model), seed)
+    }
+
+    if practice.attempt(drawn).action is not :accept { break }
+  }
+
+  practice.credited().size
+}
+
+// Of `count` characters whose first stroke is accepted, returns how many have a mistake later.
+fn spoiled_count(text: Str, writer: Writer, count: Int, edit rng: random.Rng) -> Int {
+  character = Character.new(strokes(text), [])
+  var begun = 0, spoiled = 0
+  while begun < count {
+    accepted = accepted_in_a_row(character, text, writer, edit rng)
+    if accepted > 0 { begun += 1 }
+    if 0 < accepted < strokes(text).size { spoiled += 1 }
+  }
+
+  spoiled
+}
+
+test "98 in 100 careful characters are finished without a mistake, wherever they're written" {
+  set_time_limit(120s)
+  writer = each(Writer.all)
+  var rng = random.new(14), spoiled = 0
+  for text in characters { spoiled += spoiled_count(text, writer, 100, edit rng) }
+  expect spoiled <= 2 * characters.size
+}
+
+test "the placing doesn't chase a careful hand that's writing 真 in the teacher's place" {
+  set_time_limit(120s)
+  var rng = random.new(14)
+  expect spoiled_count(truth, :in_teachers_place, 1000, edit rng) <= 10
+}

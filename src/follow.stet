@@ -13,9 +13,12 @@ const stroke_weight = 0.05
 // A dot says little about the size, so a stroke of this length has only half of that weight.
 const dot_length = 0.2
 
-// The last is the opening size. It stands in for the strokes that aren't credited, so its weight
-// falls from this to nothing, and doesn't color the remarks on a child's whole character.
+// The last is the opening size, with up to this weight.
 const opening_weight = 0.015
+
+// A careful hand strays by chance, and chasing that would cause mistakes in a dense character. So
+// the placing holds back toward the opening until the squared gaps from it add up to about this.
+const chance_misfit = 0.003
 
 // What a credited stroke says about the placing. `center` is where it is on the display, and `size`
 // is how large it is there compared with its model.
@@ -38,7 +41,10 @@ pub fn fit_placing(ink: [Ink], stroke_count: Size, opening: Placing, bounds: Bou
   center = mean(ink.map(stroke => stroke.center))
   model_center = mean(ink.map(stroke => stroke.model_center))
 
-  var weight = opening_weight * (1.0 - F64(ink.size) / F64(stroke_count))
+  // The opening stands in for the strokes that aren't credited, so it plays no part in the remarks
+  // on a character that the child wrote all of.
+  uncredited = 1.0 - F64(ink.size) / F64(stroke_count)
+  var weight = opening_weight * uncredited
   var total = weight * opening.size
   for stroke in ink {
     arm = stroke.model_center - model_center
@@ -46,9 +52,14 @@ pub fn fit_placing(ink: [Ink], stroke_count: Size, opening: Placing, bounds: Bou
     weight += arm.length_squared() + stroke.weight
   }
 
+  growth = total / weight - opening.size
+  drift = center - placed(model_center, opening)
+  misfit = weight * growth * growth + F64(ink.size) * drift.length_squared()
+  hold = if uncredited > 0.0 { (-misfit / (chance_misfit * uncredited)).exp() } else { 0.0 }
+
   // The size is limited first, so that the shift is right for the size that's used.
-  size = bounds.allowed_size(rounded(total / weight))
-  shift = center - placed(model_center, Placing { size, right: 0.0, down: 0.0 })
+  size = bounds.allowed_size(rounded(opening.size + growth * (1.0 - hold)))
+  shift = center - drift * hold - placed(model_center, Placing { size, right: 0.0, down: 0.0 })
   bounds.confine(Placing { size, right: rounded(shift.x), down: rounded(shift.y) })
 }
 
