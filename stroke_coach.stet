@@ -9,7 +9,7 @@ import ./src/curve { Curve, Point }
 import ./src/follow { Ink, fit_placing }
 import ./src/help { Help, level_after_success, more }
 import ./src/orders { begins_with, complete_means_each_stroke_once, has_each_stroke_once }
-import ./src/placing { Placing, teachers_placing }
+import ./src/placing { Placing, Remark, teachers_placing }
 
 // What the child drew. Each number is the model stroke that the drawing was matched to.
 pub type Verdict =
@@ -200,6 +200,12 @@ export fn Practice.placing(self) -> Placing { @placing }
 // Returns a model stroke's points as they're now placed, for a hint, a demonstration or a fill-in.
 export fn Practice.placed_stroke(self, stroke: Int) -> List<Point> fails Refusal {
   @character.placed_stroke(stroke, @placing) else fail :no_such_stroke
+}
+
+// Returns the remarks on the final placing. There are none until the character is finished, or if
+// no stroke was credited. They aren't mistakes.
+export fn Practice.remarks(self) -> List<Remark> {
+  if @turn is none and not @credited.is_empty() { @placing.remarks() } else { [] }
 }
 
 // Judges one stroke, given as the pen's points from touching the display to leaving it.

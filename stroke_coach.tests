@@ -370,8 +370,9 @@ test "a small 春 needs its opening placing, which lasts for one round" {
     expect practice.write(small, model, pen).verdict == :correct(i)
   }
 
+  expect practice.remarks() == [:small]
   practice.start_again()
-  expect practice.placing() == placing(1.0, 0.0, 0.0)
+  expect practice.placing() == placing(1.0, 0.0, 0.0) and practice.remarks() == []
 }
 
 // Returns a placing that may be out of range, or outside the cell.
@@ -420,6 +421,7 @@ test "a small 真 that's off center passes if it's followed, and not otherwise" 
   var practice = following(truth)
   practice.write_up_to(10, truth, small_and_aside, pen)
   expect is_near(practice.placing(), small_and_aside)
+  expect practice.remarks() == [:small, :left, :high]
 
   var plain = after_tracing(truth, 0)
   plain.write_up_to(3, truth, small_and_aside, pen)
@@ -439,7 +441,7 @@ test "mistakes are told apart at the child's placing, and don't move it" {
   )
   expect steps.map(step => step.verdict) == [:wrong_order(5), :wrong_direction(4), :wrong_shape(3)]
   expect steps.map(step => step.action) == [:hint, :hint, :demonstrate]
-  expect practice.placing() == before
+  expect practice.placing() == before and practice.remarks() == []
   expect practice.attempt(traced(practice.placed_stroke(4), pen)).verdict == :correct(4)
 }
 
@@ -452,7 +454,7 @@ test "a fill-in doesn't move the placing, and the child carries on there" {
   steps = List.filled_by(6, _ => practice.attempt(traced(stroke("150,150 190,170"), pen)))
   expect steps[5].action == :move_on(4) and practice.placing() == before
   practice.write_up_to(10, truth, small_and_aside, pen)
-  expect practice.credited().size == 9
+  expect practice.credited().size == 9 and practice.remarks() == [:small, :left, :high]
 }
 
 test "the character stays in the cell when the child's writing runs out of it" {
@@ -461,19 +463,35 @@ test "the character stays in the cell when the child's writing runs out of it" {
   expect practice.attempt(traced(stroke("12,60 88,60"), pen)).verdict == :correct(0)
   expect are_same(practice.placed_stroke(1), stroke("50,18 50,100"))
   expect practice.attempt(traced(stroke("50,22 50,104"), pen)).verdict == :correct(1)
+  expect practice.remarks() == [:low]
 }
 
 test "a character that's traced in the teacher's place stays there" {
   var practice = following(truth)
   practice.write_up_to(10, truth, teachers_placing, each_pen())
-  expect is_near(practice.placing(), placing(1.0, 0.0, 0.0))
+  expect is_near(practice.placing(), placing(1.0, 0.0, 0.0)) and practice.remarks() == []
+}
+
+test "a character that's all filled in keeps its opening placing, and gets no remarks" {
+  var practice = following(ten, placing(0.6, 0.0, 0.0))
+  for _ in 0..12 { _ = practice.attempt(stroke("150,150 190,170")) }
+  expect practice.prompt() is none
+  expect practice.placing() == placing(0.6, 0.0, 0.0) and practice.remarks() == []
+}
+
+test "a character with remarks earns credit and less help like any other" {
+  character = Character.new(strokes(ten), [])
+  var practice = Practice.new_following(character, :outline, small_and_aside)
+  practice.write_up_to(2, ten, small_and_aside, 1.0)
+  expect practice.remarks() == [:small, :left, :high]
+  expect practice.credited() == [0, 1] and practice.help_levels() == [:start_point, :start_point]
 }
 
 test "a whole character that's written exactly ends at its own placing, wherever it opened" {
   text = each("12,48 88,48", ten, fire)
   var practice = following(text, placing(each(0.7, 1.0), 0.0, 0.0))
   practice.write_up_to(strokes(text).size, text, placing(0.8, 5.0, -3.0), 1000.0)
-  expect practice.placing() == placing(0.8, 5.0, -3.0)
+  expect practice.placing() == placing(0.8, 5.0, -3.0) and practice.remarks() == []
 }
 
 test "an earlier round's strokes play no part in the fit" {

@@ -28,6 +28,22 @@ fn scaled(at: F64, size: F64) -> F64 { at * size + (1.0 - size) / 2.0 }
 // last bit could change its verdict, if the model has a corner that's just on a limit.
 fn unscaled(at: F64, size: F64) -> F64 { ((at - (1.0 - size) / 2.0) / size * 1e12).round() / 1e12 }
 
+// What a teacher would say about a finished character that doesn't fill its cell.
+pub type Remark = small | left | right | high | low
+
+const min_unremarked_size = 0.8
+const max_unremarked_shift = 0.05
+
+pub fn Placing.remarks(self) -> List<Remark> {
+  var remarks = List<Remark>()
+  if @size < min_unremarked_size { remarks.push(:small) }
+  if @right < -max_unremarked_shift { remarks.push(:left) }
+  if @right > max_unremarked_shift { remarks.push(:right) }
+  if @down < -max_unremarked_shift { remarks.push(:high) }
+  if @down > max_unremarked_shift { remarks.push(:low) }
+  remarks
+}
+
 // The smallest box around a character at the teacher's placing.
 pub data Bounds { x: Span, y: Span }
 pub data Span { low: F64, high: F64 }

@@ -69,3 +69,10 @@ test "a placing is changed as little as puts the character inside" (seed: Int) {
     }
   }
 }
+
+test "a remark is for a size under 0.8, or a shift of over 5%" {
+  expect placing(0.8, 5.0, -5.0).remarks() == [] and placing(1.2, -5.0, 5.0).remarks() == []
+  expect placing(0.799, 0.0, 0.0).remarks() == [:small]
+  expect placing(1.0, 5.01, -5.01).remarks() == [:right, :high]
+  expect placing(0.6, -5.01, 5.01).remarks() == [:small, :left, :low]
+}
