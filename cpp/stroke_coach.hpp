@@ -48,6 +48,22 @@ enum class Action : std::uint8_t {
   move_on = stroke_coach_Action_move_on,
 };
 
+enum class Remark : std::uint8_t {
+  small = stroke_coach_Remark_small,
+  left = stroke_coach_Remark_left,
+  right = stroke_coach_Remark_right,
+  high = stroke_coach_Remark_high,
+  low = stroke_coach_Remark_low,
+};
+
+// The whole character is scaled by `size` about the cell's center, and then moved right and down by
+// these fractions of the cell. The default is the teacher's placing.
+struct Placing {
+  double size = 1;
+  double right = 0;
+  double down = 0;
+};
+
 struct Prompt {
   StrokeNumber stroke;
   Help help;
@@ -72,6 +88,8 @@ inline void drop(stroke_coach_Character *raw) { stroke_coach_drop_Character(raw)
 inline void drop(stroke_coach_Practice *raw) { stroke_coach_drop_Practice(raw); }
 inline void drop(stroke_coach_IntList *raw) { stroke_coach_drop_IntList(raw); }
 inline void drop(stroke_coach_HelpList *raw) { stroke_coach_drop_HelpList(raw); }
+inline void drop(stroke_coach_PointList *raw) { stroke_coach_drop_PointList(raw); }
+inline void drop(stroke_coach_RemarkList *raw) { stroke_coach_drop_RemarkList(raw); }
 
 // Owns a value that the library made. One that has been moved from throws if it's used.
 template <class Raw>
@@ -131,6 +149,12 @@ inline Error error_of(stroke_coach_Refusal refusal) {
       return Error("the stroke has a point that isn't finite");
     case stroke_coach_Refusal_wrong_level_count:
       return Error("there must be one help level for each stroke");
+    case stroke_coach_Refusal_not_following:
+      return Error("the practice isn't following the child's placing");
+    case stroke_coach_Refusal_placing_not_finite:
+      return Error("the placing isn't finite");
+    case stroke_coach_Refusal_no_such_stroke:
+      return Error("the character has no such stroke");
   }
   throw std::logic_error("stroke_coach.hpp is older than the library");
 }
@@ -139,6 +163,20 @@ inline Error error_of(stroke_coach_Refusal refusal) {
 inline stroke_coach_Help checked(Help help) {
   if (help > Help::demonstration) throw Error("unknown help level");
   return static_cast<stroke_coach_Help>(help);
+}
+
+inline std::vector<stroke_coach_Help> checked(const std::vector<Help> &levels) {
+  std::vector<stroke_coach_Help> raw;
+  for (Help level : levels) raw.push_back(checked(level));
+  return raw;
+}
+
+inline stroke_coach_Placing raw_of(const Placing &placing) {
+  stroke_coach_Placing raw{};
+  raw.size = placing.size;
+  raw.right = placing.right;
+  raw.down = placing.down;
+  return raw;
 }
 
 inline std::optional<Prompt> prompt_of(const stroke_coach_PromptOrNone &prompt) {
@@ -195,11 +233,25 @@ class Practice {
 
   // Begins a round from what help_levels() returned in an earlier lesson.
   static Practice resume(const Character &character, const std::vector<Help> &levels) {
-    std::vector<stroke_coach_Help> raw;
-    for (Help level : levels) raw.push_back(detail::checked(level));
-    auto made = stroke_coach_Practice_resume(character.handle_.get(), {raw.data(), raw.size()});
-    if (made.kind != stroke_coach_PracticeOrRefusal_ok) throw detail::error_of(made.failed);
-    return Practice(made.ok);
+    auto raw = detail::checked(levels);
+    return from(stroke_coach_Practice_resume(character.handle_.get(), {raw.data(), raw.size()}));
+  }
+
+  // Like start(), but follows the child's own placing. The round opens as in start_again_at().
+  static Practice start_following(const Character &character, Help help,
+                                  const Placing &opening = {}) {
+    auto at = detail::raw_of(opening);
+    return from(
+        stroke_coach_Practice_new_following(character.handle_.get(), detail::checked(help), &at));
+  }
+
+  // Like resume(), but follows the child's own placing. The round opens as in start_again_at().
+  static Practice resume_following(const Character &character, const std::vector<Help> &levels,
+                                   const Placing &opening = {}) {
+    auto raw = detail::checked(levels);
+    auto at = detail::raw_of(opening);
+    return from(stroke_coach_Practice_resume_following(character.handle_.get(),
+                                                       {raw.data(), raw.size()}, &at));
   }
 
   // What to ask for now. It's empty once the character is finished.
@@ -220,8 +272,41 @@ class Practice {
     return feedback;
   }
 
-  // Begins another round on an empty cell, with the help that the child has earned.
+  // Begins another round on an empty cell, with the help that the child has earned. It opens
+  // at the teacher's placing.
   void start_again() { stroke_coach_Practice_start_again(handle_.get()); }
+
+  // Begins another round at `opening`, once that's been brought into range and into the cell. The
+  // practice has to be following.
+  void start_again_at(const Placing &opening) {
+    auto at = detail::raw_of(opening);
+    auto answer = stroke_coach_Practice_start_again_at(handle_.get(), &at);
+    if (answer.kind != stroke_coach_NothingOrRefusal_ok) throw detail::error_of(answer.failed);
+  }
+
+  // How large the character is now taken to be, and where.
+  Placing placing() const {
+    stroke_coach_Placing raw = stroke_coach_Practice_placing(handle_.get());
+    return {raw.size, raw.right, raw.down};
+  }
+
+  // A model stroke's points as they're now placed, for a hint, a demonstration or a fill-in.
+  Stroke placed_stroke(StrokeNumber stroke) const {
+    auto answer = stroke_coach_Practice_placed_stroke(handle_.get(), stroke);
+    if (answer.kind != stroke_coach_PointListOrRefusal_ok) throw detail::error_of(answer.failed);
+    detail::Handle<stroke_coach_PointList> list(answer.ok);
+    return Stroke(list.get()->data, list.get()->data + list.get()->size);
+  }
+
+  // Remarks on the final placing. There are none before the end, or if no stroke was credited.
+  std::vector<Remark> remarks() const {
+    detail::Handle<stroke_coach_RemarkList> list(stroke_coach_Practice_remarks(handle_.get()));
+    std::vector<Remark> found;
+    for (std::size_t i = 0; i < list.get()->size; i++) {
+      found.push_back(static_cast<Remark>(list.get()->data[i]));
+    }
+    return found;
+  }
 
   // The strokes that the child has drawn correctly in this round, in the order drawn.
   std::vector<StrokeNumber> credited() const {
@@ -241,6 +326,11 @@ class Practice {
 
  private:
   explicit Practice(stroke_coach_Practice raw) : handle_(raw) {}
+
+  static Practice from(const stroke_coach_PracticeOrRefusal &made) {
+    if (made.kind != stroke_coach_PracticeOrRefusal_ok) throw detail::error_of(made.failed);
+    return Practice(made.ok);
+  }
 
   detail::Handle<stroke_coach_Practice> handle_;
 };

@@ -86,6 +86,62 @@ static void bad_input_throws() {
   assert(error_from([&] { practice.attempt(across); }) == "the character is already finished");
 }
 
+static bool is_near(double a, double b) { return std::abs(a - b) < 1e-9; }
+
+static bool is_near(const Placing &a, const Placing &b) {
+  return is_near(a.size, b.size) && is_near(a.right, b.right) && is_near(a.down, b.down);
+}
+
+static Stroke written_at(const Placing &at, Stroke stroke) {
+  for (Point &point : stroke) {
+    point = {0.5 + at.size * (point.x - 0.5) + at.right, 0.5 + at.size * (point.y - 0.5) + at.down};
+  }
+  return stroke;
+}
+
+static void a_placing_is_followed_and_carried_to_another_character() {
+  auto practice = Practice::start_following(Character({across, down}), Help::outline);
+  assert(is_near(practice.placing(), {1, 0, 0}) && practice.prompt()->help == Help::outline);
+
+  Placing childs{0.75, -0.06, -0.07};
+  practice.attempt(written_at(childs, across));
+  assert(practice.remarks().empty());
+  practice.attempt(written_at(childs, down));
+  assert(is_near(practice.placing(), childs));
+  assert((practice.remarks() == std::vector{Remark::small, Remark::left, Remark::high}));
+
+  auto next = Practice::resume_following(Character({across}), {Help::outline}, practice.placing());
+  assert(is_near(next.placing(), childs) && next.prompt()->help == Help::outline);
+
+  next.start_again_at({0.5, 0.4, 0.1});
+  assert(is_near(next.placing(), {0.6, 0.272, 0.1}));
+  Stroke shown = next.placed_stroke(0);
+  assert(shown.size() == 2 && is_near(shown[0].x, 0.544) && is_near(shown[0].y, 0.588));
+  assert(next.attempt(shown).verdict == Verdict::correct);
+  assert((next.remarks() == std::vector{Remark::small, Remark::right, Remark::low}));
+
+  next.start_again();
+  assert(is_near(next.placing(), {1, 0, 0}) && next.remarks().empty());
+}
+
+static void a_bad_placing_or_stroke_number_throws() {
+  Character one({across});
+  assert(error_from([&] { Practice::start_following(one, Help::unaided, {1, INFINITY, 0}); }) ==
+         "the placing isn't finite");
+  assert(error_from([&] { Practice::start_following(one, Help(4)); }) == "unknown help level");
+  assert(error_from([&] { Practice::resume_following(one, {Help(4)}); }) == "unknown help level");
+  assert(error_from([&] { Practice::resume_following(one, {}); }) ==
+         "there must be one help level for each stroke");
+  assert(error_from([&] { Practice::start(one, Help::unaided).start_again_at({}); }) ==
+         "the practice isn't following the child's placing");
+
+  auto practice = Practice::start_following(one, Help::unaided, {0.7, 0, 0});
+  assert(error_from([&] { practice.start_again_at({NAN, 0, 0}); }) == "the placing isn't finite");
+  assert(error_from([&] { practice.placed_stroke(1); }) == "the character has no such stroke");
+  assert(error_from([&] { practice.placed_stroke(-1); }) == "the character has no such stroke");
+  assert(is_near(practice.placing(), {0.7, 0, 0}));
+}
+
 static void a_practice_can_be_moved() {
   Character ten({across, down});
   std::vector<Practice> pupils;
@@ -124,15 +180,22 @@ static void a_very_large_character_is_finished() {
     backwards.push_back(63 - i);
   }
 
-  auto practice = Practice::start(Character(strokes, {backwards}), Help::unaided);
+  Character character(strokes, {backwards});
+  auto practice = Practice::start(character, Help::unaided);
   for (StrokeNumber i : backwards) practice.attempt(strokes[i]);
   assert(practice.credited() == backwards && !practice.prompt());
+
+  auto followed = Practice::start_following(character, Help::unaided, {0.7, 0.1, 0});
+  for (StrokeNumber i : backwards) followed.attempt(followed.placed_stroke(i));
+  assert(followed.credited() == backwards && is_near(followed.placing(), {0.7, 0.1, 0}));
 }
 
 int main() {
   mistakes_raise_the_help_until_the_coach_moves_on();
   a_listed_order_passes_and_earns_less_help();
   bad_input_throws();
+  a_placing_is_followed_and_carried_to_another_character();
+  a_bad_placing_or_stroke_number_throws();
   a_practice_can_be_moved();
   pupils_on_several_threads_share_a_character();
   a_very_large_character_is_finished();
