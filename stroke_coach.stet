@@ -90,11 +90,13 @@ pub type Practice {
     every j in 0..i { @credited[j] != @credited[i] }
   }
   claim every stroke in @credited { @written.has(stroke) }
+  claim if not @is_following { @placing == Placing { size: 1.0, right: 0.0, down: 0.0 } }
 
 // Begins with the same help for every stroke. It keeps its own copy of the character.
 export fn Practice.new(character: Character, help: Help) -> Practice {
   claim identical(result.character, character) and result.is_at_start_of_round()
   claim every level in result.help_levels() { level == help }
+  claim not result.is_following
 
   Practice.begin(character, List.filled(character.orders.stroke_count, help))
 }
@@ -107,6 +109,7 @@ export fn Practice.resume(character: Character, levels: [Help]) -> Practice fail
     identical(result.character, character)
       and result.help_levels() == levels
       and result.is_at_start_of_round()
+      and not result.is_following
   }
 
   if levels.size != character.orders.stroke_count { fail :wrong_level_count }
@@ -116,6 +119,14 @@ export fn Practice.resume(character: Character, levels: [Help]) -> Practice fail
 // Like `new`, but follows the child's own placing. The first round opens as in `start_again_at`.
 export fn Practice.new_following(character: Character, help: Help, opening: Placing) -> Practice
     fails Refusal {
+  claim succeeds == is_finite_placing(opening)
+  claim if fails refusal { refusal is :placing_not_finite }
+  claim if succeeds {
+    identical(result.character, character)
+      and result.is_opened_at(opening)
+      and every level in result.help_levels() { level == help }
+  }
+
   Practice.resume_following(character, List.filled(character.orders.stroke_count, help), opening)
 }
 
@@ -125,6 +136,13 @@ export fn Practice.resume_following(
   levels: [Help],
   opening: Placing,
 ) -> Practice fails Refusal {
+  claim succeeds == (levels.size == character.orders.stroke_count and is_finite_placing(opening))
+  claim if succeeds {
+    identical(result.character, character)
+      and result.help_levels() == levels
+      and result.is_opened_at(opening)
+  }
+
   var practice = Practice.resume(character, levels)
   practice.is_following = true
   practice.start_again_at(opening)
@@ -143,6 +161,8 @@ fn Practice.begin(character: Character, levels: [Help]) -> Practice {
 export fn Practice.start_again(edit self) {
   claim @help_levels() == (old self).help_levels()
   claim identical(@character, old @character) and @is_at_start_of_round()
+  claim @placing == (Placing { size: 1.0, right: 0.0, down: 0.0 })
+  claim @is_following == old @is_following
 
   @raised = List<Help?>.filled(@levels.size, none)
   @written.clear()
@@ -156,6 +176,15 @@ export fn Practice.start_again(edit self) {
 // Begins another round at `opening`, such as the child's last placing in any character. Its size is
 // brought into range and reduced to fit the cell, and then it's moved just enough to be inside.
 export fn Practice.start_again_at(edit self, opening: Placing) fails Refusal {
+  claim succeeds == (old @is_following and is_finite_placing(opening))
+  claim if fails refusal {
+    identical(self, old self)
+      and refusal == if @is_following { :placing_not_finite } else { :not_following }
+  }
+
+  claim @help_levels() == (old self).help_levels() and identical(@character, old @character)
+  claim if succeeds { @is_opened_at(opening) }
+
   if not @is_following { fail :not_following }
   placing = @character.bounds.confine(opening) else fail :placing_not_finite
   @start_again()
@@ -205,6 +234,9 @@ export fn Practice.placed_stroke(self, stroke: Int) -> List<Point> fails Refusal
 // Returns the remarks on the final placing. There are none until the character is finished, or if
 // no stroke was credited. They aren't mistakes.
 export fn Practice.remarks(self) -> List<Remark> {
+  claim result
+    == if @prompt() is not none or @credited().size == 0 { [] } else { @placing().remarks() }
+
   if @turn is none and not @credited.is_empty() { @placing.remarks() } else { [] }
 }
 
@@ -333,6 +365,10 @@ export fn Practice.attempt(edit self, points: [Point]) -> Feedback fails Refusal
     }
   }
 
+  // Only a credited stroke moves the placing.
+  claim if @credited() == before.credited() { identical(@placing, before.placing) }
+  claim @is_following == before.is_following
+
   claim if @written != before.written { @is_at_start_of_turn() }
 
   // A stroke's level lasts until it's written.
@@ -455,6 +491,16 @@ spec fn Practice.is_at_start_of_turn(self) -> Bool {
 
 spec fn Practice.is_at_start_of_round(self) -> Bool {
   @written.is_empty() and @is_at_start_of_turn() and every help in @raised { help is none }
+}
+
+spec fn Practice.is_opened_at(self, opening: Placing) -> Bool {
+  @is_following
+    and @is_at_start_of_round()
+    and identical(@character.bounds.confine(opening), @placing)
+}
+
+spec fn is_finite_placing(at: Placing) -> Bool {
+  at.size.is_finite() and at.right.is_finite() and at.down.is_finite()
 }
 
 // Counts the attempts that the current turn can still take.

@@ -17,6 +17,8 @@ pub fn Placing.apply(self, point: Point) -> Point {
 
 // Returns where a point on the display would be at the teacher's placing.
 pub fn Placing.undo(self, point: Point) -> Point {
+  claim if self == (Placing { size: 1.0, right: 0.0, down: 0.0 }) { identical(result, point) }
+
   if self == teachers_placing { return point }
   Point { x: unscaled(point.x - @right, @size), y: unscaled(point.y - @down, @size) }
 }
@@ -35,6 +37,10 @@ const min_unremarked_size = 0.8
 const max_unremarked_shift = 0.05
 
 pub fn Placing.remarks(self) -> List<Remark> {
+  claim result.has(:small) == (@size < 0.8)
+  claim result.has(:left) == (@right < -0.05) and result.has(:right) == (@right > 0.05)
+  claim result.has(:high) == (@down < -0.05) and result.has(:low) == (@down > 0.05)
+
   var remarks = List<Remark>()
   if @size < min_unremarked_size { remarks.push(:small) }
   if @right < -max_unremarked_shift { remarks.push(:left) }
@@ -65,6 +71,9 @@ fn Span.including(self, at: F64) -> Span { Span { low: min(@low, at), high: max(
 // Returns the allowed placing that's nearest in size, and then in shift. Returns none if `wanted`
 // isn't finite.
 pub fn Bounds.confine(self, wanted: Placing) -> Placing? {
+  claim (result is not none)
+    == (wanted.size.is_finite() and wanted.right.is_finite() and wanted.down.is_finite())
+
   if not (wanted.size.is_finite() and wanted.right.is_finite() and wanted.down.is_finite()) {
     return none
   }
