@@ -4,7 +4,7 @@
 // A panic would abort the application in the middle of a lesson.
 must not panic
 
-import ./src/character { Character, Match }
+import ./src/character { Character, Match, is_shown_at }
 import ./src/curve { Curve, Point }
 import ./src/follow { Ink, fit_placing }
 import ./src/help { Help, level_after_success, more }
@@ -90,6 +90,8 @@ pub type Practice {
     every j in 0..i { @credited[j] != @credited[i] }
   }
   claim every stroke in @credited { @written.has(stroke) }
+  // The size is in range, and the placed character is inside the cell.
+  claim @character.bounds.allows(@placing)
   claim if not @is_following { @placing == Placing { size: 1.0, right: 0.0, down: 0.0 } }
 
 // Begins with the same help for every stroke. It keeps its own copy of the character.
@@ -228,6 +230,9 @@ export fn Practice.placing(self) -> Placing { @placing }
 
 // Returns a model stroke's points as they're now placed, for a hint, a demonstration or a fill-in.
 export fn Practice.placed_stroke(self, stroke: Int) -> List<Point> fails Refusal {
+  claim succeeds == (0 <= stroke < @character.orders.stroke_count)
+  claim if succeeds { is_shown_at(@placing(), @character.strokes[stroke], result) }
+
   @character.placed_stroke(stroke, @placing) else fail :no_such_stroke
 }
 

@@ -4,7 +4,7 @@ import ./beginning { broken_off_distance }
 import ./curve { Curve, Point }
 import ./fit { Fit, Quality, distance_between }
 import ./orders { Orders, complete_means_each_stroke_once, has_each_stroke_once }
-import ./placing { Bounds, Placing }
+import ./placing { Bounds, Placing, placed_at }
 
 // Why a character was refused. Each number is a position in a list that the teacher supplied.
 pub type BadCharacter =
@@ -23,13 +23,13 @@ const min_stroke_gap = 0.01
 // A character's model strokes, and the orders in which they may be written.
 pub type Character {
   // The teacher's own points, which are shown to the child. Drawings are judged against `models`.
-  strokes: Frozen<List<List<Point>>>,
+  pub readonly strokes: Frozen<List<List<Point>>>,
   pub readonly models: List<Curve>,
   pub readonly bounds: Bounds,
   pub readonly orders: Orders,
 }
   claim @models.size == @orders.stroke_count and @models.size >= 1
-  claim @strokes.size == @models.size
+  claim @strokes.size == @models.size and every points in @strokes { @bounds.holds(points) }
 
 // Takes the strokes in their standard order, and any other orders that are acceptable. Each of
 // those lists the strokes by their positions in `strokes`.
@@ -46,6 +46,8 @@ export fn Character.new(strokes: [List<Point>], other_orders: [List<Int>]) -> Ch
   claim if succeeds {
     every i in 0..strokes.size { is_model_of(result.models[i], strokes[i]) }
   }
+
+  claim if succeeds { identical(result.strokes.value, copy strokes) }
 
   // A character is refused just when something is wrong with it, and the refusal says what.
   claim succeeds
@@ -69,8 +71,20 @@ export fn Character.new(strokes: [List<Point>], other_orders: [List<Int>]) -> Ch
 
 // Returns a stroke's points at an allowed placing, or none if there's no such stroke.
 pub fn Character.placed_stroke(self, stroke: Int, placing: Placing) -> List<Point>? {
+  proved require @bounds.allows(placing)
+  claim (result is not none) == (0 <= stroke < @orders.stroke_count)
+  claim if result is some(shown) { is_shown_at(placing, @strokes[stroke], shown) }
+
   points = try @strokes.get(stroke)
   points.map(point => onto_cell(placing.apply(point)))
+}
+
+// Each point is in the cell, and is where the placing puts it, so it wasn't pushed in to get there.
+pub spec fn is_shown_at(placing: Placing, points: [Point], shown: [Point]) -> Bool {
+  shown.size == points.size and not leaves_cell(shown) and every i in 0..points.size {
+    (shown[i].x - placed_at(points[i].x, placing.size, placing.right)).abs() <= 1e-9
+      and (shown[i].y - placed_at(points[i].y, placing.size, placing.down)).abs() <= 1e-9
+  }
 }
 
 // Rounding can put a point that's placed on the cell's edge a hair outside it.

@@ -37,6 +37,8 @@ pub fn Ink.of(drawn: Curve, model: Curve, placing: Placing) -> Ink {
 // Returns the allowed placing that puts the models' centers on the child's, as nearly as it can.
 // Returns none if there's no ink. `stroke_count` is how many strokes the whole character has.
 pub fn fit_placing(ink: [Ink], stroke_count: Size, opening: Placing, bounds: Bounds) -> Placing? {
+  claim if result is some(placing) { bounds.allows(placing) }
+
   if ink.is_empty() { return none }
   center = mean(ink.map(stroke => stroke.center))
   model_center = mean(ink.map(stroke => stroke.model_center))

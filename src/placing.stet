@@ -51,28 +51,46 @@ pub fn Placing.remarks(self) -> List<Remark> {
 }
 
 // The smallest box around a character at the teacher's placing.
-pub data Bounds { x: Span, y: Span }
-pub data Span { low: F64, high: F64 }
+pub type Bounds { x: Span, y: Span }
+
+type Span { low: F64, high: F64 }
+  claim 0.0 <= @low <= 1.0 and 0.0 <= @high <= 1.0
 
 pub fn Bounds.around(strokes: [List<Point>]) -> Bounds {
-  var x = Span { low: 1.0, high: 0.0 }, y = x
-  for points in strokes {
-    for point in points {
-      x = x.including(point.x)
-      y = y.including(point.y)
+  proved require every points in strokes {
+    every point in points { 0.0 <= point.x <= 1.0 and 0.0 <= point.y <= 1.0 }
+  }
+
+  claim every points in strokes { result.holds(points) }
+
+  empty = Span { low: 1.0, high: 0.0 }
+  var bounds = Bounds { x: empty, y: empty }
+  for i, points in strokes {
+    invariant every j in 0..i { bounds.holds(strokes[j]) }
+
+    for at, point in points {
+      invariant bounds.holds(points[..at]) and every j in 0..i { bounds.holds(strokes[j]) }
+
+      bounds = Bounds { x: bounds.x.including(point.x), y: bounds.y.including(point.y) }
     }
   }
 
-  Bounds { x, y }
+  bounds
 }
 
-fn Span.including(self, at: F64) -> Span { Span { low: min(@low, at), high: max(@high, at) } }
+fn Span.including(self, at: F64) -> Span {
+  proved require 0.0 <= at <= 1.0
+
+  Span { low: min(@low, at), high: max(@high, at) }
+}
 
 // Returns the allowed placing that's nearest in size, and then in shift. Returns none if `wanted`
 // isn't finite.
 pub fn Bounds.confine(self, wanted: Placing) -> Placing? {
   claim (result is not none)
     == (wanted.size.is_finite() and wanted.right.is_finite() and wanted.down.is_finite())
+
+  claim if result is some(placing) { @allows(placing) }
 
   if not (wanted.size.is_finite() and wanted.right.is_finite() and wanted.down.is_finite()) {
     return none
@@ -88,15 +106,47 @@ pub fn Bounds.confine(self, wanted: Placing) -> Placing? {
 
 // Brings a size into range, and then reduces it if the character is too big for the cell.
 pub fn Bounds.allowed_size(self, wanted: F64) -> F64 {
+  claim if not wanted.is_nan() {
+    0.6 <= result <= 1.2 and @x.has_room(result) and @y.has_room(result)
+  }
+
   @y.fitting_size(@x.fitting_size(wanted.clamp(min_size, max_size)))
 }
 
 fn Span.fitting_size(self, size: F64) -> F64 {
+  claim if 0.6 <= size <= 1.2 { 0.6 <= result <= size and @has_room(result) }
+
   length = @high - @low
-  if size * length > 1.0 { 1.0 / length } else { size }
+  if size * length > 1.0 { min(size, 1.0 / length) } else { size }
 }
 
 // If the span fills the cell, rounding can make these limits cross, which `clamp` doesn't allow.
 fn Span.fitting_shift(self, size: F64, shift: F64) -> F64 {
+  proved require 0.6 <= size <= 1.2 and @has_room(size) and shift.is_finite()
+  claim @allows(size, result)
+
   max(min(shift, 1.0 - scaled(@high, size)), -scaled(@low, size))
 }
+
+// These follow the ticket's formula and README.md's limits, and leave a little room for rounding.
+pub spec fn placed_at(at: F64, size: F64, shift: F64) -> F64 { 0.5 + size * (at - 0.5) + shift }
+
+pub spec fn Bounds.holds(self, points: [Point]) -> Bool {
+  every point in points {
+    @x.low <= point.x <= @x.high and @y.low <= point.y <= @y.high
+  }
+}
+
+pub spec fn Bounds.allows(self, placing: Placing) -> Bool {
+  0.6 <= placing.size <= 1.2
+    and @x.allows(placing.size, placing.right)
+    and @y.allows(placing.size, placing.down)
+}
+
+spec fn Span.allows(self, size: F64, shift: F64) -> Bool {
+  -2.0 <= shift <= 2.0
+    and placed_at(@low, size, shift) >= -1e-12
+    and placed_at(@high, size, shift) <= 1.0 + 1e-12
+}
+
+spec fn Span.has_room(self, size: F64) -> Bool { size * (@high - @low) <= 1.0 + 1e-14 }
