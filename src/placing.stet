@@ -66,8 +66,6 @@ pub fn Bounds.around(strokes: [List<Point>]) -> Bounds {
   empty = Span { low: 1.0, high: 0.0 }
   var bounds = Bounds { x: empty, y: empty }
   for i, points in strokes {
-    invariant every j in 0..i { bounds.holds(strokes[j]) }
-
     for at, point in points {
       invariant bounds.holds(points[..at]) and every j in 0..i { bounds.holds(strokes[j]) }
 
