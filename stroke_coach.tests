@@ -358,6 +358,13 @@ test "the limit on a stroke's place shrinks with the size" {
   expect answer(practice, "27,58 73,58").verdict == :wrong_shape(0)
 }
 
+test "at the largest size, a bow of 8% of the cell or a zigzag of 5% still earns no credit" {
+  practice = following(ten, placing(1.2, 0.0, 0.0))
+  expect answer(practice, "4,47 27,42.5 50,41 73,42.5 96,47").verdict == :correct(0)
+  expect answer(practice, "4,47 27,41 50,39 73,41 96,47").verdict == :wrong_shape(0)
+  expect answer(practice, "4,47 15,42 38,52 62,42 85,52 96,47").verdict == :wrong_shape(0)
+}
+
 test "a small 春 needs its opening placing, which lasts for one round" {
   pen = each_pen()
   small = placing(0.7, 0.0, 0.0)
