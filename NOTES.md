@@ -8,7 +8,7 @@ None.
 2. Any order that the teacher lists passes, and no other does.
 3. Each mistake raises the help by exactly one level, up to a demonstration. That includes the first, whatever its kind.
 4. Each model stroke is credited only once in a round, and only when the child drew it well.
-5. A stroke with the wrong curve earns no credit. If its model has no corner apart from a hook, that's one that bows 8% of the cell more or less than the model, or zigzags 5% either way.
+5. A stroke with the wrong curve earns no credit. If its model has no corner apart from a hook, that's one that bows 8% of the cell more or less than the model, or zigzags 5% either way, with the placing undone.
 6. A drawing that's matched to a model's beginning is never credited, or blamed on the order.
 7. A careful child's whole stroke is accepted in its turn, and is an order mistake out of turn, in dense characters too. Where one model stroke lies along another's beginning, rule 6 wins. In a practice that's following, this holds at the current placing, and rule 12 says how well that's found.
 8. A child who gets a stroke right at the first try gets less help with it next time.
@@ -22,6 +22,7 @@ None.
 - A drawing is judged with the current placing undone, so each limit on a drawing below shrinks or grows with the placing's size.
 - Whether a practice is following is chosen when it starts or resumes, and lasts for all its rounds. A placing isn't saved with the help levels.
 - A placing that's given to a practice that isn't following is refused for that reason, even if it's the teacher's or isn't finite.
+- A fitted placing is rounded to four decimal places before it's brought inside the cell, so a child who traces at size 0.8 or a shift of 5% gets no remark.
 - Remarks come in the order size, across, down.
 - Moving on is a fill-in without credit, after three failed tries at a demonstration. The end of a character is reported separately, as there being no next prompt.
 - The tolerances were chosen on simulated handwriting, and stand until there's a trial with pupils.

@@ -45,10 +45,52 @@ Each attempt gets a **verdict** (`correct`, `wrong_order`, `wrong_direction`, `w
 
 A prompt names a stroke and a level of **help**: `unaided`, `start_point`, `outline` or `demonstration`. Each stroke has its own level, which falls as the child improves. Call `start_again()` for another round. To carry on another day, save `help_levels()` and pass it to `Practice::resume`.
 
-## How a stroke is judged
-Lengths here are percentages of the cell's side.
+## Following the child's placing
+Young children write small or off center. To allow for that, begin with `Practice::start_following` or `Practice::resume_following`, in place of `start` or `resume`.
 
-**Place.** Each stroke is judged by its place in the cell, and no allowance is made for a whole character that's written small or off center. A good stroke is on average within 13% of its model, and no nearer to any other model or beginning of the same shape. So in a dense character, a stroke that's over halfway to its neighbor is taken for that neighbor, and is blamed on the order or credited in its place. A perfect 真 that's written 5% too low, or 春 at 80% of its size, has two strokes blamed on the order.
+```cpp
+auto practice = Practice::start_following(ten, Help::outline);
+
+// The child writes small and high.
+Feedback feedback = practice.attempt({{0.22, 0.41}, {0.78, 0.41}});
+Stroke outline = practice.placed_stroke(feedback.next->stroke);  // This joins the child's ink.
+practice.attempt(outline);
+std::vector<Remark> remarks = practice.remarks();  // small and high
+
+// The next round, or another character, can open where this one ended.
+practice.start_again_at(practice.placing());
+```
+
+A **placing** is a `size` and a shift, `right` and `down`. It puts x at 0.5 + size × (x − 0.5) + right, and y likewise. The size stays from 0.6 to 1.2, and the placed character stays inside the cell. The teacher's placing is size 1 with no shift, and a practice that isn't following never leaves it. Draw hints, demonstrations and fill-ins from `placed_stroke`, and read it again after each accepted stroke.
+
+**Opening.** A round opens at the teacher's placing, unless you pass another to `start_following`, `resume_following` or `start_again_at`. Its size is brought into range, and reduced if the character is too big for the cell. Then its shift is changed as little as puts the character inside. It's refused if it isn't finite, or the practice isn't following.
+
+**The fit.** After each credited stroke, the placing is fitted to all those credited in the round.
+- It's a least-squares fit of the models' centers to the centers of the child's strokes. Each stroke's own size counts too, and a dot's counts for little.
+- The opening placing stands in for the strokes that aren't credited. It has a small weight in the size, and the placing stays near it while the strokes are no further off than a careful hand strays by chance. Both effects fade to nothing as the last stroke is credited.
+- The result is brought into range and into the cell, as an opening placing is.
+
+**Remarks.** Once the character is finished, `remarks()` has `small` if the size is under 0.8, and `left`, `right`, `high` or `low` if the shift that way is over 5% of the cell. There are none if no stroke was credited. A remark isn't a mistake, and changes no help or credit.
+
+Following has these limits:
+- **The opening placing holds until a stroke is credited,** since one stroke can't show whether it's too low or is the wrong stroke. So at the teacher's placing, the first stroke of a 春 at size 0.7 is taken for its second, and is an order mistake. Opening at the child's last placing avoids that.
+- The first stroke sets the size almost alone. One that's accepted though it's far too short, such as half a 横, looks like small writing, and full-size strokes after it can be refused.
+- A character that fills the cell has little room to shift, so it may get no remark though the child's ink runs over the edge.
+
+This is how many simulated characters in 100 were finished without a mistake, once their first stroke was accepted. Each of the twelve test characters was written 10,000 times, with each stroke up to 3% out of place on each axis, 15% off in size and 8 degrees off in slant.
+
+| The careful child writes | All twelve | 真, the worst |
+|-|-|-|
+| In the teacher's place | 99.9 | 99.6 |
+| At size 0.7 to 1.1, shifted by up to 10%, with errors in proportion | 99.7 | 98.6 |
+| The same, with errors as large as at full size | 98.8 | 93.7 |
+
+In the last row, 3% is almost halfway to the next stroke of a small 真. 赢 gets 97.6 there, and the rest over 98.
+
+## How a stroke is judged
+Lengths here are percentages of the cell's side. A drawing is judged with the current placing undone, so each limit shrinks or grows with the size.
+
+**Place.** Each stroke is judged by its place in the cell. Without following, no allowance is made for a whole character that's written small or off center. A good stroke is on average within 13% of its model, and no nearer to any other model or beginning of the same shape. So in a dense character, a stroke that's over halfway to its neighbor is taken for that neighbor, and is blamed on the order or credited in its place. A perfect 真 that's written 5% too low, or 春 at 80% of its size, has two strokes blamed on the order.
 
 **Curve.** If a model has no corner apart from its hooks, it's moved, turned and scaled to lie on the drawing, and the hooks of both are left aside. The drawing then has to stay within a band 5.5% wide along it. So the limit is a bow of a little under 6% more or less than the model's, or a zigzag of a little under 3% either way. That tells 竖 from 竖撇, and 竖钩 from 弯钩. The band narrows for a drawing that's under 84% of its model's size, to 5% at 70%. A short stroke has less room too, and one with a corner has a looser limit, which grows with its size.
 
@@ -56,6 +98,7 @@ Lengths here are percentages of the cell's side.
 
 The points can't always settle what the child meant, so this rule has limits:
 - A broken-off stroke that's at least as near to a whole model of its shape is taken for that model, and is blamed on the order or credited in its place. In 真, that happens to the top of the 横折 once it's about 6% too low, halfway to the 横 below it. Likewise, that 横 is called a broken-off 横折 once it's about 6% too high.
+- If one model stroke lies along the beginning of another, this rule wins. An exact trace of the shorter one passes, as a tie, but a careful copy can be called the longer one broken off. The character isn't refused for that.
 - A stroke that's still good for its whole model isn't broken off. A straight one passes with half its length, if it's within 13% of its place.
 - A stub with under half the length of the shortest beginning isn't a copy of it. That's a sixth of a plain stroke.
 
@@ -66,7 +109,7 @@ These hold for every character and every sequence of attempts. The proofs stop a
 - It's refused just when it has no strokes, a stroke leaves the cell, is shorter than 2% of it or lies within 1% of an earlier one, or an order doesn't have each stroke exactly once. The refusal names a stroke or an order that has that fault.
 - Model i is made from the teacher's stroke i. The acceptable orders are the standard one and the teacher's, with none lost or added.
 
-**Verdicts**
+**Verdicts,** of the drawing with the current placing undone
 - A drawing is matched to the nearest model that it has the shape of, in either direction, or to the nearest beginning that it was found to copy, if that's nearer by over 0.05% of the cell. Failing both, it's matched to the nearest model within 22% of the cell. If there's none, it's unrecognized. Whose turn it is plays no part.
 - A drawing that's matched to a beginning is the wrong shape for that model, so it's never credited or blamed on the order. One that's good for a whole model isn't a broken-off copy of it. Finding the beginnings is only tested.
 - No stroke is good that's over 13% of the cell from its model.
@@ -83,6 +126,13 @@ These hold for every character and every sequence of attempts. The proofs stop a
 - A stroke that's accepted with no mistake against it in this round begins with one level less help next time, down to none. Nothing else lowers a stroke's level.
 - A stroke that's accepted after mistakes next begins one level below where they raised it, but no lower than it began this time. One that was filled in next begins with a demonstration. No other stroke's level changes.
 
+**The placing**
+- Its size is always from 0.6 to 1.2. A placed stroke has each of the teacher's points where the placing puts it, to a billionth of the cell, and none is outside the cell. Asking for one is refused just when there's no such stroke.
+- Within a round, only a credited stroke moves the placing. Where it moves to is only tested.
+- Without following, it's always the teacher's, and undoing that changes no point. `start_again` goes back to the teacher's.
+- An opening placing is refused just when it isn't finite or the practice isn't following, and that changes nothing. That it's changed as little as possible is only tested.
+- There are no remarks before the end, or if no stroke was credited. Otherwise there's each one whose limit the final placing is past, and no other.
+
 The Stet code doesn't panic. Running out of memory still ends the process.
 
 ## What's only tested
@@ -92,6 +142,9 @@ The Stet code doesn't panic. Running out of memory still ends the process.
   - Each stroke of the twelve characters below is broken off at its corners and all along its last two thirds.
   - Strokes with flicks and small hooks at either end are traced exactly at several pen speeds.
   - Simulated handwriting is tried on twelve characters of up to 17 strokes, including the dense 真, 春, 谢 and 赢, and on ten pairs of easily confused strokes. Their models were sketched by hand. Nothing has been tried on real children's writing.
+- **Following:** the fit, and undoing a placing other than the teacher's.
+  - At least 98 in 100 of 1,200 simulated characters have to finish without a mistake, for each row of the table above.
+  - At generated placings, a stroke that's traced where it's shown is accepted in its turn and is an order mistake out of it, and a drawing gets the answer that it would with the placing undone.
 - The C++ classes. test/hosts.sh runs cpp/tests.cpp and the demo under the address and undefined-behavior sanitizers.
 
 ## What's checked at run time

@@ -401,6 +401,8 @@ fn Practice.follow(edit self, stroke: Size, drawn: Curve) {
   proved require @is_following and stroke < @character.models.size
 
   @ink.push(Ink.of(drawn, @character.models[stroke], @placing))
+
+  // A credited stroke is near its model, so the fit is always finite, though that isn't proved.
   if fit_placing(@ink, @character.models.size, @opening, @character.bounds) is some(fitted) {
     @placing = fitted
   }

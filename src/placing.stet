@@ -126,7 +126,7 @@ fn Span.fitting_shift(self, size: F64, shift: F64) -> F64 {
   max(min(shift, 1.0 - scaled(@high, size)), -scaled(@low, size))
 }
 
-// These follow the ticket's formula and README.md's limits, and leave a little room for rounding.
+// These don't share the code's formula or constants, and leave a little room for rounding.
 pub spec fn placed_at(at: F64, size: F64, shift: F64) -> F64 { 0.5 + size * (at - 0.5) + shift }
 
 pub spec fn Bounds.holds(self, points: [Point]) -> Bool {
