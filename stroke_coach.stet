@@ -64,8 +64,10 @@ data Turn { prompt: Prompt, failed_demonstrations: Size = 0 }
 // One child's practice of one character, over any number of rounds.
 pub type Practice {
   character: Character,
-  // The help that each stroke begins a round with. It's all that one round passes to the next.
+  // The help that each stroke will next begin with. It's all that one round passes to the next.
   levels: List<Help>,
+  // The help that each stroke began this round with.
+  began: List<Help>,
   // How far each stroke's own mistakes have raised that in this round, or none if it has had none.
   raised: List<Help?>,
   // The strokes on the display, whether the child drew them or they were filled in.
@@ -79,7 +81,8 @@ pub type Practice {
   opening: Placing = teachers_placing,
   ink: List<Ink> = [],
 }
-  claim @levels.size == @character.orders.stroke_count and @raised.size == @levels.size
+  claim @levels.size == @character.orders.stroke_count
+  claim @began.size == @levels.size and @raised.size == @levels.size
   // The coach only asks for a stroke that it would accept, and stops when all are written.
   claim if @turn is some(turn) { @character.orders.is_due(@written, turn.prompt.stroke) }
   claim (@turn is none) == (@written.size == @character.orders.stroke_count)
@@ -155,7 +158,8 @@ fn Practice.begin(character: Character, levels: [Help]) -> Practice {
   proved require levels.size == character.orders.stroke_count
 
   raised = List<Help?>.filled(levels.size, none)
-  Practice { character, levels, raised, turn: next_turn(character, [], levels, raised) }
+  turn = next_turn(character, [], levels, raised)
+  Practice { character, levels, began: levels, raised, turn }
 }
 
 // Begins another round on an empty cell, whether or not this one is finished. It opens at the
@@ -166,10 +170,11 @@ export fn Practice.start_again(edit self) {
   claim @placing == (Placing { size: 1.0, right: 0.0, down: 0.0 })
   claim @is_following == old @is_following
 
+  @began = @levels
   @raised = List<Help?>.filled(@levels.size, none)
   @written.clear()
   @credited.clear()
-  @turn = next_turn(@character, @written, @levels, @raised)
+  @turn = next_turn(@character, @written, @began, @raised)
   @placing = teachers_placing
   @opening = teachers_placing
   @ink.clear()
@@ -194,11 +199,11 @@ export fn Practice.start_again_at(edit self, opening: Placing) fails Refusal {
   @opening = placing
 }
 
-fn next_turn(character: Character, written: [Int], levels: [Help], raised: [Help?]) -> Turn? {
-  proved require levels.size == character.orders.stroke_count and raised.size == levels.size
+fn next_turn(character: Character, written: [Int], began: [Help], raised: [Help?]) -> Turn? {
+  proved require began.size == character.orders.stroke_count and raised.size == began.size
 
   stroke = try character.orders.first_due(written)
-  Turn { prompt: Prompt { stroke, help: raised[stroke] else levels[stroke] } }
+  Turn { prompt: Prompt { stroke, help: raised[stroke] else began[stroke] } }
 }
 
 // Returns what to ask for now, or none once the character is finished.
@@ -249,7 +254,7 @@ export fn Practice.remarks(self) -> List<Remark> {
 export fn Practice.attempt(edit self, points: [Point]) -> Feedback fails Refusal {
   spec before = old self
   spec has_bad_point = any point in points { not point.x.is_finite() or not point.y.is_finite() }
-  claim identical(@character, before.character)
+  claim identical(@character, before.character) and @began == before.began
   claim if fails { identical(self, before) }
   claim succeeds == (before.prompt() is not none and points.size > 0 and not has_bad_point)
   claim if fails refusal {
@@ -352,8 +357,8 @@ export fn Practice.attempt(edit self, points: [Point]) -> Feedback fails Refusal
   // next begins one level below where they raised it, but no lower than it began this time.
   claim if succeeds and result.verdict is :correct(stroke) {
     Int(@help_levels()[stroke]) == match before.raised[stroke] {
-      none => max(Int(before.help_levels()[stroke]) - 1, 0)
-      some(help) => max(Int(help) - 1, Int(before.help_levels()[stroke]))
+      none => max(Int(before.began[stroke]) - 1, 0)
+      some(help) => max(Int(help) - 1, Int(before.began[stroke]))
     }
   }
 
@@ -412,10 +417,10 @@ fn Practice.accept(edit self, stroke: Int) -> Action {
   proved require @character.orders.is_due(@written, stroke)
   claim not (old @written).has(stroke) and @written.has(stroke)
 
-  @levels[stroke] = level_after_success(@levels[stroke], @raised[stroke])
+  @levels[stroke] = level_after_success(@began[stroke], @raised[stroke])
   @written.push(stroke)
   @credited.push(stroke)
-  @turn = next_turn(@character, @written, @levels, @raised)
+  @turn = next_turn(@character, @written, @began, @raised)
   :accept
 }
 
@@ -423,7 +428,7 @@ fn Practice.accept(edit self, stroke: Int) -> Action {
 fn Practice.answer_mistake(edit self, turn: Turn, stroke: Int) -> Action {
   proved require @turn == turn and @character.orders.is_due(@written, stroke)
 
-  @raised[stroke] = more(@raised[stroke] else @levels[stroke])
+  @raised[stroke] = more(@raised[stroke] else @began[stroke])
   if turn.failed_demonstrations + 1 == demonstration_tries { return @move_on(turn) }
   @give_help(turn, stroke)
 }
@@ -435,7 +440,7 @@ fn Practice.move_on(edit self, turn: Turn) -> Action {
   stroke = turn.prompt.stroke
   @levels[stroke] = :demonstration
   @written.push(stroke)
-  @turn = next_turn(@character, @written, @levels, @raised)
+  @turn = next_turn(@character, @written, @began, @raised)
   :move_on(stroke)
 }
 
@@ -484,7 +489,7 @@ spec fn Practice.counts_against(self, verdict: Verdict, asked: Prompt, stroke: I
 spec fn Practice.own_help(self, stroke: Int) -> Help {
   require 0 <= stroke < @levels.size
 
-  @raised[stroke] else @help_levels()[stroke]
+  @raised[stroke] else @began[stroke]
 }
 
 // A turn begins by asking for the next stroke of the first listed order that still fits, with that
@@ -497,7 +502,10 @@ spec fn Practice.is_at_start_of_turn(self) -> Bool {
 }
 
 spec fn Practice.is_at_start_of_round(self) -> Bool {
-  @written.is_empty() and @is_at_start_of_turn() and every help in @raised { help is none }
+  @written.is_empty()
+    and @began == @help_levels()
+    and @is_at_start_of_turn()
+    and every help in @raised { help is none }
 }
 
 spec fn Practice.is_opened_at(self, opening: Placing) -> Bool {
