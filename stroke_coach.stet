@@ -53,10 +53,19 @@ pub type Refusal =
   | placing_not_finite
   | no_such_stroke
 
+// The model stroke whose ink to erase, and what to ask for now.
+pub data TakenBack { stroke: Int, next: Prompt }
+
+// Why no stroke was taken back. Nothing has changed.
+pub type TakeBackRefusal =
+  | cell_empty
+  // The last stroke in the cell is one that the coach filled in.
+  | filled_in
+
 // How many times a child may try to copy a demonstration before the coach moves on.
 export const demonstration_tries = 3
 
-// A turn lasts from when a stroke is first asked for until one is written.
+// A turn lasts from when a stroke is first asked for until one is written or taken back.
 data Turn { prompt: Prompt, failed_demonstrations: Size = 0 }
   where failed_demonstrations < demonstration_tries
     and (failed_demonstrations == 0 or prompt.help is :demonstration)
@@ -80,6 +89,8 @@ pub type Practice {
   // What the placing is fitted to: the one that this round opened at, and its credited strokes.
   opening: Placing = teachers_placing,
   ink: List<Ink> = [],
+  // The placing from just before each stroke that can be taken back, so none from before a fill-in.
+  earlier_placings: List<Placing> = [],
 }
   claim @levels.size == @character.orders.stroke_count
   claim @began.size == @levels.size and @raised.size == @levels.size
@@ -178,6 +189,7 @@ export fn Practice.start_again(edit self) {
   @placing = teachers_placing
   @opening = teachers_placing
   @ink.clear()
+  @earlier_placings.clear()
 }
 
 // Begins another round at `opening`, such as the child's last placing in any character. Its size is
@@ -227,7 +239,8 @@ export fn Practice.prompt(self) -> Prompt? {
 // Returns the help that each model stroke will next begin with. Save it to resume another day.
 export fn Practice.help_levels(self) -> List<Help> { @levels }
 
-// Returns the strokes that the child has drawn correctly in this round, in the order drawn.
+// Returns the strokes that the child has drawn correctly in this round and kept, in the order
+// drawn.
 export fn Practice.credited(self) -> List<Int> { @credited }
 
 // Returns how large the character is now taken to be, and where.
@@ -402,6 +415,20 @@ export fn Practice.attempt(edit self, points: [Point]) -> Feedback fails Refusal
   Feedback { verdict, action, next: @prompt() }
 }
 
+// Rubs out the last accepted stroke, with its credit, and begins a new turn at the placing from
+// before it. This isn't a mistake, and changes no stroke's help.
+export fn Practice.take_back(edit self) -> TakenBack fails TakeBackRefusal {
+  stroke = @written.last() else fail :cell_empty
+  @placing = @earlier_placings.pop() else fail :filled_in
+  _ = @written.pop()
+  _ = @credited.pop()
+  if @is_following { _ = @ink.pop() }
+
+  turn = next_turn(@character, @written, @began, @raised) else panic("the erased stroke is due")
+  @turn = turn
+  TakenBack { stroke, next: turn.prompt }
+}
+
 fn Practice.follow(edit self, stroke: Size, drawn: Curve) {
   proved require @is_following and stroke < @character.models.size
 
@@ -420,6 +447,7 @@ fn Practice.accept(edit self, stroke: Int) -> Action {
   @levels[stroke] = level_after_success(@began[stroke], @raised[stroke])
   @written.push(stroke)
   @credited.push(stroke)
+  @earlier_placings.push(@placing)
   @turn = next_turn(@character, @written, @began, @raised)
   :accept
 }
@@ -440,6 +468,7 @@ fn Practice.move_on(edit self, turn: Turn) -> Action {
   stroke = turn.prompt.stroke
   @levels[stroke] = :demonstration
   @written.push(stroke)
+  @earlier_placings.clear()
   @turn = next_turn(@character, @written, @began, @raised)
   :move_on(stroke)
 }

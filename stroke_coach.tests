@@ -601,3 +601,136 @@ test "the placing doesn't chase a careful hand that's writing 真 in the teacher
   var rng = random.new(14)
   expect spoiled_count(truth, :in_teachers_place, 1000, edit rng) <= 10
 }
+
+const two = "26,32 74,30; 10,72 90,70"
+
+// The 三 of the ticket on taking back, which differs a little from the one in handwriting.tests.
+const other_three = "24,24 76,22; 29,50 71,48; 10,80 90,78"
+
+fn Practice.trace_shown(edit self, i: Int) -> Feedback { @attempt(@placed_stroke(i)) }
+fn Practice.stray(edit self) -> Feedback { @attempt(stroke("150,150 190,170")) }
+
+fn taken_back(stroke: Int, next: Int, help: Help = :unaided) -> TakenBack {
+  TakenBack { stroke, next: Prompt { stroke: next, help } }
+}
+
+test "a stroke that's taken back is due again" {
+  var practice = after_tracing(other_three, 2)
+  expect practice.take_back() == taken_back(1, next: 1)
+  expect practice.prompt() == Prompt { stroke: 1, help: :unaided } and practice.credited() == [0]
+  expect practice.trace_shown(2) == first_hint(:wrong_order(2), 1)
+}
+
+test "a finished character can be taken back a stroke at a time, to the empty cell" {
+  var practice = after_tracing(other_three, 3)
+  expect practice.prompt() is none
+  for i in [2, 1, 0] {
+    expect practice.take_back() == taken_back(i, next: i) and practice.prompt()?.stroke == i
+  }
+
+  expect practice.take_back() fails :cell_empty
+  expect practice.prompt() == Prompt { stroke: 0, help: :unaided }
+}
+
+test "taking back passes over a later mistake, which still counts against its own stroke" {
+  var practice = after_tracing(other_three, 1)
+  _ = practice.stray()
+  expect practice.take_back() == taken_back(0, next: 0)
+  expect practice.prompt() == Prompt { stroke: 0, help: :unaided }
+  expect practice.trace_shown(0).next == Prompt { stroke: 1, help: :start_point }
+}
+
+test "after taking back, the child may choose another listed order" {
+  var practice = Practice.new(Character.new(strokes(ten), [[1, 0]]), :unaided)
+  _ = practice.trace_shown(0)
+  _ = practice.take_back()
+  feedback = practice.trace_shown(1)
+  expect feedback.verdict == :correct(1) and feedback.next?.stroke == 0
+  expect practice.take_back() == taken_back(1, next: 0) and practice.prompt()?.stroke == 0
+}
+
+test "a fill-in can't be taken back, but a stroke after it can" {
+  var practice = after_tracing(other_three, 1)
+  expect List.filled_by(6, _ => practice.stray().action)[5] == :move_on(1)
+  expect practice.take_back() fails :filled_in
+  expect practice.prompt()?.stroke == 2
+
+  _ = practice.trace_shown(2)
+  expect practice.take_back() == taken_back(2, next: 2)
+  expect practice.take_back() fails :filled_in
+  expect practice.credited() == [0]
+}
+
+test "taking back a first stroke that's too short restores the placing" {
+  var practice = following(two)
+  expect practice.attempt(stroke("36,32 64,30")).verdict == :correct(0)
+  expect practice.placing().size < 0.7
+  expect practice.take_back().stroke == 0 and practice.placing() == placing(1.0, 0.0, 0.0)
+  expect practice.placed_stroke(1) == stroke("10,72 90,70")
+  expect practice.trace_shown(1).verdict == :wrong_order(1)
+}
+
+test "taking back the last stroke restores the placing, and withdraws the remarks" {
+  small = placing(0.7, 0.0, 0.0)
+  var practice = following(ten, small)
+  _ = practice.trace_shown(0)
+  expect practice.placing() == small
+  expect practice.attempt(stroke("53,22 53,82")).verdict == :correct(1)
+  expect practice.placing() != small and practice.prompt() is none
+  expect practice.remarks() == [:small]
+
+  expect practice.take_back().stroke == 1
+  expect practice.placing() == small and practice.remarks() == []
+  _ = practice.trace_shown(1)
+  expect practice.placing() == small and practice.remarks() == [:small]
+}
+
+test "taking back never reaches into an earlier round" {
+  var practice = after_tracing(other_three, 1)
+  practice.start_again()
+  expect practice.take_back() fails :cell_empty
+
+  var followed = following(other_three)
+  _ = followed.trace_shown(0)
+  followed.start_again_at(placing(0.7, 0.0, 0.0))
+  expect followed.take_back() fails :cell_empty
+}
+
+test "rewriting a stroke earns one credit and one level less help, however often it's done" {
+  var practice = Practice.new(Character.new(strokes(ten), []), :demonstration)
+  for _ in 0..4 {
+    _ = practice.trace_shown(0)
+    expect practice.credited() == [0] and practice.help_levels() == [:outline, :demonstration]
+    expect practice.take_back() == taken_back(0, next: 0, help: :demonstration)
+    expect practice.credited() == [] and practice.help_levels() == [:outline, :demonstration]
+  }
+
+  practice.start_again()
+  expect practice.prompt() == Prompt { stroke: 0, help: :outline }
+}
+
+test "a mistake counts whether it's made before the stroke is taken back or after" {
+  var before = Practice.new(Character.new(strokes(ten), []), :start_point)
+  var after = copy before
+  _ = before.stray()
+  _ = before.trace_shown(0)
+  expect before.take_back() == taken_back(0, next: 0, help: :outline)
+  _ = before.trace_shown(0)
+  expect before.help_levels()[0] == :start_point
+
+  _ = after.trace_shown(0)
+  _ = after.take_back()
+  expect after.stray().next == Prompt { stroke: 0, help: :outline }
+  _ = after.trace_shown(0)
+  expect after.help_levels()[0] == :start_point
+}
+
+test "the turn after taking back has three tries at a demonstration" {
+  var practice = after_tracing(ten, 0)
+  for _ in 0..5 { _ = practice.stray() }
+  _ = practice.trace_shown(0)
+  for _ in 0..5 { _ = practice.stray() }
+  expect practice.take_back() == taken_back(0, next: 0, help: :demonstration)
+  expect List.filled_by(3, _ => practice.stray().action)
+    == [:demonstrate, :demonstrate, :move_on(0)]
+}
