@@ -734,3 +734,100 @@ test "the turn after taking back has three tries at a demonstration" {
   expect List.filled_by(3, _ => practice.stray().action)
     == [:demonstrate, :demonstrate, :move_on(0)]
 }
+
+// A stroke in the cell, and the practice from just before it was added.
+data Mark { stroke: Int, is_childs: Bool, before: Practice }
+
+fn verdicts(practice: Practice, drawings: [List<Point>]) -> List<Verdict> {
+  drawings.map(drawn => {
+    var trial = copy practice
+    trial.attempt(drawn).verdict
+  })
+}
+
+// Returns a stroke of 火 that's careless enough to move the placing, and sometimes to be refused.
+fn careless(practice: Practice, i: Int, edit rng: random.Rng) -> List<Point> {
+  off = placing(0.85 + 0.3 * rng.float(), 16.0 * rng.float() - 8.0, 16.0 * rng.float() - 8.0)
+  by_hand(written_at(off, practice.placed_stroke(i)), rng.below(1000))
+}
+
+fn check_take_back(edit practice: Practice, edit cell: List<Mark>, edit rng: random.Rng) {
+  untouched = copy practice
+  if cell.last()?.is_childs != true {
+    if cell.is_empty() {
+      expect practice.take_back() fails :cell_empty
+    } else {
+      expect practice.take_back() fails :filled_in
+    }
+
+    expect practice == untouched
+    return
+  }
+
+  mark = cell.pop() else panic("the cell is empty")
+  taken = practice.take_back()
+  expect taken.stroke == mark.stroke and practice.prompt() == taken.next
+  expect practice.credited() == mark.before.credited() and practice.remarks() == []
+  expect practice.placing() == mark.before.placing()
+  expect practice.help_levels() == untouched.help_levels()
+
+  drawings = List.filled_by(4, i => careless(mark.before, i, edit rng))
+  expect verdicts(practice, drawings) == verdicts(mark.before, drawings)
+
+  // The erased ink plays no part in the next fit.
+  var now = copy practice, then = copy mark.before
+  _ = now.attempt(drawings[taken.next.stroke])
+  _ = then.attempt(drawings[taken.next.stroke])
+  expect now.placing() == then.placing()
+}
+
+test "taking back returns to the cell as it was, whatever has happened since" (seed: Int) {
+  var rng = random.new(seed), cell = List<Mark>()
+  character = Character.new(strokes(fire), [[0, 2, 1, 3], [2, 3, 0, 1]])
+  var practice = if rng.chance(0.8) {
+    Practice.new_following(character, :outline, any_placing(edit rng))
+  } else {
+    Practice.new(character, :outline)
+  }
+
+  for _ in 0..40 {
+    if rng.chance(0.05) {
+      practice.start_again()
+      cell.clear()
+    } else if rng.chance(0.7) and practice.prompt() is some(asked) {
+      before = copy practice
+      drawn =
+        careless(practice, if rng.chance(0.5) { asked.stroke } else { rng.below(4) }, edit rng)
+      feedback = practice.attempt(drawn)
+      if feedback.verdict is :correct(stroke) {
+        cell.push(Mark { stroke, is_childs: true, before })
+      }
+
+      if feedback.action is :move_on(stroke) {
+        cell.push(Mark { stroke, is_childs: false, before })
+      }
+    } else {
+      check_take_back(edit practice, edit cell, edit rng)
+    }
+  }
+}
+
+test "a first stroke that's far too short does no harm once it's taken back" {
+  text = each(characters)
+  seed = each(0..5)
+  first = strokes(text)[0]
+  short = first.map(point => Point {
+    x: 0.6 * point.x + 0.2 * (first[0].x + first[1].x),
+    y: 0.6 * point.y + 0.2 * (first[0].y + first[1].y),
+  })
+
+  var erased = following(text), fresh = following(text)
+  expect erased.attempt(short).verdict == :correct(0)
+  expect erased.placing().size < 1.0
+  _ = erased.take_back()
+
+  for model in strokes(text) {
+    drawn = by_hand(model, seed)
+    expect erased.attempt(drawn) == fresh.attempt(drawn) and erased.placing() == fresh.placing()
+  }
+}
