@@ -77,9 +77,28 @@ struct Feedback {
   std::optional<Prompt> next;           // This is empty once the character is finished.
 };
 
+struct TakenBack {
+  StrokeNumber stroke;  // The model whose ink to erase.
+  Prompt next;
+};
+
 // Thrown for input that the library refuses. The call has changed nothing.
 struct Error : std::invalid_argument {
   using std::invalid_argument::invalid_argument;
+};
+
+// The Error that take_back() throws.
+struct CannotTakeBack : Error {
+  enum class Reason : std::uint8_t {
+    cell_empty = stroke_coach_TakeBackRefusal_cell_empty,
+    filled_in = stroke_coach_TakeBackRefusal_filled_in,
+  };
+
+  explicit CannotTakeBack(Reason why)
+      : Error(why == Reason::cell_empty ? "the cell is empty" : "the last stroke was filled in"),
+        reason(why) {}
+
+  Reason reason;
 };
 
 namespace detail {
@@ -272,6 +291,16 @@ class Practice {
     return feedback;
   }
 
+  // Rubs out the last accepted stroke, with its credit, and begins a new turn at the placing from
+  // before it. Throws CannotTakeBack if the cell is empty, or its last stroke was filled in.
+  TakenBack take_back() {
+    auto answer = stroke_coach_Practice_take_back(handle_.get());
+    if (answer.kind != stroke_coach_TakenBackOrTakeBackRefusal_ok) {
+      throw CannotTakeBack(static_cast<CannotTakeBack::Reason>(answer.failed));
+    }
+    return {answer.ok.stroke, {answer.ok.next.stroke, static_cast<Help>(answer.ok.next.help)}};
+  }
+
   // Begins another round on an empty cell, with the help that the child has earned. It opens
   // at the teacher's placing.
   void start_again() { stroke_coach_Practice_start_again(handle_.get()); }
@@ -308,7 +337,7 @@ class Practice {
     return found;
   }
 
-  // The strokes that the child has drawn correctly in this round, in the order drawn.
+  // The strokes that the child has drawn correctly in this round and kept, in the order drawn.
   std::vector<StrokeNumber> credited() const {
     detail::Handle<stroke_coach_IntList> list(stroke_coach_Practice_credited(handle_.get()));
     return {list.get()->data, list.get()->data + list.get()->size};

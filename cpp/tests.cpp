@@ -142,6 +142,36 @@ static void a_bad_placing_or_stroke_number_throws() {
   assert(is_near(practice.placing(), {0.7, 0, 0}));
 }
 
+static void a_stroke_is_taken_back() {
+  auto practice = Practice::start_following(Character({across, down}, {{1, 0}}), Help::outline);
+  practice.attempt(written_at({0.65, 0, 0}, down));
+  assert(practice.placing().size < 0.8);
+
+  TakenBack taken = practice.take_back();
+  assert(taken.stroke == 1 && taken.next.stroke == 0 && taken.next.help == Help::outline);
+  assert(practice.credited().empty() && practice.placing().size == 1);
+}
+
+static std::optional<CannotTakeBack::Reason> refusal_to_take_back(Practice &practice) {
+  try {
+    practice.take_back();
+  } catch (const CannotTakeBack &error) {
+    return error.reason;
+  }
+  return std::nullopt;
+}
+
+static void the_refusals_to_take_back_are_told_apart() {
+  auto practice = Practice::start(Character({across, down}), Help::unaided);
+  assert(refusal_to_take_back(practice) == CannotTakeBack::Reason::cell_empty);
+  assert(error_from([&] { practice.take_back(); }) == "the cell is empty");
+
+  for (int i = 0; i < 6; i++) practice.attempt(stray);
+  assert(refusal_to_take_back(practice) == CannotTakeBack::Reason::filled_in);
+  assert(error_from([&] { practice.take_back(); }) == "the last stroke was filled in");
+  assert(practice.prompt()->stroke == 1);
+}
+
 static void a_practice_can_be_moved() {
   Character ten({across, down});
   std::vector<Practice> pupils;
@@ -170,7 +200,7 @@ static void pupils_on_several_threads_share_a_character() {
 
 // The most elaborate characters have about 64 strokes. Each stroke here has as many points as a
 // 1 kHz pen reports in 20 seconds.
-static void a_very_large_character_is_finished() {
+static void a_very_large_character_is_finished_and_taken_back() {
   std::vector<Stroke> strokes(64);
   Order backwards;
   for (int i = 0; i < 64; i++) {
@@ -188,6 +218,9 @@ static void a_very_large_character_is_finished() {
   auto followed = Practice::start_following(character, Help::unaided, {0.7, 0.1, 0});
   for (StrokeNumber i : backwards) followed.attempt(followed.placed_stroke(i));
   assert(followed.credited() == backwards && is_near(followed.placing(), {0.7, 0.1, 0}));
+
+  for (StrokeNumber i = 0; i < 64; i++) assert(followed.take_back().stroke == i);
+  assert(refusal_to_take_back(followed) == CannotTakeBack::Reason::cell_empty);
 }
 
 int main() {
@@ -196,8 +229,10 @@ int main() {
   bad_input_throws();
   a_placing_is_followed_and_carried_to_another_character();
   a_bad_placing_or_stroke_number_throws();
+  a_stroke_is_taken_back();
+  the_refusals_to_take_back_are_told_apart();
   a_practice_can_be_moved();
   pupils_on_several_threads_share_a_character();
-  a_very_large_character_is_finished();
+  a_very_large_character_is_finished_and_taken_back();
   std::puts("The C++ tests passed.");
 }
