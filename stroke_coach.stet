@@ -104,9 +104,22 @@ pub type Practice {
     every j in 0..i { @credited[j] != @credited[i] }
   }
   claim every stroke in @credited { @written.has(stroke) }
+  // What can be taken back is just the credited strokes at the end of what's written.
+  claim ends_with_credited(@written, @credited, @earlier_placings.size)
+  // However often a stroke is rewritten, its level falls by at most one in a round. Only a fill-in
+  // puts it above what its mistakes call for.
+  claim every stroke in 0..@levels.size {
+    Int(@levels[stroke]) >= Int(@began[stroke]) - 1
+      and ((@written.has(stroke) and not @credited.has(stroke))
+        or Int(@levels[stroke]) <= max(Int(@began[stroke]), Int(@raised[stroke] else :unaided) - 1))
+  }
   // The size is in range, and the placed character is inside the cell.
   claim @character.bounds.allows(@placing)
   claim if not @is_following { @placing == Placing { size: 1.0, right: 0.0, down: 0.0 } }
+  claim every earlier in @earlier_placings {
+    @character.bounds.allows(earlier)
+      and (@is_following or earlier == Placing { size: 1.0, right: 0.0, down: 0.0 })
+  }
 
 // Begins with the same help for every stroke. It keeps its own copy of the character.
 export fn Practice.new(character: Character, help: Help) -> Practice {
@@ -388,6 +401,24 @@ export fn Practice.attempt(edit self, points: [Point]) -> Feedback fails Refusal
     }
   }
 
+  // An accepted stroke keeps the placing from before it, and its ink, on top of the earlier
+  // strokes'. A mistake leaves those alone, unless it brings a fill-in.
+  claim if succeeds {
+    match result.action {
+      :accept => identical(@earlier_placings, before.earlier_placings + [before.placing])
+      :hint | :demonstrate => identical(@earlier_placings, before.earlier_placings)
+      :move_on(_) => @earlier_placings.is_empty()
+    }
+  }
+
+  claim if @is_following and succeeds and result.action is :accept {
+    @ink.size == before.ink.size + 1 and identical(@ink[..before.ink.size], before.ink[..])
+  } else {
+    identical(@ink, before.ink)
+  }
+
+  claim identical(@opening, before.opening)
+
   // Only a credited stroke moves the placing.
   claim if @credited() == before.credited() { identical(@placing, before.placing) }
   claim @is_following == before.is_following
@@ -418,6 +449,41 @@ export fn Practice.attempt(edit self, points: [Point]) -> Feedback fails Refusal
 // Rubs out the last accepted stroke, with its credit, and begins a new turn at the placing from
 // before it. This isn't a mistake, and changes no stroke's help.
 export fn Practice.take_back(edit self) -> TakenBack fails TakeBackRefusal {
+  spec before = old self
+  claim succeeds == (before.written.last() is some(last) and before.credited().has(last))
+  claim if fails refusal {
+    identical(self, before)
+      and refusal == if before.written.is_empty() { :cell_empty } else { :filled_in }
+  }
+
+  // It removes the last accepted stroke, and no other.
+  claim if succeeds {
+    before.written == @written + [result.stroke]
+      and before.credited() == @credited() + [result.stroke]
+  }
+
+  // The placing is the one that `attempt` kept for that stroke, and the fit loses that stroke's
+  // ink.
+  claim if succeeds {
+    identical(before.earlier_placings, @earlier_placings + [@placing])
+  }
+
+  claim if succeeds {
+    identical(
+      @ink[..],
+      before.ink[..if @is_following { max(before.ink.size - 1, 0) } else { before.ink.size }],
+    )
+  }
+
+  claim if succeeds { @prompt() == result.next and @is_at_start_of_turn() }
+
+  // It isn't a mistake, and it forgets none.
+  claim @help_levels() == before.help_levels()
+    and @began == before.began
+    and @raised == before.raised
+  claim identical(@character, before.character) and identical(@opening, before.opening)
+  claim @is_following == before.is_following
+
   stroke = @written.last() else fail :cell_empty
   @placing = @earlier_placings.pop() else fail :filled_in
   _ = @written.pop()
@@ -535,6 +601,14 @@ spec fn Practice.is_at_start_of_round(self) -> Bool {
     and @began == @help_levels()
     and @is_at_start_of_turn()
     and every help in @raised { help is none }
+}
+
+// Says whether the last `count` strokes that are written are the last that were credited, and any
+// just before those was filled in.
+spec fn ends_with_credited(written: [Int], credited: [Int], count: Int) -> Bool {
+  0 <= count <= credited.size <= written.size
+    and written[written.size - count..] == credited[credited.size - count..]
+    and (count == written.size or not credited.has(written[written.size - count - 1]))
 }
 
 spec fn Practice.is_opened_at(self, opening: Placing) -> Bool {
