@@ -495,6 +495,45 @@ export fn Practice.take_back(edit self) -> TakenBack fails TakeBackRefusal {
   TakenBack { stroke, next: turn.prompt }
 }
 
+// This is only here for its claim. When a stroke is taken back, any drawing gets the verdict that
+// it would have got just before that stroke was accepted, whatever came between. Each of `between`
+// is an attempt, or none to take back.
+pub fn taking_back_restores_verdicts(
+  before: Practice,
+  accepted: [Point],
+  between: [List<Point>?],
+  drawing: [Point],
+) -> Bool {
+  claim result
+
+  var practice = copy before
+  some(:correct(stroke)) = verdict_on(edit practice, accepted) else return true
+  for step in between {
+    invariant identical(practice.character, before.character)
+    invariant begins_with(practice.written, before.written + [stroke])
+    invariant practice.keeps_placing_of(before)
+
+    if step is some(points) {
+      _ = verdict_on(edit practice, points)
+      continue
+    }
+
+    taken = practice.take_back() catch _ { continue }
+    if practice.written.size == before.written.size {
+      var then = copy before
+      return taken.stroke == stroke
+        and verdict_on(edit practice, drawing) == verdict_on(edit then, drawing)
+    }
+  }
+
+  true
+}
+
+fn verdict_on(edit practice: Practice, points: [Point]) -> Verdict? {
+  feedback = practice.attempt(points) catch _ { return none }
+  feedback.verdict
+}
+
 fn Practice.follow(edit self, stroke: Size, drawn: Curve) {
   proved require @is_following and stroke < @character.models.size
 
@@ -609,6 +648,12 @@ spec fn ends_with_credited(written: [Int], credited: [Int], count: Int) -> Bool 
   0 <= count <= credited.size <= written.size
     and written[written.size - count..] == credited[credited.size - count..]
     and (count == written.size or not credited.has(written[written.size - count - 1]))
+}
+
+// Says whether taking back as far as `before` would restore its placing, if no fill-in stops that.
+spec fn Practice.keeps_placing_of(self, before: Practice) -> Bool {
+  at = @earlier_placings.size - (@written.size - before.written.size)
+  at < 0 or identical(@earlier_placings.get(at), before.placing)
 }
 
 spec fn Practice.is_opened_at(self, opening: Placing) -> Bool {
