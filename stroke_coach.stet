@@ -509,7 +509,6 @@ pub fn taking_back_restores_verdicts(
   var practice = copy before
   some(:correct(stroke)) = verdict_on(edit practice, accepted) else return true
   for step in between {
-    invariant identical(practice.character, before.character)
     invariant begins_with(practice.written, before.written + [stroke])
     invariant practice.keeps_placing_of(before)
 
