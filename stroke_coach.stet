@@ -495,9 +495,9 @@ export fn Practice.take_back(edit self) -> TakenBack fails TakeBackRefusal {
   TakenBack { stroke, next: turn.prompt }
 }
 
-// This is only here for its claim. When a stroke is taken back, any drawing gets the verdict that
-// it would have got just before that stroke was accepted, whatever came between. Each of `between`
-// is an attempt, or none to take back.
+// This is only here for its claim. When a stroke is taken back, the placing and any drawing's
+// verdict are as they were just before that stroke was accepted, whatever came between. Each of
+// `between` is an attempt, or none to take back.
 pub fn taking_back_restores_verdicts(
   before: Practice,
   accepted: [Point],
@@ -521,6 +521,7 @@ pub fn taking_back_restores_verdicts(
     if practice.written.size == before.written.size {
       var then = copy before
       return taken.stroke == stroke
+        and practice.placing == before.placing
         and verdict_on(edit practice, drawing) == verdict_on(edit then, drawing)
     }
   }
