@@ -45,6 +45,26 @@ Each attempt gets a **verdict** (`correct`, `wrong_order`, `wrong_direction`, `w
 
 A prompt names a stroke and a level of **help**: `unaided`, `start_point`, `outline` or `demonstration`. Each stroke has its own level, which falls as the child improves. Call `start_again()` for another round. To carry on another day, save `help_levels()` and pass it to `Practice::resume`.
 
+## Taking back a stroke
+For an eraser button, `take_back()` removes the last accepted stroke. It says which model stroke that was, and what to ask for next.
+
+```cpp
+practice.attempt({{0.14, 0.50}, {0.86, 0.46}});  // It's accepted, but the child doesn't like it.
+try {
+  TakenBack taken = practice.take_back();
+  std::cout << "Erase stroke " << taken.stroke << ", and ask for " << taken.next.stroke << ".\n";
+} catch (const CannotTakeBack &refusal) {
+  bool is_empty = refusal.reason == CannotTakeBack::Reason::cell_empty;
+  std::cout << (is_empty ? "There's nothing to rub out.\n" : "The coach wrote that one.\n");
+}
+```
+
+A new turn begins from the strokes that are left, and the placing is exactly what it was before that stroke. Mistakes since then leave no ink, so they're passed over. It can be repeated back to the empty cell, and works on a finished character, which is then unfinished and has no remarks.
+
+It's refused if the cell is empty (`cell_empty`), as it is in a new round, or if the last stroke in it was filled in (`filled_in`). `CannotTakeBack` is an `Error`, and changes nothing.
+
+The stroke leaves `credited()` until it's rewritten. Taking back isn't a mistake, forgets none, and doesn't change `help_levels()`. Rewriting a stroke can't lower its help a second time in the round.
+
 ## Following the child's placing
 Young children write small or off center. To allow for that, begin with `Practice::start_following` or `Practice::resume_following`, in place of `start` or `resume`.
 
@@ -61,11 +81,11 @@ std::vector<Remark> remarks = practice.remarks();  // small and high
 practice.start_again_at(practice.placing());
 ```
 
-A **placing** is a `size` and a shift, `right` and `down`. It puts x at 0.5 + size × (x − 0.5) + right, and y likewise. The size stays from 0.6 to 1.2, and the placed character stays inside the cell. The teacher's placing is size 1 with no shift, and a practice that isn't following never leaves it. Draw hints, demonstrations and fill-ins from `placed_stroke`, and read it again after each accepted stroke.
+A **placing** is a `size` and a shift, `right` and `down`. It puts x at 0.5 + size × (x − 0.5) + right, and y likewise. The size stays from 0.6 to 1.2, and the placed character stays inside the cell. The teacher's placing is size 1 with no shift, and a practice that isn't following never leaves it. Draw hints, demonstrations and fill-ins from `placed_stroke`, and read it again whenever a stroke is accepted or taken back.
 
 **Opening.** A round opens at the teacher's placing, unless you pass another to `start_following`, `resume_following` or `start_again_at`. Its size is brought into range, and reduced if the character is too big for the cell. Then its shift is changed as little as puts the character inside. It's refused if it isn't finite, or the practice isn't following.
 
-**The fit.** After each credited stroke, the placing is fitted to all those credited in the round.
+**The fit.** After each credited stroke, the placing is fitted to all those credited in the round and not taken back.
 - It's a least-squares fit of the models' centers to the centers of the child's strokes. Each stroke's own size counts too, and a dot's counts for little.
 - The opening placing stands in for the strokes that aren't credited. It has a small weight in the size, and the placing stays near it while the strokes are no further off than a careful hand strays by chance. Both effects fade to nothing as the last stroke is credited.
 - The result is brought into range and into the cell, as an opening placing is.
@@ -74,7 +94,7 @@ A **placing** is a `size` and a shift, `right` and `down`. It puts x at 0.5 + si
 
 Following has these limits:
 - **The opening placing holds until a stroke is credited,** since one stroke can't show whether it's too low or is the wrong stroke. So at the teacher's placing, the first stroke of a 春 at size 0.7 is taken for its second, and is an order mistake. Opening at the child's last placing avoids that.
-- The first stroke sets the size almost alone. One that's accepted though it's far too short, such as half a 横, looks like small writing, and full-size strokes after it can be refused.
+- The first stroke sets the size almost alone. One that's accepted though it's far too short, such as half a 横, looks like small writing, and full-size strokes after it can be refused. Taking it back undoes that.
 - A character that fills the cell has little room to shift, so it may get no remark though the child's ink runs over the edge.
 
 This is how many simulated characters in 100 were finished without a mistake, once their first stroke was accepted. Each of the twelve test characters was written 10,000 times, with each stroke up to 3% out of place on each axis, 15% off in size and 8 degrees off in slant.
@@ -103,7 +123,7 @@ The points can't always settle what the child meant, so this rule has limits:
 - A stub with under half the length of the shortest beginning isn't a copy of it. That's a sixth of a plain stroke.
 
 ## What's proved
-These hold for every character and every sequence of attempts. The proofs stop at the geometry: they take a stroke's length, its distance from a model, whether it has that model's shape and which beginning it copies as the code measures them.
+These hold for every character and every sequence of attempts and takings back. The proofs stop at the geometry: they take a stroke's length, its distance from a model, whether it has that model's shape and which beginning it copies as the code measures them.
 
 **The teacher's character**
 - It's refused just when it has no strokes, a stroke leaves the cell, is shorter than 2% of it or lies within 1% of an earlier one, or an order doesn't have each stroke exactly once. The refusal names a stroke or an order that has that fault.
@@ -115,23 +135,29 @@ These hold for every character and every sequence of attempts. The proofs stop a
 - No stroke is good that's over 13% of the cell from its model.
 - A good stroke is accepted if the standard order or one that the teacher listed has it next, and otherwise is reported as an order mistake. Nothing else is accepted, or blamed on the order.
 - A match with a whole model that isn't good is reported as the wrong direction if it would be good from its other end, and otherwise as the wrong shape. Each verdict names the stroke that was matched.
-- No stroke is credited twice in a round, and only an accepted stroke is credited.
+- No stroke has two credits in a round, even if it's taken back and rewritten, and only an accepted stroke is credited.
 - An attempt is refused just when it has no points, has one that isn't finite, or comes after the last stroke. That changes nothing.
 
 **Prompts and help**
 - The coach only asks for a stroke that it would accept, and only finishes when each stroke has been written or filled in, once.
-- A turn begins with the next stroke of the first listed order that fits, at that stroke's level of help, raised by any mistakes that it has had in this round. The prompt only switches to another acceptable stroke when the child draws that one backwards or badly, and never once a demonstration is showing.
+- A turn begins with the next stroke of the first listed order that fits, at the level of help that it began the round with, raised by any mistakes that it has had since. The prompt only switches to another acceptable stroke when the child draws that one backwards or badly, and never once a demonstration is showing.
 - Each mistake raises the help by exactly one level, up to a demonstration, unless the coach moves on. It does that just when the child fails their third try at a demonstration, so no turn takes more than six attempts. The stroke that's filled in is the one that was demonstrated.
 - Each mistake counts against one stroke: the acceptable one that the child drew backwards or badly, or else the one that was asked for.
-- A stroke that's accepted with no mistake against it in this round begins with one level less help next time, down to none. Nothing else lowers a stroke's level.
+- A stroke that's accepted with no mistake against it in this round begins with one level less help next time than it began this time, down to none. Nothing else lowers a stroke's level.
 - A stroke that's accepted after mistakes next begins one level below where they raised it, but no lower than it began this time. One that was filled in next begins with a demonstration. No other stroke's level changes.
 
 **The placing**
 - Its size is always from 0.6 to 1.2. A placed stroke has each of the teacher's points where the placing puts it, to a billionth of the cell, and none is outside the cell. Asking for one is refused just when there's no such stroke.
-- Within a round, only a credited stroke moves the placing. Where it moves to is only tested.
+- Within a round, only crediting a stroke or taking one back moves the placing. Where a credited stroke moves it to is only tested.
 - Without following, it's always the teacher's, and undoing that changes no point. `start_again` goes back to the teacher's.
 - An opening placing is refused just when it isn't finite or the practice isn't following, and that changes nothing. That it's changed as little as possible is only tested.
 - There are no remarks before the end, or if no stroke was credited. Otherwise there's each one whose limit the final placing is past, and no other.
+
+**Taking back**
+- It removes the last accepted stroke and its credit, and no other, and names that stroke. A new turn begins, with the prompt that it returns.
+- Afterwards, the placing is exactly what it was just before that stroke was accepted, and any drawing gets the verdict that it would have got then. That holds whatever was drawn or taken back in between.
+- It's refused just when the cell is empty or its last stroke was filled in, and says which. That changes nothing.
+- It changes no stroke's level, and adds or forgets no mistake. However often a stroke is rewritten, its level falls by at most one in a round.
 
 The Stet code doesn't panic. Running out of memory still ends the process.
 
@@ -145,6 +171,7 @@ The Stet code doesn't panic. Running out of memory still ends the process.
 - **Following:** the fit, and undoing a placing other than the teacher's.
   - At least 98 in 100 of 1,200 simulated characters have to finish without a mistake, for each row of the table above.
   - At generated placings, a stroke that's traced where it's shown is accepted in its turn and is an order mistake out of it, and a drawing gets the answer that it would with the placing undone.
+  - In generated lessons, the fit after a stroke is taken back is the one that it would have been without that stroke.
 - The C++ classes. test/hosts.sh runs cpp/tests.cpp and the demo under the address and undefined-behavior sanitizers.
 
 ## What's checked at run time
