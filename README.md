@@ -123,25 +123,28 @@ The points can't always settle what the child meant, so this rule has limits:
 - A stub with under half the length of the shortest beginning isn't a copy of it. That's a sixth of a plain stroke.
 
 ## What's proved
-These hold for every character and every sequence of attempts and takings back. The proofs stop at the geometry: they take a stroke's length, its distance from a model, whether it has that model's shape and which beginning it copies as the code measures them.
+These hold for every character and every sequence of attempts and takings back. The proofs stop at the geometry, which is only tested. They trust the code to undo a placing, to measure lengths and distances, and to say whether a drawing has a model's shape or copies its beginning. So it isn't proved that a well-drawn stroke passes, or that a badly drawn one fails. [REVIEWS.md](REVIEWS.md) has some bad ones that pass.
 
 **The teacher's character**
 - It's refused just when it has no strokes, a stroke leaves the cell, is shorter than 2% of it or lies within 1% of an earlier one, or an order doesn't have each stroke exactly once. The refusal names a stroke or an order that has that fault.
 - Model i is made from the teacher's stroke i. The acceptable orders are the standard one and the teacher's, with none lost or added.
 
 **Verdicts,** of the drawing with the current placing undone
-- A drawing is matched to the nearest model that it has the shape of, in either direction, or to the nearest beginning that it was found to copy, if that's nearer by over 0.05% of the cell. Failing both, it's matched to the nearest model within 22% of the cell. If there's none, it's unrecognized. Whose turn it is plays no part.
-- A drawing that's matched to a beginning is the wrong shape for that model, so it's never credited or blamed on the order. One that's good for a whole model isn't a broken-off copy of it. Finding the beginnings is only tested.
+- A drawing is matched to the nearest model that it has the shape of, in either direction, or the nearest beginning that it copies. A beginning has to be nearer by over 0.05% of the cell to win. Whose turn it is plays no part.
+- Failing both, it's matched to the nearest model within 22% of the cell. If there's none, it's unrecognized.
+- A drawing that's matched to a beginning is the wrong shape for that model, so it's never credited or blamed on the order.
+- A drawing that's good for a whole model is never matched to that model's beginning. So a stroke that stops halfway can still be taken for a neighbor, and be credited or blamed on the order.
 - No stroke is good that's over 13% of the cell from its model.
 - A good stroke is accepted if the standard order or one that the teacher listed has it next, and otherwise is reported as an order mistake. Nothing else is accepted, or blamed on the order.
 - A match with a whole model that isn't good is reported as the wrong direction if it would be good from its other end, and otherwise as the wrong shape. Each verdict names the stroke that was matched.
-- No stroke has two credits in a round, even if it's taken back and rewritten, and only an accepted stroke is credited.
+- `credited()` has only accepted strokes, and none twice. A stroke that's taken back and rewritten gets a second `correct`, so keep score from `credited()`, and not from the verdicts.
 - An attempt is refused just when it has no points, has one that isn't finite, or comes after the last stroke. That changes nothing.
 
 **Prompts and help**
-- The coach only asks for a stroke that it would accept, and only finishes when each stroke has been written or filled in, once.
+- The coach only asks for a stroke that an acceptable order has next, and only finishes when each stroke has been written or filled in, once.
 - A turn begins with the next stroke of the first listed order that fits, at the level of help that it began the round with, raised by any mistakes that it has had since. The prompt only switches to another acceptable stroke when the child draws that one backwards or badly, and never once a demonstration is showing.
-- Each mistake raises the help by exactly one level, up to a demonstration, unless the coach moves on. It does that just when the child fails their third try at a demonstration, so no turn takes more than six attempts. The stroke that's filled in is the one that was demonstrated.
+- Each mistake raises the prompt's help by exactly one level, up to a demonstration. If the prompt switches strokes, that can be more or less than the new stroke's own level.
+- The coach moves on just when the child fails their third try at a demonstration in one turn, and it fills in the stroke that was demonstrated. So no turn takes more than six attempts.
 - Each mistake counts against one stroke: the acceptable one that the child drew backwards or badly, or else the one that was asked for.
 - A stroke that's accepted with no mistake against it in this round begins with one level less help next time than it began this time, down to none. Nothing else lowers a stroke's level.
 - A stroke that's accepted after mistakes next begins one level below where they raised it, but no lower than it began this time. One that was filled in next begins with a demonstration. No other stroke's level changes.
@@ -154,10 +157,10 @@ These hold for every character and every sequence of attempts and takings back. 
 - There are no remarks before the end, or if no stroke was credited. Otherwise there's each one whose limit the final placing is past, and no other.
 
 **Taking back**
-- It removes the last accepted stroke and its credit, and no other, and names that stroke. A new turn begins, with the prompt that it returns.
-- Afterwards, the placing is exactly what it was just before that stroke was accepted, and any drawing gets the verdict that it would have got then. That holds whatever was drawn or taken back in between.
+- It removes the last accepted stroke and its credit, and no other, and names that stroke. A new turn begins, with the prompt that it returns and three fresh tries at a demonstration. So a child who keeps erasing can put off a fill-in.
+- Afterwards, the placing is exactly what it was just before that stroke was accepted, and any drawing gets the verdict that it would have got then. That holds whatever was drawn or taken back in between. That the erased ink plays no part in later fits is only tested.
 - It's refused just when the cell is empty or its last stroke was filled in, and says which. That changes nothing.
-- It changes no stroke's level, and adds or forgets no mistake. However often a stroke is rewritten, its level falls by at most one in a round.
+- It changes no stroke's level, or the mistakes that count against it. However often a stroke is rewritten, its level falls by at most one in a round.
 
 The Stet code doesn't panic. Running out of memory still ends the process.
 
@@ -165,7 +168,7 @@ The Stet code doesn't panic. Running out of memory still ends the process.
 - **The geometry:** resampling the pen's points, measuring lengths and distances, judging shape, curve and hooks, and finding corners and beginnings. So it's only tested that a well-drawn stroke is found good, and that a badly drawn one isn't.
   - The limits on place, length, slant, bend, curve, flicks, hooks and model strokes each have a test just inside and just outside.
   - Bows and zigzags are tried on generated strokes, straight and curved, with and without hooks.
-  - Each stroke of the twelve characters below is broken off at its corners and all along its last two thirds.
+  - Each stroke of the twelve characters below is broken off at its corners and all along its last two thirds, except where it's still good for its whole model.
   - Strokes with flicks and small hooks at either end are traced exactly at several pen speeds.
   - Simulated handwriting is tried on twelve characters of up to 17 strokes, including the dense 真, 春, 谢 and 赢, and on ten pairs of easily confused strokes. Their models were sketched by hand. Nothing has been tried on real children's writing.
 - **Following:** the fit, and undoing a placing other than the teacher's.
