@@ -46,3 +46,54 @@ README.md or NOTES.md names or implies each of these but the last, and each coul
 6. **Erasing puts off a fill-in without end.** In 三, a child who takes back and rewrites stroke 0 after every second mistake failed stroke 1 a hundred times, and was never moved on.
 7. **A switched prompt can give less help than the stroke's own level.** Resume 十, with the order 1, 0 allowed, at `unaided` and `demonstration`. Drawing stroke 1 backwards asks for it at `start_point`.
 8. **May two practices of one character run on two threads?** cpp/stroke_coach.hpp only says to use each from one thread at a time. But they share the character's `Frozen` values, and `stet doc C-API` says that such handles can't be used on two threads at once. I saw no failure in over a million attempts on four threads.
+
+## 2027-01-07, again, at a3ac41d
+This looks where the review above didn't. The code hasn't changed, so its bugs still stand. Points and practices are as above, and a placing is (size, shift right, shift down). 火, 小, 永, 三, 十 and the "careful hand" (`by_hand`) are those in src/handwriting.tests.
+
+**What I tried,** on a release build through the C++ classes. The counts in the bugs come from Stet tests that I didn't commit.
+- Strokes that end in two corners close together, and 15,000 random models traced exactly at several pen speeds.
+- Following at fixed placings at the edges of rule 12, and over ten rounds that each open where the last one ended.
+- Hooks that are left off or added while the stroke's end also leans, and one character written for another.
+- I found nothing wrong with these, on 32 characters: a pen that rests and trembles, flicks of up to 2.5% or in both model and drawing, models in a teacher's shaky hand, and a fast pen with points 6% apart.
+- Nor with 362,880 listed orders (about a second), 64 strokes, 45,000 practices in a row (no leak), or the header in two source files as C++17 and C++20.
+
+### Bugs
+**1. A narrow 竖弯钩 is refused, even when it's traced exactly.**
+- Input: the one model `82,50 82,86 84,88 90,88 91,81`, a 竖弯钩 that's squeezed in at the right of a character, as in 概. Trace it exactly, with each leg cut into equal steps of at most 0.5%.
+- Right answer: `correct` 0, by rules 7 and 11. NOTES.md excuses an exact trace only where a stroke "doubles back twice", and this one doubles back once.
+- It gave `wrong_shape` 0. Six such traces get the stroke filled in, and its saved level goes from `unaided` to `demonstration`. Steps of 0.3%, 0.6%, 0.8%, 1.5% or 2% fail too, but 0.4%, 1% and the model's own points pass.
+- The careful hand was refused 788 times in 2,000. With a square foot, it was 416 times for `82,50 82,88 90,88 88,82` and 140 for `82,50 82,88 90,88 90,81`, but never for the wider `82,50 82,88 94,88 94,81`. It happens with a foot of about 6% to 10%, with sharp or rounded corners, and to a 横折钩 with a drop of that length.
+
+**2. A child who writes small, and left or high, isn't followed 98 times in 100.**
+- Input: follow each of the twelve test characters from the teacher's placing, 2,000 times, in the careful hand with its errors in proportion. Write at one fixed placing, and count only the characters whose first stroke is accepted.
+- Right answer: at least 98 in 100 have no mistake. Rule 12 promises that "at any allowed placing of size 0.7 to 1.1 with a shift of up to 10%". The owner confirmed taking the characters together, but hasn't said that of the placings, and a child keeps to about one placing.
+- It gave these, where README.md has 99.7 for all placings together, and 98.6 for the worst character:
+
+  | Written at | Without a mistake | The worst character |
+  |-|-|-|
+  | (0.7, −10, 0) | 95.5, or 11,962 of 12,526 | 火, 79.5 |
+  | (0.7, −8, 0) | 96.5, or 14,788 of 15,324 | 火, 83.8 |
+  | (0.7, 0, −10) | 97.0, or 19,854 of 20,461 | 永, 73.3 |
+  | (0.7, −10, −10) | 97.0, or 17,682 of 18,235 | 谢, 80.3 |
+
+- One case is 火 at (0.7, −10, 0). The first dot `20.9,38.9 26.2,52`, which is 10% too long and 0.7% out of place, is accepted. The perfect second dot `59.6,36 51.2,47.9` is then `wrong_shape` 1.
+
+**3. A hook can be left off, or added.**
+- Input: the one model `22,22 68,19 30,58 22,74 30,85 60,87 84,84 88,68`, which is 乙 with a hook of 16% that turns 69 degrees. Start at `outline`, and draw `22,22 68,19 30,58 22,74 30,85 60,87 84,80`. That has no hook, and its last leg rises 9 degrees more than the model's.
+- Right answer: `wrong_shape` 0. NOTES.md says that "a hook can't be added, left off or turned the wrong way", and this one is far over its limits on length and angle.
+- It gave `correct` 0, and lowered the stroke's level to `start_point`. The careful hand's copy of 乙 without the hook was credited 198 times in 2,000.
+- The other way round, in 小 after strokes 0 and 1, `70,40 77,72 82,71` gives `correct` 2. That's a steep stroke with a right-angled hook of 5%, for the plain dot `70,40 87,66`. The pen's speed makes no difference to either.
+
+### For the owner to decide
+The tickets allow each of these, but each could hurt a pupil.
+
+1. **A child who heeds `small` is marked wrong.** README.md suggests `start_again_at(practice.placing())`. Write 三 at (0.7, 0, 0), get `small`, and open the next round that way. A perfect, full-size stroke 0 is then `wrong_shape`, and six of them get it filled in and raise its level to `demonstration`. Eight of the twelve characters refuse a perfect first stroke there, and all twelve do from size 0.6.
+2. **Opening at the last placing shrinks the outline round by round.** In 十, a child traces each stroke where it's shown, but stops at nine tenths of it. The size goes 0.87, 0.75, 0.66 and 0.6, and from the second round they're told `small` and `left`. Even the careful hand, tracing 三 with no bias, had a remark on its tenth round 58 times in 100.
+3. **A short opening dot spoils the round, as a short 横 does.** README.md says that a dot's size "counts for little". Following 永, `44,8 50,13` is accepted and sets the size to 0.81. Perfect strokes 1 and 2 are then `wrong_shape`, though they pass without following.
+4. **Another character gets full credit,** since no stroke is compared with the others. Every stroke is `correct` in each of these:
+
+   | Model | Drawing |
+   |-|-|
+   | 土, `26,45 74,43; 50,14 50,82; 10,83 90,82` | 士, `17,45 83,43; 50,14 50,82; 26,83 74,82` |
+   | 午, `36,8 20,36; 30,28 78,27; 8,56 92,55; 50,29 50,94` | 牛, whose last stroke is `50,10 50,94` |
+   | 田, `20,20 20,82; 21,21 80,20 80,82; 22,50 78,50; 50,22 50,79; 22,80 78,80` | 由, whose stroke 3 is `50,4 50,79` |
