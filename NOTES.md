@@ -1,7 +1,7 @@
 # Notes
 
 ## Open questions
-- **What should taking a stroke back do to its help?** The ticket only says that it isn't a mistake. For now it changes no saved level, so a stroke that was right at the first try keeps its lower level (rule 8) even if it's never rewritten. Mistakes with it after that still count, so they can take the lower level away. The alternative is that an erased stroke earns nothing until it's rewritten.
+There are none.
 
 ## Rules that must always hold
 1. A stroke that's good at the current placing, but out of turn, is reported as an order mistake.
@@ -11,11 +11,11 @@
 5. A stroke with the wrong curve earns no credit. If its model has no corner apart from a hook, that's one that bows 8% of the cell more or less than the model, or zigzags 5% either way, with the placing undone.
 6. A drawing that's matched to a model's beginning is never credited, or blamed on the order.
 7. A careful child's whole stroke is accepted in its turn, and is an order mistake out of turn, in dense characters too. Where one model stroke lies along another's beginning, rule 6 wins. In a practice that's following, this holds at the current placing, and rule 12 says how well that's found.
-8. A child who gets a stroke right at the first try gets less help with it next time, unless they take it back and then make a mistake with it. Its level falls by at most one in a round, however often it's rewritten.
+8. A child who gets a stroke right at the first try gets less help with it next time, unless it's then filled in. That holds whether it's erased, mistaken, rewritten or never rewritten. Its level falls by at most one in a round, however often it's rewritten.
 9. A child is never stuck on one stroke forever, and is never moved on without a demonstration.
 10. Within a round, only crediting a stroke or taking one back moves the placing. Its size stays from 0.6 to 1.2, and the placed character never leaves the cell. Without following, it's always the teacher's.
 11. A child who traces the prompted stroke exactly where it's shown is accepted, within the limits that apply at the teacher's placing.
-12. Once their first stroke is accepted, at least 98 in 100 characters are finished without a mistake by a careful child who's being followed. That's at any allowed placing of size 0.7 to 1.1 with a shift of up to 10% on each axis, and in the teacher's place, over all the test characters together, dense ones included.
+12. Once their first stroke is accepted, at least 98 in 100 characters are finished without a mistake by a careful child who's being followed. That's over all the allowed placings of size 0.7 to 1.1 with a shift of up to 10% on each axis together, and in the teacher's place. Both are over all the test characters together, dense ones included.
 13. A remark isn't a mistake, and changes no help or credit.
 14. Taking back removes the last accepted stroke, and no other. It never removes a fill-in, or reaches past one or into an earlier round.
 15. After a stroke is taken back, the placing is exactly what it was just before that stroke was accepted, and any drawing gets the verdict that it would have got then. The erased ink plays no part in any later fit.
@@ -43,9 +43,9 @@
 - Drawing a stroke again once it's written is an order mistake. A backwards or misshapen stroke is reported as that, even if it's also out of turn.
 - A tap or a stray mark is a mistake, so the application should filter out accidental touches. A child's stroke may leave the cell.
 - A mistake counts against the acceptable stroke that the child drew backwards or badly, or else against the one that was asked for. It raises that stroke's own help by a level until it's written, even if the child writes another one first.
-- After mistakes, a stroke next begins one level below where they raised it, but no lower than it began this time. One that was filled in next begins with a demonstration.
-- Taking back forgets no mistake, on that stroke or any other. The new turn has the help that its stroke began the round with, raised by that stroke's mistakes, and three fresh tries at a demonstration.
-- A stroke that's rewritten has its next level worked out afresh, from the level that it began the round with and all its mistakes in the round.
+- If a mistake counts against a stroke before it's first accepted, it next begins one level below where its mistakes raised it, but no lower than it began this time. One that was filled in next begins with a demonstration.
+- Taking back changes no saved level, and forgets no mistake, on that stroke or any other. The new turn has the help that its stroke began the round with, raised by that stroke's mistakes, and three fresh tries at a demonstration.
+- A rewritten stroke that wasn't right at its first try has its next level worked out afresh, from the level that it began the round with and all its mistakes in the round.
 - Starting again forgets the mistakes on a stroke that hasn't been written since it had them.
 - Help levels belong to one character. The application chooses the level that a new character begins with.
 - A model stroke is refused if it leaves the cell, is shorter than 2% of it, or lies within 1% of an earlier stroke in either direction.
