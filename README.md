@@ -63,7 +63,7 @@ A new turn begins from the strokes that are left, and the placing is exactly wha
 
 It's refused if the cell is empty (`cell_empty`), as it is in a new round, or if the last stroke in it was filled in (`filled_in`). `CannotTakeBack` is an `Error`, and changes nothing.
 
-The stroke leaves `credited()` until it's rewritten. Taking back isn't a mistake, forgets none, and doesn't change `help_levels()`. Rewriting a stroke can't lower its help a second time in the round.
+The stroke leaves `credited()` until it's rewritten. Taking back isn't a mistake, forgets none, and doesn't change `help_levels()`. Rewriting a stroke can't lower its help a second time in the round. A stroke that was right at its first try keeps its lower level for next time unless it's then filled in, though mistakes after erasing it still raise the help within the round.
 
 ## Following the child's placing
 Young children write small or off center. To allow for that, begin with `Practice::start_following` or `Practice::resume_following`, in place of `start` or `resume`.
@@ -146,8 +146,8 @@ These hold for every character and every sequence of attempts and takings back. 
 - Each mistake raises the prompt's help by exactly one level, up to a demonstration. If the prompt switches strokes, that can be more or less than the new stroke's own level.
 - The coach moves on just when the child fails their third try at a demonstration in one turn, and it fills in the stroke that was demonstrated. So no turn takes more than six attempts.
 - Each mistake counts against one stroke: the acceptable one that the child drew backwards or badly, or else the one that was asked for.
-- A stroke that's accepted with no mistake against it in this round begins with one level less help next time than it began this time, down to none. Nothing else lowers a stroke's level.
-- A stroke that's accepted after mistakes next begins one level below where they raised it, but no lower than it began this time. One that was filled in next begins with a demonstration. No other stroke's level changes.
+- A stroke that's accepted with no mistake against it in this round begins with one level less help next time than it began this time, down to none. It keeps that level whether it's then erased, mistaken or rewritten, unless it's filled in. Nothing else lowers a stroke's level.
+- Any other stroke that's accepted next begins one level below where its mistakes raised it, but no lower than it began this time. One that was filled in next begins with a demonstration. No other stroke's level changes.
 
 **The placing**
 - Its size is always from 0.6 to 1.2. A placed stroke has each of the teacher's points where the placing puts it, to a billionth of the cell, and none is outside the cell. Asking for one is refused just when there's no such stroke.

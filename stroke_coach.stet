@@ -79,6 +79,8 @@ pub type Practice {
   began: List<Help>,
   // How far each stroke's own mistakes have raised that in this round, or none if it has had none.
   raised: List<Help?>,
+  // Whether each stroke has been accepted in this round before any mistake counted against it.
+  was_right_first: List<Bool>,
   // The strokes on the display, whether the child drew them or they were filled in.
   written: List<Int> = [],
   credited: List<Int> = [],
@@ -94,6 +96,7 @@ pub type Practice {
 }
   claim @levels.size == @character.orders.stroke_count
   claim @began.size == @levels.size and @raised.size == @levels.size
+  claim @was_right_first.size == @levels.size
   // The coach only asks for a stroke that it would accept, and stops when all are written.
   claim if @turn is some(turn) { @character.orders.is_due(@written, turn.prompt.stroke) }
   claim (@turn is none) == (@written.size == @character.orders.stroke_count)
@@ -112,6 +115,12 @@ pub type Practice {
     Int(@levels[stroke]) >= Int(@began[stroke]) - 1
       and ((@written.has(stroke) and not @credited.has(stroke))
         or Int(@levels[stroke]) <= max(Int(@began[stroke]), Int(@raised[stroke] else :unaided) - 1))
+  }
+  // A stroke that was right at its first try keeps its lower level, unless it's then filled in.
+  claim every stroke in 0..@levels.size {
+    if @was_right_first[stroke] and (@credited.has(stroke) or not @written.has(stroke)) {
+      Int(@levels[stroke]) == max(Int(@began[stroke]) - 1, 0)
+    }
   }
   // The size is in range, and the placed character is inside the cell.
   claim @character.bounds.allows(@placing)
@@ -183,7 +192,8 @@ fn Practice.begin(character: Character, levels: [Help]) -> Practice {
 
   raised = List<Help?>.filled(levels.size, none)
   turn = next_turn(character, [], levels, raised)
-  Practice { character, levels, began: levels, raised, turn }
+  was_right_first = List.filled(levels.size, false)
+  Practice { character, levels, began: levels, raised, was_right_first, turn }
 }
 
 // Begins another round on an empty cell, whether or not this one is finished. It opens at the
@@ -196,6 +206,7 @@ export fn Practice.start_again(edit self) {
 
   @began = @levels
   @raised = List<Help?>.filled(@levels.size, none)
+  @was_right_first = List.filled(@levels.size, false)
   @written.clear()
   @credited.clear()
   @turn = next_turn(@character, @written, @began, @raised)
@@ -379,13 +390,22 @@ export fn Practice.attempt(edit self, points: [Point]) -> Feedback fails Refusal
     }
   }
 
-  // A stroke that's right at the first try gets one level less help next time. After mistakes, it
-  // next begins one level below where they raised it, but no lower than it began this time.
+  // A stroke is right at its first try if it's accepted with no mistake against it so far.
+  claim every stroke in 0..@levels.size {
+    @was_right_first[stroke]
+      == (before.was_right_first[stroke]
+        or (succeeds and result.verdict == :correct(stroke) and before.raised[stroke] is none))
+  }
+
+  // Such a stroke gets one level less help next time. Any other next begins one level below where
+  // its mistakes raised it, but no lower than it began this time.
   claim if succeeds and result.verdict is :correct(stroke) {
-    Int(@help_levels()[stroke]) == match before.raised[stroke] {
-      none => max(Int(before.began[stroke]) - 1, 0)
-      some(help) => max(Int(help) - 1, Int(before.began[stroke]))
-    }
+    Int(@help_levels()[stroke])
+      == if @was_right_first[stroke] {
+        max(Int(before.began[stroke]) - 1, 0)
+      } else {
+        max(Int(before.own_help(stroke)) - 1, Int(before.began[stroke]))
+      }
   }
 
   // Only a stroke that was being demonstrated is filled in, and it's demonstrated next time too.
@@ -481,6 +501,7 @@ export fn Practice.take_back(edit self) -> TakenBack fails TakeBackRefusal {
   claim @help_levels() == before.help_levels()
     and @began == before.began
     and @raised == before.raised
+    and @was_right_first == before.was_right_first
   claim identical(@character, before.character) and identical(@opening, before.opening)
   claim @is_following == before.is_following
 
@@ -549,7 +570,10 @@ fn Practice.accept(edit self, stroke: Int) -> Action {
   proved require @character.orders.is_due(@written, stroke)
   claim not (old @written).has(stroke) and @written.has(stroke)
 
-  @levels[stroke] = level_after_success(@began[stroke], @raised[stroke])
+  // Mistakes after a right first try was erased only raise the help within the round.
+  if @raised[stroke] is none { @was_right_first[stroke] = true }
+  raised = if @was_right_first[stroke] { none } else { @raised[stroke] }
+  @levels[stroke] = level_after_success(@began[stroke], raised)
   @written.push(stroke)
   @credited.push(stroke)
   @earlier_placings.push(@placing)
@@ -639,6 +663,7 @@ spec fn Practice.is_at_start_of_round(self) -> Bool {
   @written.is_empty()
     and @began == @help_levels()
     and @is_at_start_of_turn()
+    and not @was_right_first.has(true)
     and every help in @raised { help is none }
 }
 

@@ -709,20 +709,39 @@ test "rewriting a stroke earns one credit and one level less help, however often
   expect practice.prompt() == Prompt { stroke: 0, help: :outline }
 }
 
-test "a mistake counts whether it's made before the stroke is taken back or after" {
-  var before = Practice.new(Character.new(strokes(ten), []), :start_point)
-  var after = copy before
-  _ = before.stray()
-  _ = before.trace_shown(0)
-  expect before.take_back() == taken_back(0, next: 0, help: :outline)
-  _ = before.trace_shown(0)
-  expect before.help_levels()[0] == :start_point
+test "a right first try keeps its lower level after erasing and a slip, but not after a fill-in" {
+  var mended = Practice.new(Character.new(strokes(two), []), :outline)
+  _ = mended.trace_shown(0)
+  _ = mended.take_back()
+  var stuck = copy mended
 
-  _ = after.trace_shown(0)
-  _ = after.take_back()
-  expect after.stray().next == Prompt { stroke: 0, help: :outline }
-  _ = after.trace_shown(0)
-  expect after.help_levels()[0] == :start_point
+  expect mended.stray().action == :demonstrate
+  expect mended.help_levels() == [:start_point, :outline]
+  for i in 0..2 { _ = mended.trace_shown(i) }
+  expect mended.help_levels() == [:start_point, :start_point]
+
+  expect List.filled_by(4, _ => stuck.stray().action)[3] == :move_on(0)
+  expect stuck.help_levels()[0] == :demonstration
+}
+
+test "after a wrong first try, mistakes count both before and after the stroke is taken back" {
+  (slips, level) = each((0, Help.start_point), (2, Help.outline))
+  var practice = Practice.new(Character.new(strokes(two), []), :start_point)
+  _ = practice.stray()
+  _ = practice.trace_shown(0)
+  expect practice.take_back() == taken_back(0, next: 0, help: :outline)
+  for _ in 0..slips { _ = practice.stray() }
+  _ = practice.trace_shown(0)
+  expect practice.help_levels()[0] == level
+}
+
+test "a right first try counts for its own round only" {
+  var practice = Practice.new(Character.new(strokes(two), []), :outline)
+  _ = practice.trace_shown(0)
+  practice.start_again()
+  _ = practice.stray()
+  _ = practice.trace_shown(0)
+  expect practice.help_levels()[0] == :start_point
 }
 
 test "the turn after taking back has three tries at a demonstration" {
