@@ -36,7 +36,7 @@ fn answer(practice: Practice, drawn: Str) -> Feedback {
   var sparse = copy practice
   feedback = sparse.attempt(stroke(drawn))
   expect (sparse.credited() != practice.credited()) == (feedback.verdict is :correct(_))
-  for gap in [0.1, 0.4, 1.0, 2.3] {
+  for gap in [0.1, 0.4, 0.5, 1.0, 2.0, 2.3] {
     var dense = copy practice
     expect dense.attempt(traced(stroke(drawn), gap)) == feedback
   }
@@ -64,6 +64,22 @@ test "a zigzag isn't a 横, but a slight bow or a waver is" {
   expect answer(practice, "12,48 18,46 31,50 44,46 56,50 69,46 82,50 88,48").verdict == :correct(0)
   expect answer(practice, "12,48 18,42 31,54 44,42 56,54 69,42 82,54 88,48").verdict
     == :wrong_shape(0)
+}
+
+// Returns the verdict on a drawing, once a character's first `count` strokes are written.
+fn verdict_of(drawn: Str, text: Str, count: Int = 0) -> Verdict {
+  answer(after_tracing(text, count), drawn).verdict
+}
+
+test "a narrow 竖弯钩 can be traced at any pen speed, but needs its hook" {
+  narrow = "82,50 82,86 84,88 90,88 91,81"
+  expect verdict_of(narrow, narrow) == :correct(0)
+  expect verdict_of("82,50 82,86 84,88 90,88", narrow) == :wrong_shape(0)
+}
+
+test "a model whose tip doubles back twice can be traced at any pen speed" {
+  model = each("15,50 85,48 82,48 83,48", "17,50 15,48 15,50 85,48")
+  expect verdict_of(model, model) == :correct(0)
 }
 
 test "a 横折 that's broken off at its corner is the wrong shape, whoever's turn it is" {
