@@ -89,6 +89,37 @@ test "rounding doesn't spoil the trace of a model whose corner is just on a limi
   for seed in 0..20 { check_trace_as_placed(model, seed) }
 }
 
+// Returns a long or a short stroke that ends in up to four small legs, which may double back.
+fn any_knotted_stroke(edit rng: random.Rng) -> List<Point> {
+  var points = stroke("{rng.between(0, 50)},{rng.between(0, 50)} 50,50")
+  for _ in 0..rng.between(1, 4) {
+    length = F64(rng.between(1, 8))
+    points.push(toward(points[points.size - 1], 15 * rng.below(24), length))
+  }
+
+  if rng.chance(0.5) { points.reversed() } else { points }
+}
+
+test "any model is good when it's traced, at any pen speed" (seed: Int) {
+  var rng = random.new(seed)
+  for _ in 0..10 {
+    model = any_knotted_stroke(edit rng)
+    character = Character.new([model], []) catch _ { continue }
+    drawn = traced(model, 0.1 + 1.9 * rng.float())
+    expect recognized(character, drawn) == Match { stroke: 0, quality: :good }
+  }
+}
+
+test "a tip that doubles back can be traced by a pen that reports none of its corners" {
+  model = stroke(each("15,50 85,48 82,48 83,48", "17,50 15,48 15,50 85,48"))
+  character = Character.new([model], [])
+  fine = traced(model, 0.1)
+  for stride in 2..=12 {
+    drawn = fine.chunks(stride).map(chunk => chunk[0]) + model.last_items(1)
+    expect recognized(character, drawn) == Match { stroke: 0, quality: :good }
+  }
+}
+
 test "of two close parallel strokes, the nearer is meant" {
   character = Character.new(strokes("30,40 70,40; 30,48 70,48"), [])
   expect recognized(character, stroke("30,43 70,43"))?.stroke == 0

@@ -243,6 +243,17 @@ test "strokes that wind back toward themselves are good in a child's hand" (seed
   }
 }
 
+test "a hook is good in a child's hand, however short the leg before it is" (seed: Int) {
+  var rng = random.new(seed)
+  for foot in 5..=14 {
+    bend = if rng.chance(0.5) { "70,88" } else { "70,86 72,88" }
+    tip = "{70 + foot + rng.between(-1, 1)},{88 - rng.between(6, 10)}"
+    model = "70,{rng.between(20, 55)} {bend} {70 + foot},88 {tip}"
+    expect quality_of(by_hand(stroke(model), seed), model) == :good
+    expect quality_of(by_hand(stroke(model), seed).reversed(), model) == :backwards
+  }
+}
+
 test "a ring may stop short of its start, or pass it on either side" {
   ring = "50,20 29,29 20,50 29,71 50,80 71,71 80,50 71,29"
   ends = ["53,21", "50,20 47,22", "51,23 45,25", "50,17 44,18"]
