@@ -1,6 +1,7 @@
 // Tells a stroke's body from the hooks and flicks at its ends. Lengths are fractions of the cell.
 
 import ./curve { Corner, Curve, sample_count, tip_length }
+import ./joints { Joint, joints_of }
 
 // A longer last leg is part of the body, like the 竖 of a 横折.
 const max_closing_hook = 0.18
@@ -12,6 +13,9 @@ const min_fold = 110.0.to_radians()
 
 const max_flick = tip_length / 2.0
 
+// A careful child's hook can be this many times as long as the model's.
+const max_hook_growth = 1.4
+
 // Returns the length of the flick or hook that a model begins with, or 0 if it has none.
 pub fn opening_hook(model: Curve) -> F64 {
   model.corners().last_where(corner => ends_opening_hook(corner, model))?.distance else 0.0
@@ -22,8 +26,8 @@ fn ends_opening_hook(corner: Corner, stroke: Curve) -> Bool {
   corner.distance < max_flick or corner.distance < min(longest, stroke.length / 3.0)
 }
 
-fn starts_closing_hook(corner: Corner, stroke: Curve) -> Bool {
-  stroke.length - corner.distance < min(max_closing_hook, stroke.length / 3.0)
+fn starts_closing_hook(at: F64, stroke: Curve) -> Bool {
+  stroke.length - at < min(max_closing_hook, stroke.length / 3.0)
 }
 
 // A drawing and its model, without their hooks and flicks.
@@ -32,59 +36,52 @@ pub data Bodies { drawn: Curve, model: Curve }
 // Returns none if the model has a corner apart from its hooks.
 pub fn Bodies.of(drawn: Curve, model: Curve) -> Bodies? {
   opening = opening_hook(model)
-  var closing = 0.0
-  for corner in model.corners() {
-    if corner.distance <= opening { continue }
-    if not starts_closing_hook(corner, model) { return none }
-    closing = max(closing, model.length - corner.distance)
-  }
+  joints = joints_of(drawn, model)
+  later = joints.filter(joint => joint.model > opening)
+  if not later.all(joint => starts_closing_hook(joint.model, model)) { return none }
+
+  origin = Joint { model: 0.0, drawn: 0.0 }
+  tip = Joint { model: model.length, drawn: drawn.length }
 
   // A ring such as 〇 may pass its start on either side, so its end is left aside like a hook.
   if is_ring(model) {
-    return Bodies {
-      drawn: without_ends(drawn, 0.0, drawn.length / 10.0),
-      model: without_ends(model, 0.0, model.length / 10.0),
-    }
+    return between(drawn, model, origin, Joint { model: 0.9 * tip.model, drawn: 0.9 * tip.drawn })
   }
 
-  scale = drawn.length / model.length
-  drawn_opening = drawn_hook(drawn, opening * scale)
-  drawn_closing = drawn_hook(drawn.reversed(), closing * scale)
-  Bodies {
-    drawn: without_ends(drawn, drawn_opening, drawn_closing),
-    model: without_ends(model, opening, closing),
-  }
+  first = joints.last_where(joint => joint.model <= opening) else origin
+  last = later.first() else tip
+  closing = Joint { model: tip.model - last.model, drawn: tip.drawn - last.drawn }
+  start = Joint { ..first, drawn: drawn_hook(drawn, model, first) }
+  end = Joint { ..last, drawn: tip.drawn - drawn_hook(drawn.reversed(), model, closing) }
+  between(drawn, model, start, end)
 }
 
 fn is_ring(stroke: Curve) -> Bool {
   (stroke.samples[sample_count - 1] - stroke.samples[0]).length() < stroke.length / 10.0
 }
 
-// Returns how much of a drawing's start is a hook or a flick, given how long the model's is there.
-fn drawn_hook(drawn: Curve, expected: F64) -> F64 {
-  corners = drawn.corners().map(corner => corner.distance).filter(at => at < drawn.length / 3.0)
-  if expected < max_flick { return corners.filter(at => at < tip_length).max() else 0.0 }
-
-  // A child's hook can be longer or shorter than the model's, or too blunt to have a corner.
-  nearest =
-    corners.filter(at => at >= min(max_flick, expected / 2.0)).min_by(at => (at - expected).abs())
-  nearest else sharpest_turn_near(drawn, expected)
-}
-
-fn sharpest_turn_near(stroke: Curve, distance: F64) -> F64 {
-  // A longer reach could take in a bend of the body instead.
-  reach = 0.02
-  var sharpest = distance
-  for tenths in 7..=13 {
-    at = distance * F64(tenths) / 10.0
-    if stroke.turn_at(at, reach) > stroke.turn_at(sharpest, reach) { sharpest = at }
+// Returns how much of a drawing's start is a hook or a flick. `hook` is where the model's ends.
+fn drawn_hook(drawn: Curve, model: Curve, hook: Joint) -> F64 {
+  third = drawn.length / 3.0
+  if hook.model < max_flick {
+    flick = drawn.corners().last_where(corner => corner.distance < min(tip_length, third))
+    return flick?.distance else 0.0
   }
 
-  sharpest
+  // A hook that's very blunt isn't found, and the steep side of a bow can be taken for part of one.
+  is_found = max_flick / 2.0 < hook.drawn <= max(third, max_hook_growth * hook.model)
+  if is_found { hook.drawn } else { hook.model * drawn.length / model.length }
+}
+
+fn between(drawn: Curve, model: Curve, start: Joint, end: Joint) -> Bodies {
+  Bodies {
+    drawn: without_slivers(drawn, start.drawn, end.drawn),
+    model: without_slivers(model, start.model, end.model),
+  }
 }
 
 // This takes a sliver more off each end, where the pen may already be turning.
-fn without_ends(curve: Curve, opening: F64, closing: F64) -> Curve {
-  sliver = (curve.length - opening - closing) / 80.0
-  curve.part(opening + sliver, curve.length - closing - sliver)
+fn without_slivers(curve: Curve, start: F64, end: F64) -> Curve {
+  sliver = (end - start) / 80.0
+  curve.part(start + sliver, end - sliver)
 }

@@ -64,10 +64,8 @@ fn advance(from: F64, toward: F64, distance: F64) -> F64 {
 
 pub fn Curve.at(self, distance: F64) -> Vec2<F64> { @line.at(advance(@from, @to, distance)) }
 
-// Returns the angle between the line's headings over `reach` on each side of a place.
-pub fn Curve.turn_at(self, distance: F64, reach: F64) -> F64 {
-  @line.turn_at(advance(@from, @to, distance), reach)
-}
+// Returns the straight way from one distance along the curve to another.
+pub fn Curve.chord(self, start: F64, end: F64) -> Vec2<F64> { @at(end) - @at(start) }
 
 // Returns what lies between two distances from the curve's start.
 pub fn Curve.part(self, start: F64, end: F64) -> Curve {
