@@ -14,6 +14,9 @@ const horizon = 1e6
 // The pen has to move this far to count, or its trembling would add to a stroke's length.
 const min_step = 0.015
 
+// A gentler turn than this is a straight line whose points have been rounded.
+const min_bend = 0.1.to_radians()
+
 // A sharper turn than this is a corner. Gentler ones can come from trembling.
 const min_corner_angle = 60.0.to_radians()
 
@@ -130,7 +133,7 @@ data Vertex { place: Vec2<F64>, distance: F64 }
 // Follows the pen in steps that are too long to be trembling. A step could cut across a corner, and
 // take much of a small hook with it, so there it goes by way of the corner's point.
 fn Polyline.through(points: [Point]) -> Polyline? {
-  places = points.map(place_of)
+  places = turning_places(points)
   start = try places.first()
   steps = steps_along(places)
   var line = Polyline { vertices: [Vertex { place: start, distance: 0.0 }] }
@@ -152,6 +155,26 @@ fn Polyline.through(points: [Point]) -> Polyline? {
 fn Polyline.add_leg(edit self, leg: Vec2<F64>) {
   Vertex { place, distance } = @vertices[@vertices.size - 1]
   @vertices.push(Vertex { place: place + leg, distance: distance + leg.length() })
+}
+
+// Leaves out the points that the pen went straight through, which only tell how fast it moved.
+fn turning_places(points: [Point]) -> List<Vec2<F64>> {
+  var places = List<Vec2<F64>>()
+  for point in points {
+    place = place_of(point)
+    if places.last() is some(last) {
+      // The pen is at rest, and rounding mustn't give it a heading.
+      if (place - last).length() < 1e-9 { continue }
+      if places.get(places.size - 2) is some(before)
+          and turn_between(last - before, place - last).abs() < min_bend {
+        _ = places.pop()
+      }
+    }
+
+    places.push(place)
+  }
+
+  places
 }
 
 fn place_of(point: Point) -> Vec2<F64> {

@@ -1,3 +1,6 @@
+import random
+import ./handwriting { traced }
+
 fn curve_of(pairs: [(F64, F64)]) -> Curve {
   Curve.through(pairs.map(((x, y)) => Point { x, y })) else panic("no points")
 }
@@ -9,6 +12,14 @@ expect Curve.through([]) is none
 test "samples are evenly spaced however the pen's speed changed" {
   curve = curve_of([(0.0, 0.5), (0.02, 0.5), (0.02, 0.5), (0.1, 0.5), (0.62, 0.5)])
   for i, sample in curve.samples { expect is_near(sample, vec2(0.02 * F64(i), 0.5)) }
+}
+
+test "a curve is the same however many points the pen reports along each line" (seed: Int) {
+  var rng = random.new(seed)
+  points = List.filled_by(6, _ => Point { x: 0.1 * rng.float(), y: 0.1 * rng.float() })
+  sparse = Curve.through(points) else panic("no points")
+  dense = Curve.through(traced(points, 0.1 + 1.9 * rng.float())) else panic("no points")
+  for i, sample in dense.samples { expect is_near(sample, sparse.samples[i]) }
 }
 
 test "a pen that trembles in one place adds no length" {
