@@ -14,7 +14,7 @@ There are none.
 8. A child who gets a stroke right at the first try gets less help with it next time, unless it's then filled in. That holds whether it's erased, mistaken, rewritten or never rewritten. Its level falls by at most one in a round, however often it's rewritten.
 9. A child is never stuck on one stroke forever, and is never moved on without a demonstration.
 10. Within a round, only crediting a stroke or taking one back moves the placing. Its size stays from 0.6 to 1.2, and the placed character never leaves the cell. Without following, it's always the teacher's.
-11. A child who traces the prompted stroke exactly where it's shown is accepted, within the limits that apply at the teacher's placing.
+11. A child who traces the prompted stroke exactly where it's shown is accepted at any pen speed, within the limits that apply at the teacher's placing.
 12. Once their first stroke is accepted, at least 98 in 100 characters are finished without a mistake by a careful child who's being followed. That's over all the allowed placings of size 0.7 to 1.1 with a shift of up to 10% on each axis together, and in the teacher's place. Both are over all the test characters together, dense ones included.
 13. A remark isn't a mistake, and changes no help or credit.
 14. Taking back removes the last accepted stroke, and no other. It never removes a fill-in, or reaches past one or into an earlier round.
@@ -39,7 +39,7 @@ There are none.
 - An end that turns too little to be a hook is part of the stroke's curve, so one that's 8% long and turns 59 degrees is the wrong shape.
 - The last tenth of a ring such as 〇 is left out when its curve is judged, so it may pass its start on either side.
 - A flick in the teacher's model counts as part of it, and leaves less room for the child's. If both have one, 2% each is forgiven.
-- A movement of under 1.5% of the cell is trembling. The application should smooth a pen that jitters more than that. A stroke that doubles back twice within a few percent of the cell can be misjudged, even if it's traced exactly.
+- A movement of under 1.5% of the cell is trembling. The application should smooth a pen that jitters more than that. A drawing that stays that near its model's line from start to end is a trace, and only its length and overall form can count against it.
 - Drawing a stroke again once it's written is an order mistake. A backwards or misshapen stroke is reported as that, even if it's also out of turn.
 - A tap or a stray mark is a mistake, so the application should filter out accidental touches. A child's stroke may leave the cell.
 - A mistake counts against the acceptable stroke that the child drew backwards or badly, or else against the one that was asked for. It raises that stroke's own help by a level until it's written, even if the child writes another one first.

@@ -169,7 +169,7 @@ The Stet code doesn't panic. Running out of memory still ends the process.
   - The limits on place, length, slant, bend, curve, flicks, hooks and model strokes each have a test just inside and just outside.
   - Bows and zigzags are tried on generated strokes, straight and curved, with and without hooks.
   - Each stroke of the twelve characters below is broken off at its corners and all along its last two thirds, except where it's still good for its whole model.
-  - Strokes with flicks and small hooks at either end are traced exactly at several pen speeds.
+  - Strokes with flicks and small hooks at either end are traced exactly at several pen speeds, and so are generated ones whose tips double back. Narrow 竖弯钩 are tried in a simulated hand.
   - Simulated handwriting is tried on twelve characters of up to 17 strokes, including the dense 真, 春, 谢 and 赢, and on ten pairs of easily confused strokes. Their models were sketched by hand. Nothing has been tried on real children's writing.
 - **Following:** the fit, and undoing a placing other than the teacher's.
   - At least 98 in 100 of 1,200 simulated characters have to finish without a mistake, for each row of the table above.

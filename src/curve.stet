@@ -12,7 +12,7 @@ pub const sample_count = 32
 const horizon = 1e6
 
 // The pen has to move this far to count, or its trembling would add to a stroke's length.
-const min_step = 0.015
+pub const min_step = 0.015
 
 // A gentler turn than this is a straight line whose points have been rounded.
 const min_bend = 0.1.to_radians()

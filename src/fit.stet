@@ -4,6 +4,7 @@ import math { pi }
 import vectors { Vec2 }
 import ./body { Bodies }
 import ./curve { Curve, Samples, sample_count, turn_between }
+import ./tracing { is_trace_of }
 
 // These go from best to worst.
 pub type Quality = good | backwards | misshapen
@@ -62,8 +63,13 @@ pub fn distance_between(a: Curve, b: Curve) -> F64 {
 pub fn is_good(drawn: Curve, model: Curve) -> Bool {
   is_in_place(drawn, model)
     and allows_length(drawn.length, model.length)
-    and has_ends_of(drawn, model)
     and has_form_of(drawn, model)
+    and (has_details_of(drawn, model) or is_trace_of(drawn, model))
+}
+
+// Where a model doubles back, a trace that cuts one corner can seem to differ in these.
+fn has_details_of(drawn: Curve, model: Curve) -> Bool {
+  has_ends_of(drawn, model)
     and has_hook_side_of(drawn, model)
     and has_hook_side_of(drawn.reversed(), model.reversed())
     and has_curve_of(drawn, model)
