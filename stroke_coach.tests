@@ -94,6 +94,18 @@ test "a stroke that's nearer to a whole 横 than to the top of a 横折 is still
   expect answer(after_tracing(truth, 3), "34,40 62,40").verdict == :wrong_order(4)
 }
 
+test "乙 needs its hook, even if its last leg rises" {
+  model = "22,22 68,19 30,58 22,74 30,85 60,87 84,84 88,68"
+  expect verdict_of("22,22 68,19 30,58 22,74 30,85 60,87 84,80", model) == :wrong_shape(0)
+}
+
+test "a dot of 小 may be steep or have a flick, but not a hook" {
+  small = "50,10 50,88 39,80; 30,40 14,68; 70,40 87,66"
+  expect verdict_of("70,40 77,72 82,71", small, 2) == :wrong_shape(2)
+  expect verdict_of("70,40 77,72", small, 2) == :correct(2)
+  expect verdict_of("70,40 87,66 88,64", small, 2) == :correct(2)
+}
+
 test "half of a 横 is the wrong shape, but most of it passes, and a stub is unrecognized" {
   practice = after_tracing(ten, 0)
   expect answer(practice, "12,48 45,48") == first_hint(:wrong_shape(0), 0)
