@@ -184,6 +184,42 @@ test "a hook can't be turned the wrong way, however sharp it is" {
   }
 }
 
+test "a hook can't be left off or added, however the stroke's end leans" (seed: Int) {
+  var rng = random.new(seed)
+  length = between(edit rng, 16.0, 70.0)
+  degrees = rng.below(360)
+  start = toward(Point { x: 0.5, y: 0.5 }, degrees, -length / 2.0)
+  turn = rng.between(65, 150) * if rng.chance(0.5) { 1 } else { -1 }
+  hook = between(edit rng, 6.0, min(17.0, 0.45 * length))
+  plain: List<Point> = [start, toward(start, degrees, length)]
+  hooked = plain + [toward(plain[1], degrees + turn, hook)]
+
+  // The stroke leans from its start, or from partway along.
+  for lean in -25..=25 by 5 {
+    straight = if rng.chance(0.5) { 0.0 } else { length / 2.0 }
+    bend = toward(start, degrees, straight)
+    end = toward(bend, degrees + lean, length - straight)
+    with_tip =
+      [0.0, 2.5, hook].map(tip => [start, bend, end, toward(end, degrees + lean + turn, tip)])
+    for (drawn, model) in [(with_tip[0], hooked), (with_tip[1], hooked), (with_tip[2], plain)] {
+      expect fit_quality(drawn, model) != :good
+      expect fit_quality(drawn.reversed(), model.reversed()) != :good
+    }
+  }
+
+  expect fit_quality(by_hand(hooked, seed), hooked) == :good
+  expect fit_quality(by_hand(hooked, seed).reversed(), hooked.reversed()) == :good
+}
+
+test "the foot of a narrow 竖弯 doesn't do for a hook, however it rises" {
+  model = "82,50 82,88 90,88 90,81"
+  for rise in 0..=60 by 5 {
+    drawn = stroke("82,50 82,88") + [toward(Point { x: 0.82, y: 0.88 }, -rise, 8.0)]
+    expect quality_of(drawn, model) == :misshapen
+    expect fit_quality(stroke(model), drawn) == :misshapen
+  }
+}
+
 test "a long hook on a short stem has a side too" {
   expect judged("50,40 50,55 47,48", "50,40 50,55 48,47") == :good
   expect judged("50,40 50,55 52,47", "50,40 50,55 48,47") == :misshapen
