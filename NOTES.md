@@ -33,7 +33,8 @@ There are none.
 - The prompt follows the first listed order that fits what's written. If the child draws another acceptable stroke backwards or badly, the help switches to that one, unless a demonstration is already showing.
 - A drawing is matched to the nearest model that it has the shape of, in either direction, or whose beginning it's a broken-off copy of. Failing both, it's matched to the nearest that it's close to. Whose turn it is plays no part.
 - Position counts. A good stroke is on average within 13% of the cell (about an eighth) of its model, and no nearer to any other model or beginning of the same shape. One that's over 22% from every model is unrecognized, unless it's a broken-off copy.
-- A hook can't be added, left off or turned the wrong way. A flick of under about 3% of the cell isn't a hook, and nor is a turn of under 60 degrees. A blunt hook has to be longer: 4% at a right angle, and 5% at 70 degrees. A hook that ends within 1% of its stem, in the model or in the drawing, counts as being on either side.
+- A hook can't be added, left off or turned the wrong way, however the stroke's end leans. A flick of under about 3% of the cell isn't a hook, and nor is a turn of under 60 degrees. A blunt hook has to be longer: 4% at a right angle, and 5% at 70 degrees. A hook that ends within 1% of its stem, in the model or in the drawing, counts as being on either side.
+- A hook that's only just one may be copied by a turn that's up to 30 degrees blunter, or by a flick of 55% of its length. The same goes for a hook that's drawn for such a turn or flick in the model.
 - A corner is a turn of over 60 degrees, measured over 6% of the cell on each side. What follows a model's last corner is a hook if it's under 18% of the cell, and what comes before its first is one if it's under 10%, or 14% if it folds back by over 110 degrees. Either has to be under a third of the stroke too, unless it's an opening flick.
 - Beginnings are tried at each corner, at the drawing's own length, and at 48 evenly spaced places in the model's last two thirds. If two models' beginnings are equally near, the one that's listed first is named.
 - An end that turns too little to be a hook is part of the stroke's curve, so one that's 8% long and turns 59 degrees is the wrong shape.

@@ -114,6 +114,8 @@ Lengths here are percentages of the cell's side. A drawing is judged with the cu
 
 **Curve.** If a model has no corner apart from its hooks, it's moved, turned and scaled to lie on the drawing, and the hooks of both are left aside. The drawing then has to stay within a band 5.5% wide along it. So the limit is a bow of a little under 6% more or less than the model's, or a zigzag of a little under 3% either way. That tells 竖 from 竖撇, and 竖钩 from 弯钩. The band narrows for a drawing that's under 84% of its model's size, to 5% at 70%. A short stroke has less room too, and one with a corner has a looser limit, which grows with its size.
 
+**Hooks.** A hook is measured against its own stem, so one that's left off or added is the wrong shape however the stroke's end leans. NOTES.md says what counts as a hook or a flick.
+
 **Broken-off strokes.** A model's *beginning* runs from its start to one of its corners, or for a third of its length or more. An opening flick or hook alone isn't one. A drawing is a broken-off copy if it isn't good for the whole model, but would be good for a beginning, drawn forwards. That beginning competes with the models whose shape the drawing has. The nearest wins, and a whole model wins a tie, which is a difference of up to 0.05%. If the beginning wins, the verdict is `wrong_shape` for its model.
 
 The points can't always settle what the child meant, so this rule has limits:
@@ -168,6 +170,7 @@ The Stet code doesn't panic. Running out of memory still ends the process.
 - **The geometry:** resampling the pen's points, measuring lengths and distances, judging shape, curve and hooks, and finding corners and beginnings. So it's only tested that a well-drawn stroke is found good, and that a badly drawn one isn't.
   - The limits on place, length, slant, bend, curve, flicks, hooks and model strokes each have a test just inside and just outside.
   - Bows and zigzags are tried on generated strokes, straight and curved, with and without hooks.
+  - Hooks are left off and added on generated strokes whose ends lean by up to 25 degrees.
   - Each stroke of the twelve characters below is broken off at its corners and all along its last two thirds, except where it's still good for its whole model.
   - Strokes with flicks and small hooks at either end are traced exactly at several pen speeds, and so are generated ones whose tips double back. Narrow 竖弯钩 are tried in a simulated hand.
   - Simulated handwriting is tried on twelve characters of up to 17 strokes, including the dense 真, 春, 谢 and 赢, and on ten pairs of easily confused strokes. Their models were sketched by hand. Nothing has been tried on real children's writing.

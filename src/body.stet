@@ -4,17 +4,17 @@ import ./curve { Corner, Curve, sample_count, tip_length }
 import ./joints { Joint, joints_of }
 
 // A longer last leg is part of the body, like the 竖 of a 横折.
-const max_closing_hook = 0.18
+pub const max_closing_hook = 0.18
 
 // A narrow 横折 has a short first leg, so an opening hook has to be shorter still, or fold back.
 const max_opening_hook = 0.1
 const max_folded_opening_hook = 0.14
-const min_fold = 110.0.to_radians()
+pub const min_fold = 110.0.to_radians()
 
-const max_flick = tip_length / 2.0
+pub const max_flick = tip_length / 2.0
 
 // A careful child's hook can be this many times as long as the model's.
-const max_hook_growth = 1.4
+pub const max_hook_growth = 1.4
 
 // Returns the length of the flick or hook that a model begins with, or 0 if it has none.
 pub fn opening_hook(model: Curve) -> F64 {
@@ -26,7 +26,7 @@ fn ends_opening_hook(corner: Corner, stroke: Curve) -> Bool {
   corner.distance < max_flick or corner.distance < min(longest, stroke.length / 3.0)
 }
 
-fn starts_closing_hook(at: F64, stroke: Curve) -> Bool {
+pub fn starts_closing_hook(at: F64, stroke: Curve) -> Bool {
   stroke.length - at < min(max_closing_hook, stroke.length / 3.0)
 }
 

@@ -18,7 +18,7 @@ pub const min_step = 0.015
 const min_bend = 0.1.to_radians()
 
 // A sharper turn than this is a corner. Gentler ones can come from trembling.
-const min_corner_angle = 60.0.to_radians()
+pub const min_corner_angle = 60.0.to_radians()
 
 // A stroke's heading at each end is measured over this length. A turn that's less than about half
 // as long is a flick of the pen, and a longer one is a hook.

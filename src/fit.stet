@@ -4,6 +4,7 @@ import math { pi }
 import vectors { Vec2 }
 import ./body { Bodies }
 import ./curve { Curve, Samples, sample_count, turn_between }
+import ./hooks { has_same_hooks }
 import ./tracing { is_trace_of }
 
 // These go from best to worst.
@@ -72,6 +73,7 @@ fn has_details_of(drawn: Curve, model: Curve) -> Bool {
   has_ends_of(drawn, model)
     and has_hook_side_of(drawn, model)
     and has_hook_side_of(drawn.reversed(), model.reversed())
+    and has_same_hooks(drawn, model)
     and has_curve_of(drawn, model)
 }
 

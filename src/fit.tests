@@ -461,6 +461,12 @@ test "one zigzag each way is too much, though a slant would take up some of it" 
   expect fit_quality(drawn.points(:zigzag(2), -5.0), model.points()) == :misshapen
 }
 
+test "the last tooth of a waver isn't a hook, even with a flick on it" {
+  model = Sweep { degrees: 14.55, length: 60.94, bow: -3.23, opening: none, closing: none }
+  drawn = Sweep { ..model, length: 54.9, bow: -2.91, closing: Tail { turn: 100.0, length: 1.6 } }
+  expect fit_quality(drawn.points(:zigzag(8), each(2.0, -2.0)), model.points()) == :good
+}
+
 test "one slow waver passes on a drawing that's a little small" {
   model = Sweep { degrees: 212.9, length: 62.5, bow: -5.84, opening: none, closing: none }
   drawn = Sweep { ..model, length: 54.0, bow: -5.05, closing: Tail { turn: 95.5, length: 1.6 } }
