@@ -1,6 +1,6 @@
 // Tells a stroke's body from the hooks and flicks at its ends. Lengths are fractions of the cell.
 
-import ./curve { Corner, Curve, sample_count, tip_length }
+import ./curve { Corner, Curve, min_corner_angle, sample_count, tip_length, turn_between }
 import ./joints { Joint, joints_of }
 
 // A longer last leg is part of the body, like the 竖 of a 横折.
@@ -69,8 +69,12 @@ fn drawn_hook(drawn: Curve, model: Curve, hook: Joint) -> F64 {
   }
 
   // A hook that's very blunt isn't found, and the steep side of a bow can be taken for part of one.
-  is_found = max_flick / 2.0 < hook.drawn <= max(third, max_hook_growth * hook.model)
-  if is_found { hook.drawn } else { hook.model * drawn.length / model.length }
+  at = hook.drawn
+  turn = turn_between(drawn.chord(max(at - max_flick, 0.0), at), drawn.chord(at, at + max_flick))
+  is_straight = drawn.chord(0.0, at).length() > 0.97 * at
+  is_found = turn.abs() > min_corner_angle / 2.0
+    and (at <= max_hook_growth * hook.model or (at <= third and is_straight))
+  if is_found { at } else { hook.model * drawn.length / model.length }
 }
 
 fn between(drawn: Curve, model: Curve, start: Joint, end: Joint) -> Bodies {

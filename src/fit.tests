@@ -454,6 +454,20 @@ test "the peak of a bow isn't taken for the corner of an opening hook" {
   expect fit_quality(drawn.points(:kink(0.276), 8.0), model.points()) == :misshapen
 }
 
+test "the steep side of a bow isn't left aside with the hook that it runs into" {
+  (opening, closing) = (Tail { turn: -90.79, length: 6.07 }, Tail { turn: -114.76, length: 9.04 })
+  model = Sweep { degrees: 245.63, length: 35.85, bow: 4.67, opening, closing }
+  drawn = Sweep {
+    degrees: 243.41,
+    length: 31.39,
+    bow: 4.09,
+    opening: Tail { ..opening, length: 6.48 },
+    closing: Tail { ..closing, length: 10.11 },
+  }
+
+  expect fit_quality(drawn.points(:kink(0.285), each(8.0, -8.0)), model.points()) == :misshapen
+}
+
 test "one zigzag each way is too much, though a slant would take up some of it" {
   hook = Tail { turn: -99.9, length: 8.7 }
   model = Sweep { degrees: 264.9, length: 44.4, bow: 4.3, opening: hook, closing: none }
