@@ -82,6 +82,21 @@ test "a model whose tip doubles back twice can be traced at any pen speed" {
   expect verdict_of(model, model) == :correct(0)
 }
 
+test "an arc or a zigzag isn't a 横折, but a rounded corner, a waver or uneven legs are" {
+  box = "24,28 78,25 73,70"
+  for wrong in ["24,28 48,28 64,35 72,50 73,70", "24,28 31,21 42,33 53,20 64,32 78,25 73,70"] {
+    expect verdict_of(wrong, box) == :wrong_shape(0)
+  }
+
+  for fair in [
+    "24,28 68,25.6 72,26.2 75.2,27.8 76.5,31 77,34 73,70",
+    "24,28 33,25.5 42,29 51,24.5 60,28 69,23.5 78,25 73,70",
+    "24,28 70,25 66,76",
+  ] {
+    expect verdict_of(fair, box) == :correct(0)
+  }
+}
+
 test "a 横折 that's broken off at its corner is the wrong shape, whoever's turn it is" {
   expect answer(after_tracing(truth, 3), "33,31 68,31") == first_hint(:wrong_shape(3), 3)
   expect answer(after_tracing(truth, 4), "33,31 68,31") == first_hint(:wrong_shape(3), 4)
