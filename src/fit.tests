@@ -487,6 +487,108 @@ test "one slow waver passes on a drawing that's a little small" {
   expect fit_quality(drawn.points(:wave(2.2, 0.53), each(2.0, -2.0)), model.points()) == :good
 }
 
+// A stroke of straight legs that meet at about right angles, and how it's drawn. It may end in a
+// hook. `rounding` is how far inside one corner it passes, and `amount` is how far one leg strays.
+data Bent {
+  legs: List<Vec2<F64>>,
+  hook: Vec2<F64>?,
+  corner: Int = 1,
+  rounding: F64 = 0.0,
+  is_cut_straight: Bool = false,
+  leg: Int = 0,
+  stray: Stray = :arc,
+  amount: F64 = 0.0,
+}
+
+// Returns a stroke with one or two corners, whose legs are from `shortest` to 60% long.
+fn any_bent(edit rng: random.Rng, shortest: F64) -> Bent {
+  var degrees = between(edit rng, 0.0, 360.0), legs = List<Vec2<F64>>()
+  for _ in 0..rng.between(2, 3) {
+    degrees += either_side(edit rng) * between(edit rng, 80.0, 100.0)
+    legs.push(direction(degrees) * between(edit rng, shortest, 60.0))
+  }
+
+  degrees += either_side(edit rng) * between(edit rng, 100.0, 135.0)
+  hook = direction(degrees) * between(edit rng, 7.0, 14.0)
+  Bent {
+    legs,
+    hook: if rng.chance(0.4) { hook } else { none },
+    corner: rng.between(1, legs.size - 1),
+    is_cut_straight: rng.chance(0.5),
+    leg: rng.below(legs.size),
+  }
+}
+
+fn Bent.points(self) -> List<Point> {
+  var places: List<Vec2<F64>> = [Vec2<F64>.zero()], from = Vec2<F64>.zero()
+  for i, leg in @legs {
+    aside = leg.normalize_or_zero().perpendicular() * if i == @leg { @amount } else { 0.0 }
+    for step in 1..=120 {
+      part = F64(step) / 120.0
+      places.push(from + leg * part + aside * @stray.at(part))
+    }
+
+    from += leg
+  }
+
+  if @rounding > 0.0 { places = @rounded(places) }
+  if @hook is some(hook) { places.push(from + hook) }
+  places
+    .map(place => (place - from / 2.0) / 100.0)
+    .map(at => Point { x: 0.5 + at.x, y: 0.5 + at.y })
+}
+
+// Puts a straight cut or a parabola in place of the corner.
+fn Bent.rounded(self, places: [Vec2<F64>]) -> List<Vec2<F64>> {
+  at = 120 * @corner
+  back = -@legs[@corner - 1].normalize_or_zero()
+  on = @legs[@corner].normalize_or_zero()
+  reach = @rounding / (back + on).length() * if @is_cut_straight { 2.0 } else { 4.0 }
+  bend = List.filled_by(21, i => {
+    part = F64(i) / 20.0
+    power = if @is_cut_straight { 1 } else { 2 }
+    places[at] + (back * (1.0 - part).powi(power) + on * part.powi(power)) * reach
+  })
+
+  before = places[at - 120..at].filter(place => (place - places[at]).length() > reach)
+  after = places[at..at + 120].filter(place => (place - places[at]).length() > reach)
+  places[..at - 120] + before + bend + after + places[at + 120..]
+}
+
+test "no stroke is good that passes 12% inside a corner, or has a leg that zigzags 5%" (seed: Int) {
+  var rng = random.new(seed)
+  large = any_bent(edit rng, 38.0)
+  small = any_bent(edit rng, 22.0)
+  stray = Stray.zigzag(rng.between(2, 10))
+  for (model, copied) in [
+    (large, Bent { ..large, rounding: 12.0 }),
+    (small, Bent { ..small, rounding: 12.0, is_cut_straight: true }),
+    (small, Bent { ..small, stray, amount: either_side(edit rng) * 5.0 }),
+  ] {
+    drawn = shifted(copied.points(), rng.below(360), 3.0)
+    expect fit_quality(drawn, model.points()) is none | some(:misshapen)
+    expect fit_quality(drawn.reversed(), model.points()) is none | some(:misshapen)
+  }
+}
+
+test "a large stroke is good if it's rounded 4%, wavers 2% or has legs that are 15% off" (
+  seed: Int,
+) {
+  var rng = random.new(seed)
+  model = any_bent(edit rng, 38.0)
+  amount = either_side(edit rng) * 2.0
+  for copied in [
+    Bent { ..model, rounding: 4.0 },
+    Bent { ..model, stray: :zigzag(rng.between(2, 6)), amount },
+    Bent { ..model, stray: :wave(between(edit rng, 2.0, 5.0), 0.0), amount },
+    Bent { ..model, legs: model.legs.map(leg => leg * (1.0 + either_side(edit rng) * 0.15)) },
+  ] {
+    drawn = shifted(copied.points(), rng.below(360), 3.0)
+    expect fit_quality(drawn, model.points()) == :good
+    expect fit_quality(drawn.reversed(), model.points()) == :backwards
+  }
+}
+
 // Each pair is two of the basic strokes, drawn in the same place.
 const lookalikes = [
   ("20,50 80,50", "20,50 80,50 73,59"),                          // 横 and 横钩
