@@ -112,7 +112,13 @@ Lengths here are percentages of the cell's side. A drawing is judged with the cu
 
 **Place.** Each stroke is judged by its place in the cell. Without following, no allowance is made for a whole character that's written small or off center. A good stroke is on average within 13% of its model, and no nearer to any other model or beginning of the same shape. So in a dense character, a stroke that's over halfway to its neighbor is taken for that neighbor, and is blamed on the order or credited in its place. A perfect 真 that's written 5% too low, or 春 at 80% of its size, has two strokes blamed on the order.
 
-**Curve.** If a model has no corner apart from its hooks, it's moved, turned and scaled to lie on the drawing, and the hooks of both are left aside. The drawing then has to stay within a band 5.5% wide along it. So the limit is a bow of a little under 6% more or less than the model's, or a zigzag of a little under 3% either way. That tells 竖 from 竖撇, and 竖钩 from 弯钩. The band narrows for a drawing that's under 84% of its model's size, to 5% at 70%. A short stroke has less room too, and one with a corner has a looser limit, which grows with its size.
+**Curve.** If a model has no corner apart from its hooks, it's moved, turned and scaled to lie on the drawing, and the hooks of both are left aside. The drawing then has to stay within a band 5.5% wide along it. So the limit is a bow of a little under 6% more or less than the model's, or a zigzag of a little under 3% either way. That tells 竖 from 竖撇, and 竖钩 from 弯钩. The band narrows for a drawing that's under 84% of its model's size, to 5% at 70%. A short stroke has less room too.
+
+**Corners.** If a model has a corner apart from its hooks, each leg and each corner is judged by itself, so the legs may be longer or shorter than the model's.
+- A right angle may be rounded off until the drawing passes about 8.5% inside it. That's measured as the turn that's lost over 25% on each side, or over the shorter leg. So a sharp corner between long legs may be up to 27 degrees blunter than the model's.
+- A leg has to stay within a band 7.5% wide, from one of its ends to the other. That's a bow of 7.5%, or a zigzag of 3.75% either way. For a leg under 33% long the band is 23% of its length, and at least 5%.
+- A leg between two corners may slant by 25 degrees, and a short one by a little more.
+- Faults add up. On a large stroke, rounding of 4% passes, and so does a waver of 2%, but both together are occasionally refused.
 
 **Hooks.** A hook is measured against its own stem, so one that's left off or added is the wrong shape however the stroke's end leans. NOTES.md says what counts as a hook or a flick.
 
@@ -168,8 +174,9 @@ The Stet code doesn't panic. Running out of memory still ends the process.
 
 ## What's only tested
 - **The geometry:** resampling the pen's points, measuring lengths and distances, judging shape, curve and hooks, and finding corners and beginnings. So it's only tested that a well-drawn stroke is found good, and that a badly drawn one isn't.
-  - The limits on place, length, slant, bend, curve, flicks, hooks and model strokes each have a test just inside and just outside.
+  - The limits on place, length, slant, bend, curve, corners, flicks, hooks and model strokes each have a test just inside and just outside.
   - Bows and zigzags are tried on generated strokes, straight and curved, with and without hooks.
+  - Rounded corners, zigzags, wavers and uneven legs are tried on generated strokes with one or two corners, whose legs are at least 22% long.
   - Hooks are left off and added on generated strokes whose ends lean by up to 25 degrees.
   - Each stroke of the twelve characters below is broken off at its corners and all along its last two thirds, except where it's still good for its whole model.
   - Strokes with flicks and small hooks at either end are traced exactly at several pen speeds, and so are generated ones whose tips double back. Narrow 竖弯钩 are tried in a simulated hand.

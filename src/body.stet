@@ -1,4 +1,5 @@
-// Tells a stroke's body from the hooks and flicks at its ends. Lengths are fractions of the cell.
+// Tells a stroke's body from the hooks and flicks at its ends, and cuts it into legs at its
+// corners. Lengths are fractions of the cell.
 
 import ./curve { Corner, Curve, min_corner_angle, sample_count, tip_length, turn_between }
 import ./joints { Joint, joints_of }
@@ -30,39 +31,48 @@ pub fn starts_closing_hook(at: F64, stroke: Curve) -> Bool {
   stroke.length - at < min(max_closing_hook, stroke.length / 3.0)
 }
 
-// A drawing and its model, without their hooks and flicks.
-pub data Bodies { drawn: Curve, model: Curve }
+// What lies between two of a model's corners or ends, and the same part of a drawing.
+pub data Leg { drawn: Curve, model: Curve }
 
-// Returns none if the model has a corner apart from its hooks.
-pub fn Bodies.of(drawn: Curve, model: Curve) -> Bodies? {
+// Leaves out the hooks and flicks. There's just one leg if the model has no other corner.
+pub fn legs_of(drawn: Curve, model: Curve) -> List<Leg> {
   opening = opening_hook(model)
   joints = joints_of(drawn, model)
   later = joints.filter(joint => joint.model > opening)
-  if not later.all(joint => starts_closing_hook(joint.model, model)) { return none }
-
+  corners = later.filter(joint => not starts_closing_hook(joint.model, model))
   origin = Joint { model: 0.0, drawn: 0.0 }
   tip = Joint { model: model.length, drawn: drawn.length }
 
   // A ring such as 〇 may pass its start on either side, so its end is left aside like a hook.
-  if is_ring(model) {
-    return between(drawn, model, origin, Joint { model: 0.9 * tip.model, drawn: 0.9 * tip.drawn })
+  if corners.is_empty() and is_ring(model) {
+    return [between(drawn, model, origin, Joint { model: 0.9 * tip.model, drawn: 0.9 * tip.drawn })]
   }
 
   first = joints.last_where(joint => joint.model <= opening) else origin
-  last = later.first() else tip
+  last = later.get(corners.size) else tip
   closing = Joint { model: tip.model - last.model, drawn: tip.drawn - last.drawn }
-  start = Joint { ..first, drawn: drawn_hook(drawn, model, first) }
-  end = Joint { ..last, drawn: tip.drawn - drawn_hook(drawn.reversed(), model, closing) }
-  between(drawn, model, start, end)
+  first_leg = (corners.first() else tip).drawn
+  last_leg = tip.drawn - (corners.last() else origin).drawn
+  start = Joint { ..first, drawn: drawn_hook(drawn, model, first, first_leg) }
+  end = Joint { ..last, drawn: tip.drawn - drawn_hook(drawn.reversed(), model, closing, last_leg) }
+
+  var legs = List<Leg>(), from = start
+  for to in corners + [end] {
+    legs.push(between(drawn, model, from, to))
+    from = to
+  }
+
+  legs
 }
 
 fn is_ring(stroke: Curve) -> Bool {
   (stroke.samples[sample_count - 1] - stroke.samples[0]).length() < stroke.length / 10.0
 }
 
-// Returns how much of a drawing's start is a hook or a flick. `hook` is where the model's ends.
-fn drawn_hook(drawn: Curve, model: Curve, hook: Joint) -> F64 {
-  third = drawn.length / 3.0
+// Returns how much of a drawing's start is a hook or a flick. `hook` is where the model's ends, and
+// `leg` is how far the drawing goes before it turns a corner of the model's body, or stops.
+fn drawn_hook(drawn: Curve, model: Curve, hook: Joint, leg: F64) -> F64 {
+  third = leg / 3.0
   if hook.model < max_flick {
     flick = drawn.corners().last_where(corner => corner.distance < min(tip_length, third))
     return flick?.distance else 0.0
@@ -77,8 +87,8 @@ fn drawn_hook(drawn: Curve, model: Curve, hook: Joint) -> F64 {
   if is_found { at } else { hook.model * drawn.length / model.length }
 }
 
-fn between(drawn: Curve, model: Curve, start: Joint, end: Joint) -> Bodies {
-  Bodies {
+fn between(drawn: Curve, model: Curve, start: Joint, end: Joint) -> Leg {
+  Leg {
     drawn: without_slivers(drawn, start.drawn, end.drawn),
     model: without_slivers(model, start.model, end.model),
   }

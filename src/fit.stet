@@ -2,7 +2,7 @@
 
 import math { pi }
 import vectors { Vec2 }
-import ./body { Bodies }
+import ./body { Leg, legs_of }
 import ./curve { Curve, Samples, sample_count, turn_between }
 import ./hooks { has_same_hooks }
 import ./tracing { is_trace_of }
@@ -74,7 +74,7 @@ fn has_details_of(drawn: Curve, model: Curve) -> Bool {
     and has_hook_side_of(drawn, model)
     and has_hook_side_of(drawn.reversed(), model.reversed())
     and has_same_hooks(drawn, model)
-    and has_curve_of(drawn, model)
+    and has_body_of(drawn, model)
 }
 
 fn is_in_place(drawn: Curve, model: Curve) -> Bool {
@@ -117,24 +117,78 @@ fn has_form_of(drawn: Curve, model: Curve) -> Bool {
   }
 
   max_slant = 16.0.to_radians() + (0.03 / model.length).atan()
-  max_bend = 0.008 + 0.2 * (spread / F64(sample_count)).sqrt()
+
+  // Between two corners, legs that are too long and too short put the pens further out of step.
+  share = if model.corners().size >= 2 { 0.22 } else { 0.2 }
+  max_bend = 0.008 + share * (spread / F64(sample_count)).sqrt()
   overlay.slant <= max_slant and (unexplained / F64(sample_count)).sqrt() <= max_bend
 }
 
 // The limit on form grows with the stroke, to leave room for corners that are a little out of
-// place. That's too loose for a stroke without any, where the curve alone tells 竖 from 竖撇.
-fn has_curve_of(drawn: Curve, model: Curve) -> Bool {
-  bodies = Bodies.of(drawn, model) else return true
+// place. That's too loose to tell 竖 from 竖撇, or 横折 from an arc, so each leg and corner is
+// judged.
+fn has_body_of(drawn: Curve, model: Curve) -> Bool {
+  legs = legs_of(drawn, model)
+  if legs is [only] { return has_curve(only, drawn.length / model.length) }
+  legs.all(is_steady)
+    and (every i in 1..legs.size { has_corner(legs[i - 1], legs[i]) })
+    and every i in 1..legs.size - 1 { has_slant(legs[i]) }
+}
 
+// `scale` is the drawing's size compared with the model's.
+fn has_curve(body: Leg, scale: F64) -> Bool {
   // Shrinking the model to a small drawing flattens its curve, so the limit has to shrink too. The
   // hand strays as far as ever, so it doesn't shrink in full.
-  max_sway = min(0.055, 0.06 * (drawn.length / model.length).sqrt())
-  sway_between(bodies.drawn.samples, bodies.model.samples) <= max_sway
+  width_of(sway_between(body.drawn.samples, body.model.samples)) <= min(0.055, 0.06 * scale.sqrt())
 }
+
+// A leg's band is wider than a plain stroke's, since it has to hold a rounded corner too. It runs
+// from one end of the leg to the other, as a slant would take up much of a zigzag.
+fn is_steady(leg: Leg) -> Bool {
+  var sway = sway_between(leg.drawn.samples, leg.model.samples)
+  drift = (sway[sample_count - 1] - sway[0]) / F64(sample_count - 1)
+  for i, edit aside in sway { aside -= drift * F64(i) }
+
+  // A short leg has less room, since the end of a zigzag there can pass for part of the next leg.
+  width_of(sway) <= (0.23 * leg.model.length).clamp(0.05, 0.075)
+}
+
+// If both ends of a zigzag pass for parts of other legs, what's left of it is straight but aslant.
+fn has_slant(leg: Leg) -> Bool {
+  Overlay.of(leg.drawn.samples, leg.model.samples).slant
+    <= 25.0.to_radians() + (0.03 / leg.model.length).atan()
+}
+
+// A rounded corner turns less than a sharp one, between places that are a fixed way along its legs.
+// The angle that's lost, times that reach, is about √2 times how far inside a right angle it
+// passes.
+fn has_corner(before: Leg, after: Leg) -> Bool {
+  reach = min(0.25, min(before.model.length, after.model.length))
+  lost = turn_from(before.model, after.model, reach) - turn_from(before.drawn, after.drawn, reach)
+  lost * reach / 2.0.sqrt() <= 0.085
+}
+
+fn turn_from(before: Curve, after: Curve, reach: F64) -> F64 {
+  incoming = before.chord(max(before.length - reach, 0.0), before.length)
+  angle_between(incoming, after.chord(0.0, min(reach, after.length)))
+}
+
+// How far each of a drawing's samples is to one side of its model.
+type Sway = [F64; sample_count]
 
 // Returns how wide a band along the model the drawing takes up. That's the depth of a bow, and
 // twice what a zigzag strays either way.
-fn sway_between(drawn: Samples, model: Samples) -> F64 {
+fn width_of(sway: Sway) -> F64 {
+  var left = sway[0], right = sway[0]
+  for aside in sway {
+    left = min(left, aside)
+    right = max(right, aside)
+  }
+
+  right - left
+}
+
+fn sway_between(drawn: Samples, model: Samples) -> Sway {
   laid = Overlay.of(drawn, model).samples
 
   // One pen can get ahead of the other without leaving the line. That would pull the overlay off
@@ -145,14 +199,12 @@ fn sway_between(drawn: Samples, model: Samples) -> F64 {
     abreast[i] += headings[i] * headings[i].dot(sample - laid[i])
   }
 
-  var left = 0.0, right = 0.0
+  var sway = [0.0; sample_count]
   for i, sample in Overlay.of(drawn, abreast).samples {
-    aside = headings[i].cross(drawn[i] - sample)
-    left = min(left, aside)
-    right = max(right, aside)
+    sway[i] = headings[i].cross(drawn[i] - sample)
   }
 
-  right - left
+  sway
 }
 
 // A model that's been moved, turned and scaled to lie as close to a drawing as it can (a Procrustes

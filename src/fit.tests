@@ -311,7 +311,9 @@ test "length, slant and bend are each forgiven up to a limit" {
       "15,50 22,47.1 36,52.9 50,47.1 64,52.9 78,47.1 85,50",
       "15,50 22,47 36,53 50,47 64,53 78,47 85,50",
     ),
-    ("20,30 80,30 80,80", "20,30 50,48 80,30 80,80", "20,30 50,49 80,30 80,80"),
+    ("20,30 80,30 80,80", "20,30 50,37.5 80,30 80,80", "20,30 50,38 80,30 80,80"),
+    ("60,30 80,30 80,80", "60,30 70,34.9 80,30 80,80", "60,30 70,35.3 80,30 80,80"),
+    ("20,30 80,30 80,80", "20,30 70,30 80,40 80,80", "20,30 68,30 80,42 80,80"),
     (dot, "46,20 53.5,20.5 54,28", "46,20 53.8,20.2 54,28"),
   )
   expect judged(inside, model) == :good
@@ -587,6 +589,20 @@ test "a large stroke is good if it's rounded 4%, wavers 2% or has legs that are 
     expect fit_quality(drawn, model.points()) == :good
     expect fit_quality(drawn.reversed(), model.points()) == :backwards
   }
+}
+
+test "a zigzag on a short leg can't hide in the legs beside it" {
+  legs = each(
+    [vec2(27.3, 8.8), vec2(9.5, -19.9), vec2(39.2, 13.1)],
+    [vec2(-17.2, -35.3), vec2(-21.4, 6.4), vec2(19.8, 44.0)],
+  )
+  model = Bent { legs, hook: none, leg: 1 }
+  drawn = Bent { ..model, stray: :zigzag(2), amount: each(5.0, -5.0) }
+  expect fit_quality(drawn.points(), model.points()) == :misshapen
+}
+
+test "legs that are 15% too long and too short pass between two corners" {
+  expect judged("25,22 25,86.7 57.4,86.7 57.4,41.6", "22,25 22,81.3 60,81.3 60,28.3") == :good
 }
 
 // Each pair is two of the basic strokes, drawn in the same place.
