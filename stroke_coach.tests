@@ -58,6 +58,13 @@ test "竖 and 竖撇 don't pass for each other, and nor do 竖钩 and 弯钩" {
   expect answer(after_tracing(model, 0), drawn) == first_hint(:wrong_shape(0), 0)
 }
 
+test "a small, straight stroke doesn't pass for a curved one, but a small, faithful copy does" {
+  curved_hook = "44,10 53,30 56,55 54,78 50,90 40,83"
+  expect verdict_of("52,30 52,76 45,71", curved_hook) == :wrong_shape(0)
+  expect verdict_of("53,25 53,75", "50,10 55,30 58,50 55,70 50,90") == :wrong_shape(0)
+  expect verdict_of("47,29 52,41 54,56 52,70 50,77 44,73", curved_hook) == :correct(0)
+}
+
 test "a zigzag isn't a 横, but a slight bow or a waver is" {
   practice = after_tracing(ten, 0)
   expect answer(practice, "12,48 31,45 50,44 69,45 88,48").verdict == :correct(0)
