@@ -1,7 +1,7 @@
 import random
 import vectors { vec2 }
 import ./curve { Point }
-import ./handwriting { by_hand, shifted, stroke, toward, traced }
+import ./handwriting { by_hand, placing, shifted, stroke, toward, traced, written_at }
 
 const horizontal = "15,50 85,50"
 const vertical = "50,10 50,90"
@@ -439,6 +439,39 @@ test "a small drawing can't hide the wrong curve, and may still bow 4% or waver 
   expect fit_quality(drawn.points(:arc, 8.0), straight.points()) == :misshapen
   expect fit_quality(drawn.points(:arc, 4.0), straight.points()) == :good
   expect fit_quality(drawn.points(:zigzag(6), 2.0), straight.points()) == :good
+}
+
+test "at any size, a copy needs its model's bow, and is good if it has it" (seed: Int) {
+  var rng = random.new(seed)
+
+  // Half of a longer stroke would be over 13% out of place.
+  length = between(edit rng, 35.0, 70.0)
+  bow = either_side(edit rng) * between(edit rng, 8.0, 0.24 * length)
+  hook = Tail { turn: either_side(edit rng) * 120.0, length: between(edit rng, 7.0, 11.0) }
+  closing = if rng.chance(0.5) { hook } else { none }
+  model = Sweep { degrees: between(edit rng, 0.0, 360.0), length, bow, opening: none, closing }
+  for percent in 52..=130 by 3 {
+    scale = F64(percent) / 100.0
+    faithful = Sweep {
+      ..model,
+      length: length * scale,
+      bow: bow * scale,
+      closing: closing.map(tail => Tail { ..tail, length: tail.length * scale }),
+    }
+
+    flatter = Sweep { ..faithful, bow: (bow - 8.0 * bow / bow.abs()) * scale }
+    straight = Sweep { ..faithful, bow: 0.0, closing }
+    expect fit_quality(faithful.points(), model.points()) == :good
+    expect fit_quality(flatter.points(), model.points()) != :good
+    expect fit_quality(straight.points(), model.points()) != :good
+  }
+}
+
+test "a curved leg after a corner needs its bow at any size too" {
+  model = stroke("35,20 60,20 66,35 68.5,50 66,65 60,80")
+  at = placing(F64(each(55..=120)) / 100.0, 0.0, 0.0)
+  expect fit_quality(written_at(at, model), model) == :good
+  expect fit_quality(written_at(at, stroke("35,20 60,20 60,80")), model) == :misshapen
 }
 
 test "a bow that runs into the hook of a short stroke is still too deep" {
