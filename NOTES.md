@@ -8,7 +8,7 @@
 2. Any order that the teacher lists passes, and no other does.
 3. Each mistake raises the help by exactly one level, up to a demonstration. That includes the first, whatever its kind.
 4. Each model stroke is credited only once in a round, and only when the child drew it well. One that's taken back loses its credit until it's rewritten.
-5. A stroke with the wrong curve, corner or hook earns no credit. If its model has no corner apart from a hook, that's one that bows 8% of the cell more or less than the model, or zigzags 5% either way. If it has one, it's one that rounds off about a right angle and passes 12% inside it, or has a leg that zigzags 5% either way. These are with the placing undone.
+5. A stroke with the wrong curve, corner or hook earns no credit. If its model has no corner apart from a hook, that's one that bows 8% of the cell more or less than the model, or zigzags 5% either way. If it has one, it's one that rounds off about a right angle and passes 12% inside it, or has a leg that zigzags 5% either way. A bow of 8% can't be left out at any size. These are with the placing undone.
 6. A drawing that's matched to a model's beginning is never credited, or blamed on the order.
 7. A careful child's whole stroke is accepted in its turn, and is an order mistake out of turn, in dense characters too. Where one model stroke lies along another's beginning, rule 6 wins. In a practice that's following, this holds at the current placing, and rule 12 says how well that's found.
 8. A child who gets a stroke right at the first try gets less help with it next time, unless it's then filled in. That holds whether it's erased, mistaken, rewritten or never rewritten. Its level falls by at most one in a round, however often it's rewritten.

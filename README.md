@@ -112,7 +112,7 @@ Lengths here are percentages of the cell's side. A drawing is judged with the cu
 
 **Place.** Each stroke is judged by its place in the cell. Without following, no allowance is made for a whole character that's written small or off center. A good stroke is on average within 13% of its model, and no nearer to any other model or beginning of the same shape. So in a dense character, a stroke that's over halfway to its neighbor is taken for that neighbor, and is blamed on the order or credited in its place. A perfect 真 that's written 5% too low, or 春 at 80% of its size, has two strokes blamed on the order.
 
-**Curve.** If a model has no corner apart from its hooks, it's moved, turned and scaled to lie on the drawing, and the hooks of both are left aside. The drawing then has to stay within a band 5.5% wide along it. So the limit is a bow of a little under 6% more or less than the model's, or a zigzag of a little under 3% either way. That tells 竖 from 竖撇, and 竖钩 from 弯钩. The band narrows for a drawing that's under 84% of its model's size, to 5% at 70%. A short stroke has less room too.
+**Curve.** If a model has no corner apart from its hooks, it's moved, turned and scaled to lie on the drawing, and the hooks of both are left aside. The drawing then has to stay within a band 5.5% wide along it. So the limit is a bow of a little under 6% more or less than the model's, or a zigzag of a little under 3% either way. That tells 竖 from 竖撇, and 竖钩 from 弯钩. The band narrows for a drawing that's under 84% of its model's size, to 5% at 70%. A short stroke has less room too. A drawing that's flatter than its model is also enlarged to the model's size, so that it can't hide a missing bow by being small. There its band is 5.5% if it's straight, and rises to 8.5% as it nears the model's bow. That goes for each leg of a stroke with corners too.
 
 **Corners.** If a model has a corner apart from its hooks, each leg and each corner is judged by itself, so the legs may be longer or shorter than the model's.
 - A right angle may be rounded off until the drawing passes about 8.5% inside it. That's measured as the turn that's lost over 25% on each side, or over the shorter leg. So a sharp corner between long legs may be up to 27 degrees blunter than the model's.
@@ -175,7 +175,7 @@ The Stet code doesn't panic. Running out of memory still ends the process.
 ## What's only tested
 - **The geometry:** resampling the pen's points, measuring lengths and distances, judging shape, curve and hooks, and finding corners and beginnings. So it's only tested that a well-drawn stroke is found good, and that a badly drawn one isn't.
   - The limits on place, length, slant, bend, curve, corners, flicks, hooks and model strokes each have a test just inside and just outside.
-  - Bows and zigzags are tried on generated strokes, straight and curved, with and without hooks.
+  - Bows and zigzags are tried on generated strokes, straight and curved, with and without hooks. A missing bow is tried from 52% to 130% of the model's size.
   - Rounded corners, zigzags, wavers and uneven legs are tried on generated strokes with one or two corners, whose legs are at least 22% long.
   - Hooks are left off and added on generated strokes whose ends lean by up to 25 degrees.
   - Each stroke of the twelve characters below is broken off at its corners and all along its last two thirds, except where it's still good for its whole model.

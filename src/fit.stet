@@ -1,7 +1,7 @@
 // Judges one drawn stroke against one model stroke. Lengths are fractions of the cell's side.
 
 import math { pi }
-import vectors { Vec2 }
+import vectors { Vec2, vec2 }
 import ./body { Leg, legs_of }
 import ./curve { Curve, Samples, sample_count, turn_between }
 import ./hooks { has_same_hooks }
@@ -129,6 +129,7 @@ fn has_form_of(drawn: Curve, model: Curve) -> Bool {
 // judged.
 fn has_body_of(drawn: Curve, model: Curve) -> Bool {
   legs = legs_of(drawn, model)
+  if not legs.all(keeps_bow) { return false }
   if legs is [only] { return has_curve(only, drawn.length / model.length) }
   legs.all(is_steady)
     and (every i in 1..legs.size { has_corner(legs[i - 1], legs[i]) })
@@ -140,6 +141,23 @@ fn has_curve(body: Leg, scale: F64) -> Bool {
   // Shrinking the model to a small drawing flattens its curve, so the limit has to shrink too. The
   // hand strays as far as ever, so it doesn't shrink in full.
   width_of(sway_between(body.drawn.samples, body.model.samples)) <= min(0.055, 0.06 * scale.sqrt())
+}
+
+// A small drawing has room for a hand that strays, and a bow that's left out could hide in that. So
+// one that's flatter than its model is also judged at the model's size, and the more strictly the
+// less of the bow it has.
+fn keeps_bow(leg: Leg) -> Bool {
+  scale = leg.drawn.length / leg.model.length
+  (drawn, model) = (bow_of(leg.drawn) / scale, bow_of(leg.model))
+  if drawn >= model { return true }
+  sway = width_of(sway_between(leg.drawn.samples, leg.model.samples))
+  sway / scale <= 0.055 + 0.03 * drawn / model
+}
+
+fn bow_of(curve: Curve) -> F64 {
+  var straight = curve.samples
+  for i, edit sample in straight { sample = vec2(F64(i), 0.0) }
+  width_of(sway_between(curve.samples, straight))
 }
 
 // A leg's band is wider than a plain stroke's, since it has to hold a rounded corner too. It runs
