@@ -1,7 +1,7 @@
 import random
 import ./src/handwriting {
   are_same, by_hand, characters, fire, is_within, moon, placing, stroke, strokes, ten, traced,
-  truth, written_at,
+  truth, win, written_at,
 }
 
 // 火 is taught with both dots first, and this teacher also allows it from left to right.
@@ -133,6 +133,14 @@ test "half of a 横 is the wrong shape, but most of it passes, and a stub is unr
   expect answer(practice, "12,48 45,48") == first_hint(:wrong_shape(0), 0)
   expect answer(practice, "12,48 80,48").verdict == :correct(0)
   expect answer(practice, "12,48 20,48").verdict == :unrecognized
+}
+
+test "half of a 撇 in 赢 isn't taken for the 竖 beside it, though most of it passes" {
+  half = "49,63 47,82"
+  expect answer(after_tracing(win, 10), half) == first_hint(:wrong_shape(12), 10)
+  expect verdict_of("42,58 42,79", win, 10) == :correct(10)
+  expect verdict_of(half, win, 12) == :wrong_shape(12)
+  expect verdict_of("49,63 47,82 39,91", win, 12) == :correct(12)
 }
 
 test "the help switches to a broken-off stroke only if that one is acceptable now" {

@@ -23,6 +23,11 @@ pub const thanks = "14,16 23,25; 4,44 19,41 17,78 28,68; 47,9 41,22; 36,23 36,60
   + "37,24 55,22 55,89 47,83; 38,36 51,35; 38,47 51,46; 28,61 53,57; 53,60 42,74 27,85; "
   + "61,40 96,37; 83,10 83,91 73,85; 65,53 71,63"
 
+pub const win = "47,3 53,10; 12,15 88,14; 25,16 25,27 80,27; 29,35 31,47; "  // 赢
+  + "30,36 71,35 69,46; 32,46 70,46; 14,55 14,78 6,95; 15,56 30,55 30,94 23,89; 16,67 27,67; "
+  + "16,78 27,78; 40,56 40,79; 41,56 58,55 58,79; 49,63 47,82 36,95; 52,85 59,93; "
+  + "69,55 68,78 62,94; 70,56 83,55 83,88 88,93 96,92 97,82; 72,69 78,77"
+
 pub const characters = [
   ten,
   three,
@@ -42,11 +47,7 @@ pub const characters = [
   truth,
   spring,
   thanks,
-  // 赢
-  "47,3 53,10; 12,15 88,14; 25,16 25,27 80,27; 29,35 31,47; 30,36 71,35 69,46; 32,46 70,46; "
-    + "14,55 14,78 6,95; 15,56 30,55 30,94 23,89; 16,67 27,67; 16,78 27,78; 40,56 40,79; "
-    + "41,56 58,55 58,79; 49,63 47,82 36,95; 52,85 59,93; 69,55 68,78 62,94; "
-    + "70,56 83,55 83,88 88,93 96,92 97,82; 72,69 78,77",
+  win,
 ]
 
 pub fn strokes(text: Str) -> List<List<Point>> { text.split(';').map(part => stroke(part)) }
