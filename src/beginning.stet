@@ -8,18 +8,22 @@ import ./fit { allows_length, center_of, distance_between, is_good, max_good_dis
 // A beginning can stop anywhere in a model's last two thirds, so this many places are tried there.
 const stop_count = 48
 
-// Returns how far the drawing is from the nearest beginning that it's good for. Returns none if
-// there isn't one, or if the drawing is good for the whole model.
-pub fn broken_off_distance(drawn: Curve, model: Curve) -> F64? {
-  // A stroke that's only a little short isn't broken off, and nor is one that's out of place.
-  claim if result is some(distance) { not is_good(drawn, model) and distance <= 0.13 }
+// Returns how far the drawing is from the nearest beginning that it's good for, if there is one.
+pub fn beginning_distance(drawn: Curve, model: Curve) -> F64? {
+  claim if result is some(distance) { distance <= 0.13 }
 
-  if is_good(drawn, model) { return none }
   center = center_of(drawn.samples)
   beginning_lengths(model, drawn.length)
     .filter(length => allows_length(drawn.length, length) and is_near(center, model, length))
     .filter_map(length => distance_if_good(drawn, model.part(0.0, length)))
     .min()
+}
+
+// Like `beginning_distance`, but returns none if the drawing is good for the whole model.
+pub fn broken_off_distance(drawn: Curve, model: Curve) -> F64? {
+  claim if result is some(distance) { not is_good(drawn, model) and distance <= 0.13 }
+
+  if is_good(drawn, model) { none } else { beginning_distance(drawn, model) }
 }
 
 // Rules out most beginnings without sampling them. A beginning's center is within about a quarter

@@ -1,6 +1,6 @@
 // A character as the teacher supplies it, and which of its strokes a drawing is meant to be.
 
-import ./beginning { broken_off_distance }
+import ./beginning { beginning_distance, broken_off_distance }
 import ./curve { Curve, Point }
 import ./fit { Fit, Quality, distance_between }
 import ./orders { Orders, complete_means_each_stroke_once, has_each_stroke_once }
@@ -188,6 +188,17 @@ pub fn Character.recognize(self, drawn: Curve) -> Match? {
     every model in @models {
       if broken_off_distance(drawn, model) is some(distance) {
         distance_between(drawn, @models[stroke]) <= distance + 0.0005
+      }
+    }
+  }
+
+  // Part of one stroke is never credited as another, or blamed on the order, if it's nearer to that
+  // part than to both the other stroke and its beginning.
+  claim if result is some(Match { stroke, quality: :good }) {
+    every model in @models {
+      if beginning_distance(drawn, model) is some(distance) {
+        distance_between(drawn, @models[stroke]) <= distance + 0.0005
+          or (beginning_distance(drawn, @models[stroke]) is some(own) and own <= distance + 0.0005)
       }
     }
   }

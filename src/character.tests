@@ -35,6 +35,27 @@ test "a stroke that's broken off anywhere is the wrong shape for that stroke" {
   }
 }
 
+test "a trace that stops early is never taken for another stroke" {
+  models = strokes(each(characters))
+  character = Character.new(models, [])
+  for i, model in models {
+    for drawn in broken_off(model) { expect recognized(character, drawn)?.stroke == i }
+  }
+}
+
+test "a stroke that's only a little short is good, in dense characters too" {
+  models = strokes(if each(true, false) { each(characters) } else { "10,40 90,40; 10,48 90,48" })
+  character = Character.new(models, [])
+  for i, model in models {
+    points = traced(model, 0.5)
+    for percent in [80, 85, 90, 95] {
+      drawn = points[..points.size * percent / 100 + 1]
+      if not is_whole(drawn, model) { continue }
+      expect recognized(character, drawn) == Match { stroke: i, quality: :good }
+    }
+  }
+}
+
 test "a stroke that's broken off in a child's hand is named too" (seed: Int) {
   var rng = random.new(seed)
   models = strokes(characters[rng.below(characters.size)])
