@@ -9,7 +9,7 @@
 3. Each mistake raises the help by exactly one level, up to a demonstration. That includes the first, whatever its kind.
 4. Each model stroke is credited only once in a round, and only when the child drew it well. One that's taken back loses its credit until it's rewritten.
 5. A stroke with the wrong curve, corner or hook earns no credit. If its model has no corner apart from a hook, that's one that bows 8% of the cell more or less than the model, or zigzags 5% either way. If it has one, it's one that rounds off about a right angle and passes 12% inside it, or has a leg that zigzags 5% either way. A bow of 8% can't be left out at any size. These are with the placing undone.
-6. A drawing that's matched to a model's beginning is never credited, or blamed on the order.
+6. A drawing that's matched to a model's beginning is never credited, or blamed on the order. A beginning that's nearer wins over another model, even if the drawing would pass for its own whole stroke.
 7. A careful child's whole stroke is accepted in its turn, and is an order mistake out of turn, in dense characters too. Where one model stroke lies along another's beginning, rule 6 wins. In a practice that's following, this holds at the current placing, and rule 12 says how well that's found.
 8. A child who gets a stroke right at the first try gets less help with it next time, unless it's then filled in. That holds whether it's erased, mistaken, rewritten or never rewritten. Its level falls by at most one in a round, however often it's rewritten.
 9. A child is never stuck on one stroke forever, and is never moved on without a demonstration.
@@ -31,8 +31,8 @@
 - The tolerances were chosen on simulated handwriting, and stand until there's a trial with pupils.
 - The order in which the teacher supplies the strokes is always acceptable. The child has to follow one order throughout, and can't mix two.
 - The prompt follows the first listed order that fits what's written. If the child draws another acceptable stroke backwards or badly, the help switches to that one, unless a demonstration is already showing.
-- A drawing is matched to the nearest model that it has the shape of, in either direction, or whose beginning it's a broken-off copy of. Failing both, it's matched to the nearest that it's close to. Whose turn it is plays no part.
-- Position counts. A good stroke is on average within 13% of the cell (about an eighth) of its model, and no nearer to any other model or beginning of the same shape. One that's over 22% from every model is unrecognized, unless it's a broken-off copy.
+- A drawing is matched to the nearest model that it has the shape of, in either direction, or whose beginning it's a broken-off copy of. README.md says which wins, and how a stroke that's only a little short still passes. Failing both, it's matched to the nearest that it's close to. Whose turn it is plays no part.
+- Position counts. A good stroke is on average within 13% of the cell (about an eighth) of its model, and no nearer to any other model of the same shape. One that's over 22% from every model is unrecognized, unless it's a broken-off copy.
 - A hook can't be added, left off or turned the wrong way, however the stroke's end leans. A flick of under about 3% of the cell isn't a hook, and nor is a turn of under 60 degrees. A blunt hook has to be longer: 4% at a right angle, and 5% at 70 degrees. A hook that ends within 1% of its stem, in the model or in the drawing, counts as being on either side.
 - A hook that's only just one may be copied by a turn that's up to 30 degrees blunter, or by a flick of 55% of its length. The same goes for a hook that's drawn for such a turn or flick in the model.
 - A corner is a turn of over 60 degrees, measured over 6% of the cell on each side. What follows a model's last corner is a hook if it's under 18% of the cell, and what comes before its first is one if it's under 10%, or 14% if it folds back by over 110 degrees. Either has to be under a third of the stroke too, unless it's an opening flick.

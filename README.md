@@ -110,7 +110,7 @@ In the last row, 3% is almost halfway to the next stroke of a small 真. 赢 get
 ## How a stroke is judged
 Lengths here are percentages of the cell's side. A drawing is judged with the current placing undone, so each limit shrinks or grows with the size.
 
-**Place.** Each stroke is judged by its place in the cell. Without following, no allowance is made for a whole character that's written small or off center. A good stroke is on average within 13% of its model, and no nearer to any other model or beginning of the same shape. So in a dense character, a stroke that's over halfway to its neighbor is taken for that neighbor, and is blamed on the order or credited in its place. A perfect 真 that's written 5% too low, or 春 at 80% of its size, has two strokes blamed on the order.
+**Place.** Each stroke is judged by its place in the cell. Without following, no allowance is made for a whole character that's written small or off center. A good stroke is on average within 13% of its model, and no nearer to any other model of the same shape, or to another's beginning as described below. So in a dense character, a stroke that's over halfway to its neighbor is taken for that neighbor, and is blamed on the order or credited in its place. A perfect 真 that's written 5% too low, or 春 at 80% of its size, has two strokes blamed on the order.
 
 **Curve.** If a model has no corner apart from its hooks, it's moved, turned and scaled to lie on the drawing, and the hooks of both are left aside. The drawing then has to stay within a band 5.5% wide along it. So the limit is a bow of a little under 6% more or less than the model's, or a zigzag of a little under 3% either way. That tells 竖 from 竖撇, and 竖钩 from 弯钩. The band narrows for a drawing that's under 84% of its model's size, to 5% at 70%. A short stroke has less room too. A drawing that's flatter than its model is also enlarged to the model's size, so that it can't hide a missing bow by being small. There its band is 5.5% if it's straight, and rises to 8.5% as it nears the model's bow. That goes for each leg of a stroke with corners too.
 
@@ -122,12 +122,14 @@ Lengths here are percentages of the cell's side. A drawing is judged with the cu
 
 **Hooks.** A hook is measured against its own stem, so one that's left off or added is the wrong shape however the stroke's end leans. NOTES.md says what counts as a hook or a flick.
 
-**Broken-off strokes.** A model's *beginning* runs from its start to one of its corners, or for a third of its length or more. An opening flick or hook alone isn't one. A drawing is a broken-off copy if it isn't good for the whole model, but would be good for a beginning, drawn forwards. That beginning competes with the models whose shape the drawing has. The nearest wins, and a whole model wins a tie, which is a difference of up to 0.05%. If the beginning wins, the verdict is `wrong_shape` for its model.
+**Broken-off strokes.** A model's *beginning* runs from its start to one of its corners, or for a third of its length or more. An opening flick or hook alone isn't one. A drawing copies a beginning if it would be good for it, drawn forwards. That beginning competes with the nearest model whose shape the drawing has, and wins if it's nearer by over 0.05%, even if the drawing would pass for its own whole stroke. The verdict is then `wrong_shape` for the model with the nearest beginning.
+
+A stroke that's only a little short still passes. A model that the drawing is good for doesn't compete with its own beginnings. If the drawing is good for all of another model too, that one's beginning has to be nearer than this one's as well.
 
 The points can't always settle what the child meant, so this rule has limits:
 - A broken-off stroke that's at least as near to a whole model of its shape is taken for that model, and is blamed on the order or credited in its place. In 真, that happens to the top of the 横折 once it's about 6% too low, halfway to the 横 below it. Likewise, that 横 is called a broken-off 横折 once it's about 6% too high.
 - If one model stroke lies along the beginning of another, this rule wins. An exact trace of the shorter one passes, as a tie, but a careful copy can be called the longer one broken off. The character isn't refused for that.
-- A stroke that's still good for its whole model isn't broken off. A straight one passes with half its length, if it's within 13% of its place.
+- A straight stroke passes with half its length, if it's within 13% of its place and no other stroke or beginning is nearer.
 - A stub with under half the length of the shortest beginning isn't a copy of it. That's a sixth of a plain stroke.
 
 ## What's proved
@@ -138,10 +140,10 @@ These hold for every character and every sequence of attempts and takings back. 
 - Model i is made from the teacher's stroke i. The acceptable orders are the standard one and the teacher's, with none lost or added.
 
 **Verdicts,** of the drawing with the current placing undone
-- A drawing is matched to the nearest model that it has the shape of, in either direction, or the nearest beginning that it copies. A beginning has to be nearer by over 0.05% of the cell to win. Whose turn it is plays no part.
+- A drawing is matched to the nearest model that it has the shape of, in either direction, unless a beginning that it copies wins, as "Broken-off strokes" says. Then it's matched to the nearest beginning. Whose turn it is plays no part.
 - Failing both, it's matched to the nearest model within 22% of the cell. If there's none, it's unrecognized.
 - A drawing that's matched to a beginning is the wrong shape for that model, so it's never credited or blamed on the order.
-- A drawing that's good for a whole model is never matched to that model's beginning. So a stroke that stops halfway can still be taken for a neighbor, and be credited or blamed on the order.
+- A drawing that copies one stroke's beginning is never credited as another stroke, or blamed on the order, if that beginning is over 0.05% nearer than both the other stroke and any beginning of it that the drawing copies.
 - No stroke is good that's over 13% of the cell from its model.
 - A good stroke is accepted if the standard order or one that the teacher listed has it next, and otherwise is reported as an order mistake. Nothing else is accepted, or blamed on the order.
 - A match with a whole model that isn't good is reported as the wrong direction if it would be good from its other end, and otherwise as the wrong shape. Each verdict names the stroke that was matched.
@@ -178,7 +180,7 @@ The Stet code doesn't panic. Running out of memory still ends the process.
   - Bows and zigzags are tried on generated strokes, straight and curved, with and without hooks. A missing bow is tried from 52% to 130% of the model's size.
   - Rounded corners, zigzags, wavers and uneven legs are tried on generated strokes with one or two corners, whose legs are at least 22% long.
   - Hooks are left off and added on generated strokes whose ends lean by up to 25 degrees.
-  - Each stroke of the twelve characters below is broken off at its corners and all along its last two thirds, except where it's still good for its whole model.
+  - Each stroke of the twelve characters below is broken off at its corners and all along its last two thirds. It's never taken for another stroke, and is the wrong shape unless it's still good for its whole model.
   - Strokes with flicks and small hooks at either end are traced exactly at several pen speeds, and so are generated ones whose tips double back. Narrow 竖弯钩 are tried in a simulated hand.
   - Simulated handwriting is tried on twelve characters of up to 17 strokes, including the dense 真, 春, 谢 and 赢, and on ten pairs of easily confused strokes. Their models were sketched by hand. Nothing has been tried on real children's writing.
 - **Following:** the fit, and undoing a placing other than the teacher's.

@@ -19,13 +19,6 @@ pub fn beginning_distance(drawn: Curve, model: Curve) -> F64? {
     .min()
 }
 
-// Like `beginning_distance`, but returns none if the drawing is good for the whole model.
-pub fn broken_off_distance(drawn: Curve, model: Curve) -> F64? {
-  claim if result is some(distance) { not is_good(drawn, model) and distance <= 0.13 }
-
-  if is_good(drawn, model) { none } else { beginning_distance(drawn, model) }
-}
-
 // Rules out most beginnings without sampling them. A beginning's center is within about a quarter
 // of its length of its midpoint, and a good drawing's center is no further off than its samples.
 fn is_near(drawn_center: Vec2<F64>, model: Curve, length: F64) -> Bool {

@@ -6,7 +6,6 @@ fn curve_of(points: [Point]) -> Curve { Curve.through(points) else panic("no poi
 
 // Samples every beginning, however far off it is.
 fn slow_distance(drawn: Curve, model: Curve) -> F64? {
-  if is_good(drawn, model) { return none }
   beginning_lengths(model, drawn.length)
     .map(length => model.part(0.0, length))
     .filter(beginning => is_good(drawn, beginning))
@@ -21,6 +20,6 @@ test "no beginning that a drawing is good for is ruled out beforehand" (seed: In
     copied = by_hand(beginnings[rng.below(beginnings.size)], seed)
     drawn = curve_of(shifted(copied, rng.below(360), 15.0 * rng.float()))
     model = curve_of(points)
-    expect broken_off_distance(drawn, model) == slow_distance(drawn, model)
+    expect beginning_distance(drawn, model) == slow_distance(drawn, model)
   }
 }

@@ -1,6 +1,6 @@
 // A character as the teacher supplies it, and which of its strokes a drawing is meant to be.
 
-import ./beginning { beginning_distance, broken_off_distance }
+import ./beginning { beginning_distance }
 import ./curve { Curve, Point }
 import ./fit { Fit, Quality, distance_between }
 import ./orders { Orders, complete_means_each_stroke_once, has_each_stroke_once }
@@ -175,7 +175,7 @@ const tie_margin = 0.0005
 pub fn Character.recognize(self, drawn: Curve) -> Match? {
   claim if result is some(found) { found.stroke < @orders.stroke_count }
   claim (result is none) == every model in @models {
-    Fit.of(drawn, model) is none and broken_off_distance(drawn, model) is none
+    Fit.of(drawn, model) is none and beginning_distance(drawn, model) is none
   }
 
   // No other stroke is a better match than the one that's named, as a whole or by its beginning.
@@ -183,10 +183,11 @@ pub fn Character.recognize(self, drawn: Curve) -> Match? {
     @wins_as_whole(drawn, found) or @wins_as_beginning(drawn, found)
   }
 
-  // A drawing that's nearer to the beginning of a stroke than to a whole one can't pass for that.
+  // A drawing that's only good for the beginning of a stroke can't pass for one that's further off.
   claim if result is some(Match { stroke, quality: :good }) {
     every model in @models {
-      if broken_off_distance(drawn, model) is some(distance) {
+      if Fit.of(drawn, model)?.quality != :good
+          and beginning_distance(drawn, model) is some(distance) {
         distance_between(drawn, @models[stroke]) <= distance + 0.0005
       }
     }
@@ -204,25 +205,34 @@ pub fn Character.recognize(self, drawn: Curve) -> Match? {
   }
 
   whole = @best_whole(drawn)
-  if @nearest_beginning(drawn) is some((stroke, distance)) {
-    is_beaten = whole is some((_, fit))
-      and fit.quality is not :misshapen
-      and fit.distance <= distance + tie_margin
-    if not is_beaten { return Match { stroke, quality: :misshapen } }
-
-    prove every model in @models {
-      if broken_off_distance(drawn, model) is some(other) { distance + 0.0005 <= other + 0.0005 }
-    } by {
-      margin_keeps_order(distance, broken_off_distance(drawn, model) else 0.0)
-    }
+  if whole is some((stroke, fit)) and @holds_off_beginnings(drawn, stroke, fit) {
+    return Match { stroke, quality: fit.quality }
   }
 
-  (stroke, fit) = try whole
-  Match { stroke, quality: fit.quality }
+  (stroke, _) = try @nearest_beginning(drawn)
+  Match { stroke, quality: :misshapen }
 }
 
-proof fn margin_keeps_order(a: F64, b: F64) {
-  claim if a <= b { a + 0.0005 <= b + 0.0005 }
+// Says whether the drawing is more likely to be all of `stroke` than the beginning of any model.
+fn Character.holds_off_beginnings(self, drawn: Curve, stroke: Size, fit: Fit) -> Bool {
+  proved require stroke < @models.size
+  claim result == every rival in 0..@models.size { @beats_beginning(drawn, stroke, fit, rival) }
+
+  for rival, model in @models {
+    invariant every i in 0..rival { @beats_beginning(drawn, stroke, fit, i) }
+
+    if rival == stroke and fit.quality is :good { continue }
+    distance = beginning_distance(drawn, model) else continue
+    if fit.quality is :misshapen { return false }
+    if fit.distance <= distance + tie_margin { continue }
+    if Fit.of(drawn, model)?.quality != :good { return false }
+
+    // It would pass for a short copy of either, so it's the one whose beginning is nearer.
+    own = beginning_distance(drawn, @models[stroke]) else return false
+    if not (own <= distance + tie_margin) { return false }
+  }
+
+  true
 }
 
 fn Character.best_whole(self, drawn: Curve) -> (Size, Fit)? {
@@ -255,13 +265,13 @@ fn Character.best_whole(self, drawn: Curve) -> (Size, Fit)? {
   candidates.min_by(((_, fit)) => (fit.quality is :misshapen, fit.distance))
 }
 
-// Returns a stroke that the drawing is a broken-off copy of, and its distance from that beginning.
+// Returns the stroke with the nearest beginning that the drawing is good for, and that distance.
 fn Character.nearest_beginning(self, drawn: Curve) -> (Size, F64)? {
   claim is_nearest_beginning(result, drawn, @models)
 
   var nearest: (Size, F64)? = none
   for stroke, model in @models {
-    distance = broken_off_distance(drawn, model) else continue
+    distance = beginning_distance(drawn, model) else continue
     if nearest is some((_, least)) and least <= distance { continue }
     nearest = (stroke, distance)
   }
@@ -271,38 +281,60 @@ fn Character.nearest_beginning(self, drawn: Curve) -> (Size, F64)? {
 
 spec fn is_nearest_beginning(found: (Size, F64)?, drawn: Curve, models: [Curve]) -> Bool {
   match found {
-    none => every model in models { broken_off_distance(drawn, model) is none }
+    none => every model in models { beginning_distance(drawn, model) is none }
     some((stroke, distance)) => stroke < models.size
-      and identical(broken_off_distance(drawn, models[stroke]), distance)
+      and identical(beginning_distance(drawn, models[stroke]), distance)
       and every model in models {
-        if broken_off_distance(drawn, model) is some(other) { distance <= other }
+        if beginning_distance(drawn, model) is some(other) { distance <= other }
       }
   }
 }
 
-// A whole model beats a beginning only if the drawing has its shape, and then it wins a tie.
-spec fn beats_beginning(fit: Fit, distance: F64) -> Bool {
-  fit.quality is not :misshapen and fit.distance <= distance + 0.0005
+// A whole model beats a beginning only if the drawing has its shape, and then it wins a tie. If the
+// drawing is good for all of the rival too, it's enough for the model's own beginning to be as
+// near.
+spec fn Character.beats_beginning(self, drawn: Curve, stroke: Int, fit: Fit, rival: Int) -> Bool {
+  require 0 <= stroke < @models.size and 0 <= rival < @models.size
+
+  distance = beginning_distance(drawn, @models[rival]) else return true
+  fit.quality is not :misshapen
+    and ((rival == stroke and fit.quality is :good)
+      or fit.distance <= distance + 0.0005
+      or (Fit.of(drawn, @models[rival])?.quality == :good
+        and beginning_distance(drawn, @models[stroke]) is some(own)
+        and own <= distance + 0.0005))
+}
+
+spec fn Character.is_best_whole(self, drawn: Curve, fit: Fit) -> Bool {
+  every model in @models {
+    if Fit.of(drawn, model) is some(other) { is_no_worse(fit, other) }
+  }
 }
 
 spec fn Character.wins_as_whole(self, drawn: Curve, found: Match) -> Bool {
   found.stroke < @models.size
     and Fit.of(drawn, @models[found.stroke]) is some(fit)
     and fit.quality == found.quality
-    and every model in @models {
-      (if Fit.of(drawn, model) is some(other) { is_no_worse(fit, other) })
-        and if broken_off_distance(drawn, model) is some(other) { beats_beginning(fit, other) }
-    }
+    and @is_best_whole(drawn, fit)
+    and every rival in 0..@models.size { @beats_beginning(drawn, found.stroke, fit, rival) }
 }
 
 spec fn Character.wins_as_beginning(self, drawn: Curve, found: Match) -> Bool {
   found.stroke < @models.size
     and found.quality is :misshapen
-    and broken_off_distance(drawn, @models[found.stroke]) is some(distance)
-    and every model in @models {
-      (if Fit.of(drawn, model) is some(other) { not beats_beginning(other, distance) })
-        and if broken_off_distance(drawn, model) is some(other) { distance <= other }
-    }
+    and beginning_distance(drawn, @models[found.stroke]) is some(distance)
+    and (every model in @models {
+      if beginning_distance(drawn, model) is some(other) { distance <= other }
+    })
+    and ((every model in @models { Fit.of(drawn, model) is none })
+      or any stroke in 0..@models.size { @loses_to_beginning(drawn, stroke) })
+}
+
+spec fn Character.loses_to_beginning(self, drawn: Curve, stroke: Int) -> Bool {
+  0 <= stroke < @models.size
+    and Fit.of(drawn, @models[stroke]) is some(fit)
+    and @is_best_whole(drawn, fit)
+    and any rival in 0..@models.size { not @beats_beginning(drawn, stroke, fit, rival) }
 }
 
 spec fn is_no_worse(fit: Fit, other: Fit) -> Bool {
