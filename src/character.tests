@@ -71,7 +71,10 @@ test "a stroke that's broken off in a child's hand is named too" (seed: Int) {
 type Hundredths = Int where 0 <= it <= 100
 type Sketch = List<(Hundredths, Hundredths)> where 2 <= it.size <= 6
 
-test "an exact copy of any model that's allowed is good" (sketches: List<Sketch>) {
+// The work grows as the cube of this. The densest character in these tests has 17 strokes.
+type Sketches = List<Sketch> where it.size <= 48
+
+test "an exact copy of any model that's allowed is good" (sketches: Sketches) {
   set_time_limit(120s)
   var models = List<List<Point>>()
   for sketch in sketches {
