@@ -13,20 +13,23 @@ pub fn beginning_distance(drawn: Curve, model: Curve) -> F64? {
   claim if result is some(distance) { distance <= 0.13 }
 
   center = center_of(drawn.samples)
-  beginning_lengths(model, drawn.length)
+
+  // Judging a shape is the slow part, so the nearest are tried first.
+  candidates = beginning_lengths(model, drawn.length)
     .filter(length => allows_length(drawn.length, length) and is_near(center, model, length))
-    .filter_map(length => distance_if_good(drawn, model.part(0.0, length)))
-    .min()
+    .map(length => (distance_between(drawn, model.part(0.0, length)), length))
+    .sorted_by(((distance, _)) => distance)
+  for (distance, length) in candidates {
+    if distance <= max_good_distance and is_good(drawn, model.part(0.0, length)) { return distance }
+  }
+
+  none
 }
 
 // Rules out most beginnings without sampling them. A beginning's center is within about a quarter
 // of its length of its midpoint, and a good drawing's center is no further off than its samples.
 fn is_near(drawn_center: Vec2<F64>, model: Curve, length: F64) -> Bool {
   (drawn_center - model.at(length / 2.0)).length() <= max_good_distance + 0.26 * length
-}
-
-fn distance_if_good(drawn: Curve, beginning: Curve) -> F64? {
-  if is_good(drawn, beginning) { distance_between(drawn, beginning) } else { none }
 }
 
 // The drawing's own length is among these, so that an exact trace has an exact match.
