@@ -99,13 +99,15 @@ Following has these limits:
 
 This is how many simulated characters in 100 were finished without a mistake, once their first stroke was accepted. Each of the twelve test characters was written 10,000 times, with each stroke up to 3% out of place on each axis, 15% off in size and 8 degrees off in slant.
 
-| The careful child writes | All twelve | 真, the worst |
-|-|-|-|
-| In the teacher's place | 99.9 | 99.6 |
-| At size 0.7 to 1.1, shifted by up to 10%, with errors in proportion | 99.7 | 98.6 |
-| The same, with errors as large as at full size | 98.8 | 93.7 |
+| The careful child writes | All twelve | 真, the worst | All twelve, at the worst placing |
+|-|-|-|-|
+| In the teacher's place | 99.9 | 99.5 | |
+| At size 0.7 to 1.1, shifted by up to 10%, with errors in proportion | 99.7 | 98.4 | 95.3, at size 0.7 and 10% left |
+| The same, with errors as large as at full size | 98.7 | 93.4 | 91.5, at size 0.7, 10% left and 10% high |
 
-In the last row, 3% is almost halfway to the next stroke of a small 真. 赢 gets 97.6 there, and the rest over 98.
+In the last row, 3% is almost halfway to the next stroke of a small 真. 赢 gets 97.3 there, and the rest over 98.
+
+The promise of 98 in 100 is over all the placings together, and a child who keeps to one can do worse. The last column is the worst of a grid of 150 placings, each opened at the teacher's, with at least 600 tries of each character that fits there. One character can do much worse still: 永 gets 72 at size 0.7 and 10% high, with errors in proportion.
 
 ## How a stroke is judged
 Lengths here are percentages of the cell's side. A drawing is judged with the current placing undone, so each limit shrinks or grows with the size.
@@ -184,7 +186,7 @@ The Stet code doesn't panic. Running out of memory still ends the process.
   - Strokes with flicks and small hooks at either end are traced exactly at several pen speeds, and so are generated ones whose tips double back. Narrow 竖弯钩 are tried in a simulated hand.
   - Simulated handwriting is tried on twelve characters of up to 17 strokes, including the dense 真, 春, 谢 and 赢, and on ten pairs of easily confused strokes. Their models were sketched by hand. Nothing has been tried on real children's writing.
 - **Following:** the fit, and undoing a placing other than the teacher's.
-  - At least 98 in 100 of 1,200 simulated characters have to finish without a mistake, for each row of the table above.
+  - At least 98 in 100 of 1,200 simulated characters have to finish without a mistake, for each row of the table above, over all the placings together. The rates at the worst placing were measured once, and no test checks them.
   - At generated placings, a stroke that's traced where it's shown is accepted in its turn and is an order mistake out of it, and a drawing gets the answer that it would with the placing undone.
   - In generated lessons, the fit after a stroke is taken back is the one that it would have been without that stroke.
 - The C++ classes. test/hosts.sh runs cpp/tests.cpp and the demo under the address and undefined-behavior sanitizers.
