@@ -1,7 +1,7 @@
 # Notes
 
 ## Open questions
-- **Should a lopsided cut across a corner be refused?** One straight line that starts far along one leg and meets the other near the corner can pass 12% inside it, and still leave a sharp corner of 60 degrees or more. That can't be told from a leg that sags a little, so for now it's judged as one, and may pass. Curved or even cuts are refused.
+- **Should a lopsided cut across a corner be refused?** One straight line that starts far along one leg and meets the other near the corner can pass 12% inside it, and still leave a sharp corner of 60 degrees or more. That can't be told from a leg that sags a little, so for now it's judged as one, and may pass. Even cuts are refused, and so are all but the most lopsided curves.
 
 ## Rules that must always hold
 1. A stroke that's good at the current placing, but out of turn, is reported as an order mistake.

@@ -121,8 +121,11 @@ Lengths here are percentages of the cell's side. A drawing is judged with the cu
 - A leg has to stay within a band 7.5% wide, from one of its ends to the other. That's a bow of 7.5%, or a zigzag of 3.75% either way. For a leg under 33% long the band is 23% of its length, and at least 5%.
 - A leg between two corners may slant by 25 degrees, and a short one by a little more.
 - Faults add up. On a large stroke, rounding of 4% passes, and so does a waver of 2%, but both together are occasionally refused.
+- A very lopsided cut across a corner is judged as a leg that sags, and may pass. So may a single zigzag on a leg that's under 22% long, or a bend that's left out if it's too gentle to be a corner, like the waist of a small 辶.
 
-**Hooks.** A hook is measured against its own stem, so one that's left off or added is the wrong shape however the stroke's end leans. NOTES.md says what counts as a hook or a flick.
+**Hooks.** A hook is measured against its own stem, so one that's left off or added is the wrong shape however the stroke's end leans. NOTES.md says what counts as a hook or a flick. A last leg that leans so far that it makes a corner of its own can do for one.
+
+**Traces.** Points that the pen goes straight through are left out, so a drawing gets the same answer however many the pen reports along its lines. A pen that misses the corners of a tiny knot can still be misjudged, though rarely.
 
 **Broken-off strokes.** A model's *beginning* runs from its start to one of its corners, or for a third of its length or more. An opening flick or hook alone isn't one. A drawing copies a beginning if it would be good for it, drawn forwards. That beginning competes with the nearest model whose shape the drawing has, and wins if it's nearer by over 0.05%, even if the drawing would pass for its own whole stroke. The verdict is then `wrong_shape` for the model with the nearest beginning.
 
@@ -135,7 +138,7 @@ The points can't always settle what the child meant, so this rule has limits:
 - A stub with under half the length of the shortest beginning isn't a copy of it. That's a sixth of a plain stroke.
 
 ## What's proved
-These hold for every character and every sequence of attempts and takings back. The proofs stop at the geometry, which is only tested. They trust the code to undo a placing, to measure lengths and distances, and to say whether a drawing has a model's shape or copies its beginning. So it isn't proved that a well-drawn stroke passes, or that a badly drawn one fails. [REVIEWS.md](REVIEWS.md) has some bad ones that pass.
+These hold for every character and every sequence of attempts and takings back. The proofs stop at the geometry, which is only tested. They trust the code to undo a placing, to measure lengths and distances, and to say whether a drawing has a model's shape or copies its beginning. So it isn't proved that a well-drawn stroke passes, or that a badly drawn one fails. The limits above name some bad ones that pass, and [REVIEWS.md](REVIEWS.md) has more, in reviews of earlier versions.
 
 **The teacher's character**
 - It's refused just when it has no strokes, a stroke leaves the cell, is shorter than 2% of it or lies within 1% of an earlier one, or an order doesn't have each stroke exactly once. The refusal names a stroke or an order that has that fault.
