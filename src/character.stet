@@ -206,11 +206,16 @@ pub fn Character.recognize(self, drawn: Curve) -> Match? {
 
   whole = @best_whole(drawn)
   if whole is some((stroke, fit)) and @holds_off_beginnings(drawn, stroke, fit) {
+    proof ties_with_itself(beginning_distance(drawn, @models[stroke]) else 0.0)
     return Match { stroke, quality: fit.quality }
   }
 
   (stroke, _) = try @nearest_beginning(drawn)
   Match { stroke, quality: :misshapen }
+}
+
+proof fn ties_with_itself(distance: F64) {
+  claim if distance <= 0.13 { distance <= distance + 0.0005 }
 }
 
 // Says whether the drawing is more likely to be all of `stroke` than the beginning of any model.
