@@ -123,7 +123,7 @@ Lengths here are percentages of the cell's side. A drawing is judged with the cu
 - Faults add up. On a large stroke, rounding of 4% passes, and so does a waver of 2%, but both together are occasionally refused.
 - A very lopsided cut across a corner is judged as a leg that sags, and may pass. So may a single zigzag on a leg that's under 22% long, or a bend that's left out if it's too gentle to be a corner, like the waist of a small 辶.
 
-**Hooks.** A hook is measured against its own stem, so one that's left off or added is the wrong shape however the stroke's end leans. NOTES.md says what counts as a hook or a flick. A last leg that leans so far that it makes a corner of its own can do for one.
+**Hooks.** A hook is measured against its own stem, so one that's left off, added or turned the wrong way is the wrong shape however the stroke's end leans. NOTES.md says what counts as a hook or a flick. A last leg that leans so far that it makes a corner of its own can do for one.
 
 **Traces.** Points that the pen goes straight through are left out, so a drawing gets the same answer however many the pen reports along its lines. A pen that misses the corners of a tiny knot can still be misjudged, though rarely.
 
@@ -187,7 +187,7 @@ The Stet code doesn't panic. Running out of memory still ends the process.
   - Hooks are left off and added on generated strokes whose ends lean by up to 25 degrees.
   - Each stroke of the twelve characters below is broken off at its corners and all along its last two thirds. It's never taken for another stroke, and is the wrong shape unless it's still good for its whole model.
   - Strokes with flicks and small hooks at either end are traced exactly at several pen speeds, and so are generated ones whose tips double back. Narrow 竖弯钩 are tried in a simulated hand.
-  - Simulated handwriting is tried on twelve characters of up to 17 strokes, including the dense 真, 春, 谢 and 赢, and on ten pairs of easily confused strokes. Their models were sketched by hand. Nothing has been tried on real children's writing.
+  - Simulated handwriting is tried on twelve characters of up to 17 strokes, including the dense 真, 春, 谢 and 赢, and on ten pairs of easily confused strokes. Their models were sketched by hand. Nothing has been tried on real children's writing, and the tolerances stand until there's a trial with pupils.
 - **Following:** the fit, and undoing a placing other than the teacher's.
   - At least 98 in 100 of 1,200 simulated characters have to finish without a mistake, for each row of the table above, over all the placings together. The rates at the worst placing were measured once, and no test checks them.
   - At generated placings, a stroke that's traced where it's shown is accepted in its turn and is an order mistake out of it, and a drawing gets the answer that it would with the placing undone.
