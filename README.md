@@ -138,7 +138,7 @@ The points can't always settle what the child meant, so this rule has limits:
 - A stub with under half the length of the shortest beginning isn't a copy of it. That's a sixth of a plain stroke.
 
 ## What's proved
-These hold for every character and every sequence of attempts and takings back. The proofs stop at the geometry, which is only tested. They trust the code to undo a placing, to measure lengths and distances, and to say whether a drawing has a model's shape or copies its beginning. So it isn't proved that a well-drawn stroke passes, or that a badly drawn one fails. The limits above name some bad ones that pass, and [REVIEWS.md](REVIEWS.md) has more, in reviews of earlier versions.
+These hold for every character and every sequence of attempts and takings back. The proofs stop at the geometry, which is only tested. They trust the code to undo a placing, to measure lengths and distances, and to say whether a drawing has a model's shape or copies its beginning. So it isn't proved that a well-drawn stroke passes, or that a badly drawn one fails. The limits above name some bad ones that pass.
 
 **The teacher's character**
 - It's refused just when it has no strokes, a stroke leaves the cell, is shorter than 2% of it or lies within 1% of an earlier one, or an order doesn't have each stroke exactly once. The refusal names a stroke or an order that has that fault.
