@@ -1,8 +1,6 @@
 import random
-import ./curve { Point }
 import ./handwriting { broken_off, by_hand, characters, shifted, strokes }
-
-fn curve_of(points: [Point]) -> Curve { Curve.through(points) else panic("no points") }
+import ./helpers { curve_of }
 
 // Samples every beginning, however far off it is.
 fn slow_distance(drawn: Curve, model: Curve) -> F64? {

@@ -3,9 +3,10 @@ import ./handwriting {
   broken_off, by_hand, characters, placing, shifted, spring, stroke, strokes, ten, thanks, three,
   toward, traced, truth,
 }
+import ./helpers { curve_of }
 
 fn recognized(character: Character, points: [Point]) -> Match? {
-  character.recognize(Curve.through(points) else panic("no points"))
+  character.recognize(curve_of(points))
 }
 
 test "each stroke of real characters is recognized in a child's hand" (seed: Int) {

@@ -2,6 +2,7 @@ import random
 import vectors { vec2 }
 import ./curve { Point }
 import ./handwriting { by_hand, placing, shifted, stroke, toward, traced, written_at }
+import ./helpers { curve_of }
 
 const horizontal = "15,50 85,50"
 const vertical = "50,10 50,90"
@@ -13,9 +14,7 @@ const bend_and_hook = "35,15 35,75 42,85 85,85 87,72"
 const kinds = [horizontal, vertical, hooked_vertical, left_falling, dot, corner, bend_and_hook]
 
 fn fit_quality(drawn: [Point], model: [Point]) -> Quality? {
-  drawn_curve = Curve.through(drawn) else panic("no points")
-  model_curve = Curve.through(model) else panic("no points")
-  Fit.of(drawn_curve, model_curve)?.quality
+  Fit.of(curve_of(drawn), curve_of(model))?.quality
 }
 
 fn quality_of(drawn: [Point], model: Str) -> Quality? { fit_quality(drawn, stroke(model)) }

@@ -1,10 +1,9 @@
 import ./handwriting { stroke }
+import ./helpers { curve_of }
 
 // Says whether the model's corners are found at these distances along the drawing, in hundredths.
 fn are_found_at(distances: [F64], drawn: Str, model: Str) -> Bool {
-  drawn_curve = Curve.through(stroke(drawn)) else panic("no points")
-  model_curve = Curve.through(stroke(model)) else panic("no points")
-  joints = joints_of(drawn_curve, model_curve)
+  joints = joints_of(curve_of(stroke(drawn)), curve_of(stroke(model)))
   joints.size == distances.size
     and every i in 0..joints.size { (100.0 * joints[i].drawn - distances[i]).abs() < 1.0 }
 }

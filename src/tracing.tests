@@ -1,8 +1,8 @@
 import ./handwriting { stroke }
+import ./helpers { curve_of }
 
 fn traces(drawn: Str, model: Str) -> Bool {
-  drawn_curve = Curve.through(stroke(drawn)) else panic("no points")
-  is_trace_of(drawn_curve, Curve.through(stroke(model)) else panic("no points"))
+  is_trace_of(curve_of(stroke(drawn)), curve_of(stroke(model)))
 }
 
 test traces {
