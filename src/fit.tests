@@ -2,70 +2,63 @@ import random
 import vectors { vec2 }
 import ./curve { Point }
 import ./handwriting { by_hand, placing, shifted, stroke, toward, traced, written_at }
-import ./helpers { curve_of }
+import ./helpers { quality_of }
 
-const horizontal = "15,50 85,50"
-const vertical = "50,10 50,90"
-const hooked_vertical = "50,10 50,90 41,83"
-const left_falling = "60,15 55,45 42,70 20,88"
-const dot = "46,20 54,28"
-const corner = "40,40 60,40 60,60"
-const bend_and_hook = "35,15 35,75 42,85 85,85 87,72"
+const horizontal: List<Point> = stroke("15,50 85,50")
+const vertical: List<Point> = stroke("50,10 50,90")
+const hooked_vertical: List<Point> = stroke("50,10 50,90 41,83")
+const left_falling: List<Point> = stroke("60,15 55,45 42,70 20,88")
+const dot: List<Point> = stroke("46,20 54,28")
+const corner: List<Point> = stroke("40,40 60,40 60,60")
+const bend_and_hook: List<Point> = stroke("35,15 35,75 42,85 85,85 87,72")
 const kinds = [horizontal, vertical, hooked_vertical, left_falling, dot, corner, bend_and_hook]
-
-fn fit_quality(drawn: [Point], model: [Point]) -> Quality? {
-  Fit.of(curve_of(drawn), curve_of(model))?.quality
-}
-
-fn quality_of(drawn: [Point], model: Str) -> Quality? { fit_quality(drawn, stroke(model)) }
-fn judged(drawn: Str, model: Str) -> Quality? { quality_of(stroke(drawn), model) }
 
 test "a careful child's stroke is good, and is backwards from its other end" (seed: Int) {
   for model in kinds {
-    drawn = by_hand(stroke(model), seed)
+    drawn = by_hand(model, seed)
     expect quality_of(drawn, model) == :good
     expect quality_of(drawn.reversed(), model) == :backwards
   }
 }
 
 test "a hook can't be left off or added" (seed: Int) {
-  expect quality_of(by_hand(stroke(vertical), seed), hooked_vertical) == :misshapen
-  expect quality_of(by_hand(stroke(hooked_vertical), seed), vertical) == :misshapen
+  expect quality_of(by_hand(vertical, seed), hooked_vertical) == :misshapen
+  expect quality_of(by_hand(hooked_vertical, seed), vertical) == :misshapen
 }
 
-test judged {
+test quality_of {
   // Small faults are forgiven: a flick as the pen lifts, a shift, a rounded corner, a long dot.
-  "50,10 50,90 48.5,88.5", vertical           => :good
-  "15,60 85,60", horizontal                   => :good
-  "40,40 54,40 60,46 60,60", corner           => :good
-  "44,18 55,29", dot                          => :good
+  stroke("50,10 50,90 48.5,88.5"), vertical           => :good
+  stroke("15,60 85,60"), horizontal                   => :good
+  stroke("40,40 54,40 60,46 60,60"), corner           => :good
+  stroke("44,18 55,29"), dot                          => :good
 
   // The hook points the wrong way.
-  "50,10 50,90 59,83", hooked_vertical        => :misshapen
+  stroke("50,10 50,90 59,83"), hooked_vertical        => :misshapen
 
   // It's out of place, too short, too long or too steep.
-  "15,66 85,66", horizontal                   => :misshapen
-  "35,50 65,50", horizontal                   => :misshapen
-  "38,12 62,36", dot                          => :misshapen
-  "20,66 80,34", horizontal                   => :misshapen
+  stroke("15,66 85,66"), horizontal                   => :misshapen
+  stroke("35,50 65,50"), horizontal                   => :misshapen
+  stroke("38,12 62,36"), dot                          => :misshapen
+  stroke("20,66 80,34"), horizontal                   => :misshapen
 
   // It's bowed or scribbled, or it cuts the corner or turns it the other way.
-  "15,58 30,43 50,36 70,43 85,58", horizontal => :misshapen
-  "15,50 70,50 30,51 85,50", horizontal       => :misshapen
-  "40,40 60,60", corner                       => :misshapen
-  "40,40 40,60 60,60", corner                 => :misshapen
+  stroke("15,58 30,43 50,36 70,43 85,58"), horizontal => :misshapen
+  stroke("15,50 70,50 30,51 85,50"), horizontal       => :misshapen
+  stroke("40,40 60,60"), corner                       => :misshapen
+  stroke("40,40 40,60 60,60"), corner                 => :misshapen
 
   // A tap has no direction, so it isn't even a dot.
-  "50,24", dot                                => :misshapen
+  stroke("50,24"), dot                                => :misshapen
 
-  "15,90 85,90", horizontal                   => none
-  vertical, horizontal                        => none
+  stroke("15,90 85,90"), horizontal                   => none
+  vertical, horizontal                                => none
 }
 
 test "a stroke is good up to 13% from its model, and is an attempt at it up to 22%" {
   for model in kinds {
     for degrees in 0..360 by 45 {
-      moved = [12.9, 13.1, 21.9, 22.1].map(distance => shifted(stroke(model), degrees, distance))
+      moved = [12.9, 13.1, 21.9, 22.1].map(distance => shifted(model, degrees, distance))
       expect moved.map(drawn => quality_of(drawn, model)) == [:good, :misshapen, :misshapen, none]
       expect moved.map(drawn => quality_of(drawn.reversed(), model))
         == [:backwards, :misshapen, :misshapen, none]
@@ -75,16 +68,19 @@ test "a stroke is good up to 13% from its model, and is an attempt at it up to 2
 
 // Returns a downstroke whose end turns aside. A hook to the left has a positive turn.
 fn with_tail(turn: Int, length: F64) -> List<Point> {
-  stroke(vertical) + [toward(Point { x: 0.5, y: 0.9 }, 90 + turn, length)]
+  vertical + [toward(Point { x: 0.5, y: 0.9 }, 90 + turn, length)]
 }
 
+// Each row has a turn, a length that's still a flick at that turn, and one that's a hook.
+const flick_limits = [(90, 3.7, 3.9), (120, 2.9, 3.1), (150, 2.7, 2.9), (180, 2.9, 3.1)]
+
 test "a flick becomes a hook at about 3%, as the pen lands or as it lifts" {
-  (turn, flick, hook) = each((90, 3.7, 3.9), (120, 2.9, 3.1), (150, 2.7, 2.9), (180, 2.9, 3.1))
+  (turn, flick, hook) = each(flick_limits)
   side = each(1, -1)
   expect quality_of(with_tail(side * turn, flick), vertical) == :good
   expect quality_of(with_tail(side * turn, hook), vertical) == :misshapen
 
-  upward = "50,90 50,10"
+  upward = stroke("50,90 50,10")
   expect quality_of(with_tail(side * turn, flick).reversed(), upward) == :good
   expect quality_of(with_tail(side * turn, hook).reversed(), upward) == :misshapen
 }
@@ -100,14 +96,14 @@ test "flicks of 2% are forgiven when both the teacher and the child make one" {
   for model_turn in 0..360 by 10 {
     model = traced(with_tail(model_turn, 2.0), 0.2)
     for drawn_turn in 0..360 by 10 {
-      expect fit_quality(traced(with_tail(drawn_turn, 2.0), 0.2), model) == :good
+      expect quality_of(traced(with_tail(drawn_turn, 2.0), 0.2), model) == :good
     }
   }
 }
 
 test "a model whose tip folds straight back on itself can be copied" {
   model = stroke("50,10 50,50 50,47")
-  expect fit_quality(shifted(model, each(0..90), 2.0), model) == :good
+  expect quality_of(shifted(model, each(0..90), 2.0), model) == :good
 }
 
 // Returns slanted strokes with every kind of flick and small hook, at one end or the other.
@@ -131,14 +127,14 @@ fn tailed_strokes() -> List<List<Point>> {
 test "a copy that's a little out of place is good, however its model ends" {
   degrees = each(0, 70, 200)
   for model in tailed_strokes() {
-    expect fit_quality(shifted(model, degrees, 1.0), model) == :good
+    expect quality_of(shifted(model, degrees, 1.0), model) == :good
   }
 }
 
 test "a small, sharp hook isn't lost among a real pen's points" {
   hooked = with_tail(160, 4.0)
   drawn = traced(hooked, each(0.2, 0.4, 0.6, 0.8, 1.0))
-  expect fit_quality(drawn, hooked) == :good
+  expect quality_of(drawn, hooked) == :good
   expect quality_of(drawn, vertical) == :misshapen
 }
 
@@ -146,15 +142,15 @@ test "an exact trace is good however fast the child's pen or the teacher's moved
   gap = each(0.2, 0.7, 1.4, 2.3)
   for model in tailed_strokes() {
     drawn = traced(model, gap)
-    expect fit_quality(drawn, model) == :good
-    expect fit_quality(drawn, traced(model, 0.5)) == :good
-    expect fit_quality(drawn.reversed(), model) == :backwards
+    expect quality_of(drawn, model) == :good
+    expect quality_of(drawn, traced(model, 0.5)) == :good
+    expect quality_of(drawn.reversed(), model) == :backwards
   }
 }
 
 test "a flick becomes a hook at the same length however fast the pen moved" {
-  (turn, flick, hook) = each((90, 3.7, 3.9), (120, 2.9, 3.1), (150, 2.7, 2.9), (180, 2.9, 3.1))
-  upward = "50,90 50,10"
+  (turn, flick, hook) = each(flick_limits)
+  upward = stroke("50,90 50,10")
   for tenths in 1..=30 {
     drawn = [flick, hook].map(length => traced(with_tail(turn, length), F64(tenths) / 10.0))
     expect drawn.map(points => quality_of(points, vertical)) == [:good, :misshapen]
@@ -175,8 +171,8 @@ test "a hook can't be turned the wrong way, however sharp it is" {
         for side in [1, -1] {
           model = with_tail(side * turn, length)
           drawn = with_tail(-side * wrong_turn, length)
-          expect fit_quality(drawn, model) == :misshapen
-          expect fit_quality(drawn.reversed(), model) == :misshapen
+          expect quality_of(drawn, model) == :misshapen
+          expect quality_of(drawn.reversed(), model) == :misshapen
         }
       }
     }
@@ -201,38 +197,38 @@ test "a hook can't be left off or added, however the stroke's end leans" (seed: 
     with_tip =
       [0.0, 2.5, hook].map(tip => [start, bend, end, toward(end, degrees + lean + turn, tip)])
     for (drawn, model) in [(with_tip[0], hooked), (with_tip[1], hooked), (with_tip[2], plain)] {
-      expect fit_quality(drawn, model) != :good
-      expect fit_quality(drawn.reversed(), model.reversed()) != :good
+      expect quality_of(drawn, model) != :good
+      expect quality_of(drawn.reversed(), model.reversed()) != :good
     }
   }
 
-  expect fit_quality(by_hand(hooked, seed), hooked) == :good
-  expect fit_quality(by_hand(hooked, seed).reversed(), hooked.reversed()) == :good
+  expect quality_of(by_hand(hooked, seed), hooked) == :good
+  expect quality_of(by_hand(hooked, seed).reversed(), hooked.reversed()) == :good
 }
 
 test "the foot of a narrow 竖弯 doesn't do for a hook, however it rises" {
-  model = "82,50 82,88 90,88 90,81"
+  model = stroke("82,50 82,88 90,88 90,81")
   for rise in 0..=60 by 5 {
     drawn = stroke("82,50 82,88") + [toward(Point { x: 0.82, y: 0.88 }, -rise, 8.0)]
     expect quality_of(drawn, model) == :misshapen
-    expect fit_quality(stroke(model), drawn) == :misshapen
+    expect quality_of(model, drawn) == :misshapen
   }
 }
 
 test "a long hook on a short stem has a side too" {
-  expect judged("50,40 50,55 47,48", "50,40 50,55 48,47") == :good
-  expect judged("50,40 50,55 52,47", "50,40 50,55 48,47") == :misshapen
+  expect quality_of(stroke("50,40 50,55 47,48"), stroke("50,40 50,55 48,47")) == :good
+  expect quality_of(stroke("50,40 50,55 52,47"), stroke("50,40 50,55 48,47")) == :misshapen
 }
 
 test "a hook may wind much tighter than its model, as long as it keeps to its side" {
-  small_corner_and_hook = "40,40 58,40 56,58 49,51"
-  expect judged("37,40 58,42 52,58 54,49", small_corner_and_hook) == :good
-  expect judged("37,40 58,42 52,58 57,49", small_corner_and_hook) == :misshapen
+  small_corner_and_hook = stroke("40,40 58,40 56,58 49,51")
+  expect quality_of(stroke("37,40 58,42 52,58 54,49"), small_corner_and_hook) == :good
+  expect quality_of(stroke("37,40 58,42 52,58 57,49"), small_corner_and_hook) == :misshapen
 }
 
 test "a sharp hook where the pen lands has a side too" {
-  expect judged("46,17.5 50,10 50,90", "46,17 50,10 50,90") == :good
-  expect judged("54,17.5 50,10 50,90", "46,17 50,10 50,90") == :misshapen
+  expect quality_of(stroke("46,17.5 50,10 50,90"), stroke("46,17 50,10 50,90")) == :good
+  expect quality_of(stroke("54,17.5 50,10 50,90"), stroke("46,17 50,10 50,90")) == :misshapen
 }
 
 test "both ends of a stroke are judged alike" {
@@ -241,7 +237,7 @@ test "both ends of a stroke are judged alike" {
     for drawn_turn in 0..360 by 7 {
       model = with_tail(model_turn, length)
       drawn = with_tail(drawn_turn, length)
-      expect fit_quality(drawn.reversed(), model.reversed()) == fit_quality(drawn, model)
+      expect quality_of(drawn.reversed(), model.reversed()) == quality_of(drawn, model)
     }
   }
 }
@@ -249,23 +245,23 @@ test "both ends of a stroke are judged alike" {
 test "a sharp hook in a child's hand is good on its own side only" (seed: Int) {
   for turn in [135, 150, 160] {
     model = with_tail(turn, 9.0)
-    expect fit_quality(by_hand(model, seed), model) == :good
-    expect fit_quality(by_hand(model, seed).reversed(), model) == :backwards
-    expect fit_quality(by_hand(with_tail(-turn, 9.0), seed), model) == :misshapen
+    expect quality_of(by_hand(model, seed), model) == :good
+    expect quality_of(by_hand(model, seed).reversed(), model) == :backwards
+    expect quality_of(by_hand(with_tail(-turn, 9.0), seed), model) == :misshapen
   }
 }
 
 test "a hook that ends within 1% of its stem isn't on either side" {
   // A hook of 8% ends 0.97% from the stem if it turns 173 degrees, and 1.11% if it turns 172.
   sharp = with_tail(150, 8.0)
-  expect fit_quality(with_tail(-173, 8.0), sharp) == :good
-  expect fit_quality(with_tail(-172, 8.0), sharp) == :misshapen
-  expect fit_quality(sharp, with_tail(-173, 8.0)) == :good
-  expect fit_quality(sharp, with_tail(-172, 8.0)) == :misshapen
+  expect quality_of(with_tail(-173, 8.0), sharp) == :good
+  expect quality_of(with_tail(-172, 8.0), sharp) == :misshapen
+  expect quality_of(sharp, with_tail(-173, 8.0)) == :good
+  expect quality_of(sharp, with_tail(-172, 8.0)) == :misshapen
 }
 
 test "strokes that wind back toward themselves are good in a child's hand" (seed: Int) {
-  for model in [
+  for text in [
     "20,30 80,30 68,38",                                      // 横钩
     "40,10 46,50 62,78 84,92 87,76",                          // 斜钩
     "40,40 58,40 56,58 49,51",                                // a small 横折钩
@@ -273,8 +269,9 @@ test "strokes that wind back toward themselves are good in a child's hand" (seed
     "20,15 44,15 32,36 44,52 40,66 29,59",                    // the ear of 阝
     "50,20 29,29 20,50 29,71 50,80 71,71 80,50 71,29 50,20",  // 〇
   ] {
-    expect quality_of(by_hand(stroke(model), seed), model) == :good
-    expect quality_of(by_hand(stroke(model), seed).reversed(), model) == :backwards
+    model = stroke(text)
+    expect quality_of(by_hand(model, seed), model) == :good
+    expect quality_of(by_hand(model, seed).reversed(), model) == :backwards
   }
 }
 
@@ -283,16 +280,16 @@ test "a hook is good in a child's hand, however short the leg before it is" (see
   for foot in 5..=14 {
     bend = if rng.chance(0.5) { "70,88" } else { "70,86 72,88" }
     tip = "{70 + foot + rng.between(-1, 1)},{88 - rng.between(6, 10)}"
-    model = "70,{rng.between(20, 55)} {bend} {70 + foot},88 {tip}"
-    expect quality_of(by_hand(stroke(model), seed), model) == :good
-    expect quality_of(by_hand(stroke(model), seed).reversed(), model) == :backwards
+    model = stroke("70,{rng.between(20, 55)} {bend} {70 + foot},88 {tip}")
+    expect quality_of(by_hand(model, seed), model) == :good
+    expect quality_of(by_hand(model, seed).reversed(), model) == :backwards
   }
 }
 
 test "a ring may stop short of its start, or pass it on either side" {
   ring = "50,20 29,29 20,50 29,71 50,80 71,71 80,50 71,29"
   ends = ["53,21", "50,20 47,22", "51,23 45,25", "50,17 44,18"]
-  expect judged("{ring} {each(ends)}", "{ring} {each(ends)}") == :good
+  expect quality_of(stroke("{ring} {each(ends)}"), stroke("{ring} {each(ends)}")) == :good
 }
 
 test "length, slant and bend are each forgiven up to a limit" {
@@ -310,13 +307,13 @@ test "length, slant and bend are each forgiven up to a limit" {
       "15,50 22,47.1 36,52.9 50,47.1 64,52.9 78,47.1 85,50",
       "15,50 22,47 36,53 50,47 64,53 78,47 85,50",
     ),
-    ("20,30 80,30 80,80", "20,30 50,37.5 80,30 80,80", "20,30 50,38 80,30 80,80"),
-    ("60,30 80,30 80,80", "60,30 70,34.9 80,30 80,80", "60,30 70,35.3 80,30 80,80"),
-    ("20,30 80,30 80,80", "20,30 70,30 80,40 80,80", "20,30 68,30 80,42 80,80"),
+    (stroke("20,30 80,30 80,80"), "20,30 50,37.5 80,30 80,80", "20,30 50,38 80,30 80,80"),
+    (stroke("60,30 80,30 80,80"), "60,30 70,34.9 80,30 80,80", "60,30 70,35.3 80,30 80,80"),
+    (stroke("20,30 80,30 80,80"), "20,30 70,30 80,40 80,80", "20,30 68,30 80,42 80,80"),
     (dot, "46,20 53.5,20.5 54,28", "46,20 53.8,20.2 54,28"),
   )
-  expect judged(inside, model) == :good
-  expect judged(outside, model) == :misshapen
+  expect quality_of(stroke(inside), model) == :good
+  expect quality_of(stroke(outside), model) == :misshapen
 }
 
 // A stroke with no corner, apart from its hooks. Lengths are in hundredths of the cell.
@@ -408,8 +405,8 @@ test "no stroke is good that bows 8% more or less than its model, or zigzags 5%"
     (Stray.zigzag(rng.between(2, 12)), 5.0),
   ] {
     drawn = shifted(copied.points(stray, either_side(edit rng) * amount), rng.below(360), 3.0)
-    expect fit_quality(drawn, model.points()) is none | some(:misshapen)
-    expect fit_quality(drawn.reversed(), model.points()) is none | some(:misshapen)
+    expect quality_of(drawn, model.points()) is none | some(:misshapen)
+    expect quality_of(drawn.reversed(), model.points()) is none | some(:misshapen)
   }
 }
 
@@ -423,8 +420,8 @@ test "a long stroke is good if it bows 4% more or less than its model, or wavers
     (Stray.wave(between(edit rng, 2.0, 5.0), between(edit rng, 0.0, pi)), 2.0),
   ] {
     drawn = shifted(copied.points(stray, either_side(edit rng) * amount), rng.below(360), 3.0)
-    expect fit_quality(drawn, model.points()) == :good
-    expect fit_quality(drawn.reversed(), model.points()) == :backwards
+    expect quality_of(drawn, model.points()) == :good
+    expect quality_of(drawn.reversed(), model.points()) == :backwards
   }
 }
 
@@ -433,11 +430,11 @@ test "a small drawing can't hide the wrong curve, and may still bow 4% or waver 
   curved = Sweep { ..straight, bow: 8.0 }
   scale = each(0.65, 0.7, 0.8, 0.9, 1.0, 1.3)
   drawn = Sweep { ..straight, length: 80.0 * scale }
-  expect fit_quality(drawn.points(), curved.points()) == :misshapen
-  expect fit_quality(drawn.points(:arc, 8.0 * scale), curved.points()) == :good
-  expect fit_quality(drawn.points(:arc, 8.0), straight.points()) == :misshapen
-  expect fit_quality(drawn.points(:arc, 4.0), straight.points()) == :good
-  expect fit_quality(drawn.points(:zigzag(6), 2.0), straight.points()) == :good
+  expect quality_of(drawn.points(), curved.points()) == :misshapen
+  expect quality_of(drawn.points(:arc, 8.0 * scale), curved.points()) == :good
+  expect quality_of(drawn.points(:arc, 8.0), straight.points()) == :misshapen
+  expect quality_of(drawn.points(:arc, 4.0), straight.points()) == :good
+  expect quality_of(drawn.points(:zigzag(6), 2.0), straight.points()) == :good
 }
 
 test "at any size, a copy needs its model's bow, and is good if it has it" (seed: Int) {
@@ -460,24 +457,24 @@ test "at any size, a copy needs its model's bow, and is good if it has it" (seed
 
     flatter = Sweep { ..faithful, bow: (bow - 8.0 * bow / bow.abs()) * scale }
     straight = Sweep { ..faithful, bow: 0.0, closing }
-    expect fit_quality(faithful.points(), model.points()) == :good
-    expect fit_quality(flatter.points(), model.points()) != :good
-    expect fit_quality(straight.points(), model.points()) != :good
+    expect quality_of(faithful.points(), model.points()) == :good
+    expect quality_of(flatter.points(), model.points()) != :good
+    expect quality_of(straight.points(), model.points()) != :good
   }
 }
 
 test "a curved leg after a corner needs its bow at any size too" {
   model = stroke("35,20 60,20 66,35 68.5,50 66,65 60,80")
   at = placing(F64(each(55..=120)) / 100.0, 0.0, 0.0)
-  expect fit_quality(written_at(at, model), model) == :good
-  expect fit_quality(written_at(at, stroke("35,20 60,20 60,80")), model) == :misshapen
+  expect quality_of(written_at(at, model), model) == :good
+  expect quality_of(written_at(at, stroke("35,20 60,20 60,80")), model) == :misshapen
 }
 
 test "a bow that runs into the hook of a short stroke is still too deep" {
   hook = Tail { turn: 110.0, length: 7.4 }
   model = Sweep { degrees: 154.5, length: 25.75, bow: 2.75, opening: none, closing: hook }
   drawn = Sweep { ..model, length: 28.5, bow: 3.04, closing: Tail { ..hook, length: 6.1 } }
-  expect fit_quality(drawn.points(:kink(0.742), -8.0), model.points()) == :misshapen
+  expect quality_of(drawn.points(:kink(0.742), -8.0), model.points()) == :misshapen
 }
 
 test "the peak of a bow isn't taken for the corner of an opening hook" {
@@ -485,7 +482,7 @@ test "the peak of a bow isn't taken for the corner of an opening hook" {
   model = Sweep { degrees: 20.7, length: 23.5, bow: -1.65, opening: hook, closing: none }
   flick = Tail { turn: 98.4, length: 1.6 }
   drawn = Sweep { ..model, length: 21.0, opening: Tail { ..hook, length: 7.3 }, closing: flick }
-  expect fit_quality(drawn.points(:kink(0.276), 8.0), model.points()) == :misshapen
+  expect quality_of(drawn.points(:kink(0.276), 8.0), model.points()) == :misshapen
 }
 
 test "the steep side of a bow isn't left aside with the hook that it runs into" {
@@ -499,26 +496,26 @@ test "the steep side of a bow isn't left aside with the hook that it runs into" 
     closing: Tail { ..closing, length: 10.11 },
   }
 
-  expect fit_quality(drawn.points(:kink(0.285), each(8.0, -8.0)), model.points()) == :misshapen
+  expect quality_of(drawn.points(:kink(0.285), each(8.0, -8.0)), model.points()) == :misshapen
 }
 
 test "one zigzag each way is too much, though a slant would take up some of it" {
   hook = Tail { turn: -99.9, length: 8.7 }
   model = Sweep { degrees: 264.9, length: 44.4, bow: 4.3, opening: hook, closing: none }
   drawn = Sweep { ..model, length: 44.8, closing: Tail { turn: 92.6, length: 1.6 } }
-  expect fit_quality(drawn.points(:zigzag(2), -5.0), model.points()) == :misshapen
+  expect quality_of(drawn.points(:zigzag(2), -5.0), model.points()) == :misshapen
 }
 
 test "the last tooth of a waver isn't a hook, even with a flick on it" {
   model = Sweep { degrees: 14.55, length: 60.94, bow: -3.23, opening: none, closing: none }
   drawn = Sweep { ..model, length: 54.9, bow: -2.91, closing: Tail { turn: 100.0, length: 1.6 } }
-  expect fit_quality(drawn.points(:zigzag(8), each(2.0, -2.0)), model.points()) == :good
+  expect quality_of(drawn.points(:zigzag(8), each(2.0, -2.0)), model.points()) == :good
 }
 
 test "one slow waver passes on a drawing that's a little small" {
   model = Sweep { degrees: 212.9, length: 62.5, bow: -5.84, opening: none, closing: none }
   drawn = Sweep { ..model, length: 54.0, bow: -5.05, closing: Tail { turn: 95.5, length: 1.6 } }
-  expect fit_quality(drawn.points(:wave(2.2, 0.53), each(2.0, -2.0)), model.points()) == :good
+  expect quality_of(drawn.points(:wave(2.2, 0.53), each(2.0, -2.0)), model.points()) == :good
 }
 
 // A stroke of straight legs that meet at about right angles, and how it's drawn. It may end in a
@@ -600,8 +597,8 @@ test "no stroke is good that passes 12% inside a corner, or has a leg that zigza
     (small, Bent { ..small, stray, amount: either_side(edit rng) * 5.0 }),
   ] {
     drawn = shifted(copied.points(), rng.below(360), 3.0)
-    expect fit_quality(drawn, model.points()) is none | some(:misshapen)
-    expect fit_quality(drawn.reversed(), model.points()) is none | some(:misshapen)
+    expect quality_of(drawn, model.points()) is none | some(:misshapen)
+    expect quality_of(drawn.reversed(), model.points()) is none | some(:misshapen)
   }
 }
 
@@ -618,8 +615,8 @@ test "a large stroke is good if it's rounded 4%, wavers 2% or has legs that are 
     Bent { ..model, legs: model.legs.map(leg => leg * (1.0 + either_side(edit rng) * 0.15)) },
   ] {
     drawn = shifted(copied.points(), rng.below(360), 3.0)
-    expect fit_quality(drawn, model.points()) == :good
-    expect fit_quality(drawn.reversed(), model.points()) == :backwards
+    expect quality_of(drawn, model.points()) == :good
+    expect quality_of(drawn.reversed(), model.points()) == :backwards
   }
 }
 
@@ -630,11 +627,14 @@ test "a zigzag on a short leg can't hide in the legs beside it" {
   )
   model = Bent { legs, hook: none, leg: 1 }
   drawn = Bent { ..model, stray: :zigzag(2), amount: each(5.0, -5.0) }
-  expect fit_quality(drawn.points(), model.points()) == :misshapen
+  expect quality_of(drawn.points(), model.points()) == :misshapen
 }
 
 test "legs that are 15% too long and too short pass between two corners" {
-  expect judged("25,22 25,86.7 57.4,86.7 57.4,41.6", "22,25 22,81.3 60,81.3 60,28.3") == :good
+  expect quality_of(
+    stroke("25,22 25,86.7 57.4,86.7 57.4,41.6"),
+    stroke("22,25 22,81.3 60,81.3 60,28.3"),
+  ) == :good
 }
 
 // Each pair is two of the basic strokes, drawn in the same place.
@@ -652,15 +652,16 @@ const lookalikes = [
 ]
 
 test "strokes that children confuse don't pass for each other" (seed: Int) {
-  for (a, b) in lookalikes {
-    expect quality_of(by_hand(stroke(a), seed), a) == :good
-    expect quality_of(by_hand(stroke(b), seed), b) == :good
-    expect quality_of(by_hand(stroke(a), seed), b) != :good
-    expect quality_of(by_hand(stroke(b), seed), a) != :good
+  for (first, second) in lookalikes {
+    (a, b) = (stroke(first), stroke(second))
+    expect quality_of(by_hand(a, seed), a) == :good
+    expect quality_of(by_hand(b, seed), b) == :good
+    expect quality_of(by_hand(a, seed), b) != :good
+    expect quality_of(by_hand(b, seed), a) != :good
   }
 }
 
 test "a 撇 that leans toward upright still isn't a 竖" {
   (upright, falling) = lookalikes[2]
-  expect quality_of(by_hand(stroke(falling), -8185160662), upright) == :misshapen
+  expect quality_of(by_hand(stroke(falling), -8185160662), stroke(upright)) == :misshapen
 }
