@@ -1,34 +1,40 @@
 import random
 import ./src/handwriting {
-  are_same, by_hand, characters, fire, is_within, moon, placing, stroke, strokes, ten, traced,
-  truth, win, written_at,
+  are_same, by_hand, characters, fire, is_within, moon, placing, sparse_pen, spring, stroke,
+  strokes, ten, three, traced, truth, two, win, written_at,
+}
+
+fn practice_of(text: Str, help: Help = :unaided, other_orders: [List<Int>] = []) -> Practice {
+  Practice.new(Character.new(strokes(text), other_orders), help)
+}
+
+fn following(text: Str, opening: Placing = teachers_placing) -> Practice {
+  Practice.new_following(Character.new(strokes(text), []), :unaided, opening)
 }
 
 // 火 is taught with both dots first, and this teacher also allows it from left to right.
-fn fire_practice() -> Practice {
-  Practice.new(Character.new(strokes(fire), [[0, 2, 1, 3]]), :unaided)
-}
-
-fn Practice.draw(edit self, i: Int) -> Feedback { @attempt(strokes(fire)[i]) }
-fn Practice.draw_backwards(edit self, i: Int) -> Feedback { @attempt(strokes(fire)[i].reversed()) }
-
-test "order, direction and shape are told apart" {
-  var practice = Practice.new(Character.new(strokes(ten), []), :unaided)
-  expect practice.attempt(stroke("50,12 51,90")).verdict == :wrong_order(1)
-  expect practice.attempt(stroke("86,50 14,48")).verdict == :wrong_direction(0)
-  expect practice.attempt(stroke("51,90 50,12")).verdict == :wrong_direction(1)
-  expect practice.attempt(stroke("14,60 50,30 86,60")).verdict == :wrong_shape(0)
-  expect practice.attempt(stroke("5,5 15,15")).verdict == :unrecognized
-  expect practice.credited().is_empty()
-  expect practice.attempt(stroke("14,50 86,47")).verdict == :correct(0)
-}
+fn fire_practice() -> Practice { practice_of(fire, :unaided, [[0, 2, 1, 3]]) }
 
 // Starts a character unaided, and traces its first strokes exactly.
 fn after_tracing(text: Str, count: Int) -> Practice {
-  var practice = Practice.new(Character.new(strokes(text), []), :unaided)
+  var practice = practice_of(text)
   for model in strokes(text)[..count] { _ = practice.attempt(model) }
   practice
 }
+
+fn Practice.trace_shown(edit self, i: Int) -> Feedback { @attempt(@placed_stroke(i)) }
+
+fn Practice.trace_backwards(edit self, i: Int) -> Feedback {
+  @attempt(@placed_stroke(i).reversed())
+}
+
+// Makes a mark that's near no stroke.
+fn Practice.stray(edit self, pen: F64 = sparse_pen) -> Feedback {
+  @attempt(traced(stroke("150,150 190,170"), pen))
+}
+
+// Chooses a pen that reports just a stroke's own points, or one that reports many more.
+fn each_pen() -> F64 { each(sparse_pen, 2.3, 1.0, 0.1) }
 
 // Tries a drawing on a copy of the practice, from a pen that reports just these points and from
 // ones that report many more. They have to get the same answer.
@@ -44,8 +50,24 @@ fn answer(practice: Practice, drawn: Str) -> Feedback {
   feedback
 }
 
+// Returns the verdict on a drawing, once a character's first `count` strokes are written.
+fn verdict_of(drawn: Str, text: Str, count: Int = 0) -> Verdict {
+  answer(after_tracing(text, count), drawn).verdict
+}
+
 fn first_hint(verdict: Verdict, stroke: Int) -> Feedback {
   Feedback { verdict, action: :hint, next: Prompt { stroke, help: :start_point } }
+}
+
+test "order, direction and shape are told apart" {
+  var practice = practice_of(ten)
+  expect practice.attempt(stroke("50,12 51,90")).verdict == :wrong_order(1)
+  expect practice.attempt(stroke("86,50 14,48")).verdict == :wrong_direction(0)
+  expect practice.attempt(stroke("51,90 50,12")).verdict == :wrong_direction(1)
+  expect practice.attempt(stroke("14,60 50,30 86,60")).verdict == :wrong_shape(0)
+  expect practice.attempt(stroke("5,5 15,15")).verdict == :unrecognized
+  expect practice.credited().is_empty()
+  expect practice.attempt(stroke("14,50 86,47")).verdict == :correct(0)
 }
 
 test "竖 and 竖撇 don't pass for each other, and nor do 竖钩 and 弯钩" {
@@ -55,7 +77,7 @@ test "竖 and 竖撇 don't pass for each other, and nor do 竖钩 and 弯钩" {
     ("50,10 50,90 40,83", "44,10 53,30 56,55 54,78 50,90 40,83"),
     ("44,10 53,30 56,55 54,78 50,90 40,83", "50,10 50,90 40,83"),
   )
-  expect answer(after_tracing(model, 0), drawn) == first_hint(:wrong_shape(0), 0)
+  expect answer(practice_of(model), drawn) == first_hint(:wrong_shape(0), 0)
 }
 
 test "a small, straight stroke doesn't pass for a curved one, but a small, faithful copy does" {
@@ -66,16 +88,11 @@ test "a small, straight stroke doesn't pass for a curved one, but a small, faith
 }
 
 test "a zigzag isn't a 横, but a slight bow or a waver is" {
-  practice = after_tracing(ten, 0)
+  practice = practice_of(ten)
   expect answer(practice, "12,48 31,45 50,44 69,45 88,48").verdict == :correct(0)
   expect answer(practice, "12,48 18,46 31,50 44,46 56,50 69,46 82,50 88,48").verdict == :correct(0)
   expect answer(practice, "12,48 18,42 31,54 44,42 56,54 69,42 82,54 88,48").verdict
     == :wrong_shape(0)
-}
-
-// Returns the verdict on a drawing, once a character's first `count` strokes are written.
-fn verdict_of(drawn: Str, text: Str, count: Int = 0) -> Verdict {
-  answer(after_tracing(text, count), drawn).verdict
 }
 
 test "a narrow 竖弯钩 can be traced at any pen speed, but needs its hook" {
@@ -129,7 +146,7 @@ test "a dot of 小 may be steep or have a flick, but not a hook" {
 }
 
 test "half of a 横 is the wrong shape, but most of it passes, and a stub is unrecognized" {
-  practice = after_tracing(ten, 0)
+  practice = practice_of(ten)
   expect answer(practice, "12,48 45,48") == first_hint(:wrong_shape(0), 0)
   expect answer(practice, "12,48 80,48").verdict == :correct(0)
   expect answer(practice, "12,48 20,48").verdict == :unrecognized
@@ -144,16 +161,16 @@ test "half of a 撇 in 赢 isn't taken for the 竖 beside it, though most of it 
 }
 
 test "the help switches to a broken-off stroke only if that one is acceptable now" {
-  expect answer(after_tracing(ten, 0), "50,10 50,45") == first_hint(:wrong_shape(1), 0)
+  expect answer(practice_of(ten), "50,10 50,45") == first_hint(:wrong_shape(1), 0)
 
-  either_order = Practice.new(Character.new(strokes(ten), [[1, 0]]), :unaided)
+  either_order = practice_of(ten, :unaided, [[1, 0]])
   expect answer(either_order, "50,10 50,45") == first_hint(:wrong_shape(1), 1)
 }
 
 test "a good stroke is an order mistake at every turn but its own" (seed: Int) {
   for text in characters {
     models = strokes(text)
-    var practice = Practice.new(Character.new(models, []), :unaided)
+    var practice = practice_of(text)
     for due in 0..models.size {
       for other in 0..models.size {
         if other == due { continue }
@@ -169,7 +186,7 @@ test "a good stroke is an order mistake at every turn but its own" (seed: Int) {
 
 test "the three like strokes inside 真 have to go from top to bottom, once each" (seed: Int) {
   models = strokes(truth)
-  var practice = Practice.new(Character.new(models, []), :unaided)
+  var practice = practice_of(truth)
   for model in models[..4] { _ = practice.attempt(by_hand(model, seed)) }
 
   verdicts = [6, 5, 4, 4, 6, 5, 7, 6].map(i => practice.attempt(by_hand(models[i], seed)).verdict)
@@ -182,59 +199,64 @@ test "the three like strokes inside 真 have to go from top to bottom, once each
 test "of all the ways to draw four strokes, just the listed orders pass" {
   order = [each(0..4), each(0..4), each(0..4), each(0..4)]
   var practice = fire_practice()
-  for i in order { _ = practice.draw(i) }
+  for i in order { _ = practice.trace_shown(i) }
   expect (practice.credited().size == 4) == (order == [0, 1, 2, 3] or order == [0, 2, 1, 3])
 }
 
 test "each mistake of any kind raises the help one level, up to a demonstration" {
   var practice = fire_practice()
   expect practice.prompt() == Prompt { stroke: 0, help: :unaided }
-  steps = [practice.draw(3), practice.draw_backwards(0), practice.draw(1), practice.draw(1)]
+  steps = [
+    practice.trace_shown(3),
+    practice.trace_backwards(0),
+    practice.trace_shown(1),
+    practice.trace_shown(1),
+  ]
   expect steps.map(step => step.action) == [:hint, :hint, :demonstrate, :demonstrate]
   expect steps.filter_map(step => step.next?.help)
     == [:start_point, :outline, :demonstration, :demonstration]
 
   // The next stroke begins afresh.
   next = Prompt { stroke: 1, help: :unaided }
-  expect practice.draw(0) == Feedback { verdict: :correct(0), action: :accept, next }
+  expect practice.trace_shown(0) == Feedback { verdict: :correct(0), action: :accept, next }
 }
 
 test "help is for the acceptable stroke that the child chose, until one is demonstrated" {
   var practice = fire_practice()
-  _ = practice.draw(0)
-  expect practice.draw_backwards(3).next == Prompt { stroke: 1, help: :start_point }
-  expect practice.draw_backwards(2).next == Prompt { stroke: 2, help: :outline }
-  expect practice.draw(3).next == Prompt { stroke: 2, help: :demonstration }
-  expect practice.draw_backwards(1).next == Prompt { stroke: 2, help: :demonstration }
-  expect practice.draw(1).verdict == :correct(1)
+  _ = practice.trace_shown(0)
+  expect practice.trace_backwards(3).next == Prompt { stroke: 1, help: :start_point }
+  expect practice.trace_backwards(2).next == Prompt { stroke: 2, help: :outline }
+  expect practice.trace_shown(3).next == Prompt { stroke: 2, help: :demonstration }
+  expect practice.trace_backwards(1).next == Prompt { stroke: 2, help: :demonstration }
+  expect practice.trace_shown(1).verdict == :correct(1)
 }
 
 test "a child who can't copy a demonstration is moved on, without credit" {
   var practice = fire_practice()
-  actions = List.filled_by(6, _ => practice.draw_backwards(0).action)
+  actions = List.filled_by(6, _ => practice.trace_backwards(0).action)
   expect actions == [:hint, :hint, :demonstrate, :demonstrate, :demonstrate, :move_on(0)]
   expect practice.prompt() == Prompt { stroke: 1, help: :unaided }
 
   // The stroke has been filled in, so it's too late to earn it.
-  expect practice.draw(0).verdict == :wrong_order(0)
-  for i in 1..4 { expect practice.draw(i).action == :accept }
+  expect practice.trace_shown(0).verdict == :wrong_order(0)
+  for i in 1..4 { expect practice.trace_shown(i).action == :accept }
   expect practice.prompt() is none
   expect practice.credited() == [1, 2, 3]
 }
 
 test "the last try at a demonstration can still earn credit" {
   var practice = fire_practice()
-  for _ in 0..5 { _ = practice.draw_backwards(0) }
-  expect practice.draw(0).action == :accept
+  for _ in 0..5 { _ = practice.trace_backwards(0) }
+  expect practice.trace_shown(0).action == :accept
   expect practice.credited() == [0]
 }
 
 test "help fades by a level with each round that's right first time" {
-  var practice = Practice.new(Character.new(strokes(fire), []), :demonstration)
+  var practice = practice_of(fire, :demonstration)
   for help in [Help.demonstration, :outline, :start_point, :unaided, :unaided] {
     for i in 0..4 {
       expect practice.prompt() == Prompt { stroke: i, help }
-      _ = practice.draw(i)
+      _ = practice.trace_shown(i)
     }
 
     expect practice.credited() == [0, 1, 2, 3]
@@ -247,32 +269,32 @@ test "each stroke's help follows how hard the child found it, and can be saved" 
   character = Character.new(strokes(fire), [])
   var practice = Practice.new(character, :start_point)
   for i in 0..3 {
-    for _ in 0..i { _ = practice.draw_backwards(i) }
-    _ = practice.draw(i)
+    for _ in 0..i { _ = practice.trace_backwards(i) }
+    _ = practice.trace_shown(i)
   }
 
-  while practice.prompt() is not none { _ = practice.draw_backwards(3) }
+  while practice.prompt() is not none { _ = practice.trace_backwards(3) }
   expect practice.help_levels() == [:unaided, :start_point, :outline, :demonstration]
 
   var next_day = Practice.resume(character, practice.help_levels())
   expect next_day.prompt() == Prompt { stroke: 0, help: :unaided }
-  expect next_day.draw(0).next == Prompt { stroke: 1, help: :start_point }
+  expect next_day.trace_shown(0).next == Prompt { stroke: 1, help: :start_point }
   expect Practice.resume(character, [:outline]) fails :wrong_level_count
 }
 
 test "a mistake never earns less help, even when the help can't rise" {
-  var practice = Practice.new(Character.new(strokes(fire), []), :demonstration)
-  _ = practice.draw_backwards(0)
-  _ = practice.draw(0)
+  var practice = practice_of(fire, :demonstration)
+  _ = practice.trace_backwards(0)
+  _ = practice.trace_shown(0)
   expect practice.help_levels()[0] == :demonstration
 }
 
 test "mistakes stay with their stroke when the child writes another acceptable one first" {
-  var practice = Practice.new(Character.new(strokes(fire), [[0, 2, 1, 3]]), :start_point)
-  _ = practice.draw(0)
-  for _ in 0..4 { _ = practice.draw_backwards(1) }
-  back_to_it = practice.draw(2).next
-  for i in [1, 3] { _ = practice.draw(i) }
+  var practice = practice_of(fire, :start_point, [[0, 2, 1, 3]])
+  _ = practice.trace_shown(0)
+  for _ in 0..4 { _ = practice.trace_backwards(1) }
+  back_to_it = practice.trace_shown(2).next
+  for i in [1, 3] { _ = practice.trace_shown(i) }
   expect practice.help_levels() == [:unaided, :outline, :unaided, :unaided]
   expect back_to_it == Prompt { stroke: 1, help: :demonstration }
 }
@@ -296,9 +318,9 @@ fn check_round(edit practice: Practice, moves: [Move]) {
     }
 
     feedback = match move {
-      :good(i) => practice.draw(i)
-      :backwards(i) => practice.draw_backwards(i)
-      :stray => practice.attempt(stroke("0,0 2,2"))
+      :good(i) => practice.trace_shown(i)
+      :backwards(i) => practice.trace_backwards(i)
+      :stray => practice.stray()
     }
 
     if feedback.verdict is :correct(i) {
@@ -337,7 +359,7 @@ test "bad input is refused, and so is a stroke after the last" {
   expect practice.attempt([Point { x: 0.0 / 0.0, y: 0.5 }]) fails :not_finite
   for points in strokes(fire) { _ = practice.attempt(points) }
   expect practice.prompt() is none
-  expect practice.draw(0) fails :finished
+  expect practice.trace_shown(0) fails :finished
 }
 
 test "a stroke that goes absurdly far outside the cell is unrecognized" {
@@ -353,17 +375,6 @@ test "a stroke that comes back from absurdly far away is unrecognized too" {
   points = stroke("22,35") + [Point { x: 1e200, y: 0.35 }] + stroke("22,35 40,52")
   expect practice.attempt(points).verdict == :unrecognized
 }
-
-// The 春 of the ticket on following, which differs a little from the one in handwriting.tests.
-const other_spring = "29,19 72,17; 31,32 69,30; 10,46 90,43; 50,5 44,36 30,58 7,75; "
-  + "58,45 73,60 94,70; 36,61 36,93; 37,62 64,61 64,94; 38,76 57,75; 38,90 62,89"
-
-fn following(text: Str, opening: Placing = teachers_placing) -> Practice {
-  Practice.new_following(Character.new(strokes(text), []), :unaided, opening)
-}
-
-// Chooses a pen that reports just a stroke's own points, or one that reports many more.
-fn each_pen() -> F64 { each(1000.0, 2.3, 1.0, 0.1) }
 
 fn Practice.write(edit self, at: Placing, model: [Point], pen: F64) -> Feedback {
   @attempt(traced(written_at(at, model), pen))
@@ -384,8 +395,8 @@ test "an opening placing is brought inside the cell, and the strokes are shown t
 test "an opening placing that isn't finite is refused, and the round goes on as it was" {
   bad = placing(F64.nan(), 0.0, 0.0)
   var practice = following(ten, placing(0.7, 3.0, 0.0))
-  _ = practice.attempt(practice.placed_stroke(0))
-  _ = practice.attempt(stroke("0,0 2,2"))
+  _ = practice.trace_shown(0)
+  _ = practice.stray()
   before = practice.placing()
   expect practice.start_again_at(bad) fails :placing_not_finite
   expect practice.placing() == before and practice.credited() == [0]
@@ -426,12 +437,12 @@ test "at the largest size, a bow of 8% of the cell or a zigzag of 5% still earns
 test "a small 春 needs its opening placing, which lasts for one round" {
   pen = each_pen()
   small = placing(0.7, 0.0, 0.0)
-  var practice = following(other_spring)
-  expect practice.write(small, strokes(other_spring)[0], pen).verdict == :wrong_order(1)
+  var practice = following(spring)
+  expect practice.write(small, strokes(spring)[0], pen).verdict == :wrong_order(1)
   expect practice.placing() == teachers_placing
 
   practice.start_again_at(small)
-  for i, model in strokes(other_spring) {
+  for i, model in strokes(spring) {
     expect practice.write(small, model, pen).verdict == :correct(i)
   }
 
@@ -449,7 +460,7 @@ test "a drawing gets the answer that it would get with the placing undone" (seed
   var rng = random.new(seed)
   text = characters[rng.below(characters.size)]
   models = strokes(text)
-  var placed = following(text, any_placing(edit rng)), plain = after_tracing(text, 0)
+  var placed = following(text, any_placing(edit rng)), plain = practice_of(text)
   while plain.prompt() is some(asked) {
     model = models[if rng.chance(0.6) { asked.stroke } else { rng.below(models.size) }]
     var drawn = written_at(placing(1.0, 0.0, 20.0 * rng.float().powi(4)), model)
@@ -488,7 +499,7 @@ test "a small 真 that's off center passes if it's followed, and not otherwise" 
   expect is_near(practice.placing(), small_and_aside)
   expect practice.remarks() == [:small, :left, :high]
 
-  var plain = after_tracing(truth, 0)
+  var plain = practice_of(truth)
   plain.write_up_to(3, truth, small_and_aside, pen)
   expect plain.write(small_and_aside, strokes(truth)[3], pen).verdict != :correct(3)
   expect plain.placing() == placing(1.0, 0.0, 0.0)
@@ -516,7 +527,7 @@ test "a fill-in doesn't move the placing, and the child carries on there" {
   practice.write_up_to(4, truth, small_and_aside, pen)
   before = practice.placing()
 
-  steps = List.filled_by(6, _ => practice.attempt(traced(stroke("150,150 190,170"), pen)))
+  steps = List.filled_by(6, _ => practice.stray(pen))
   expect steps[5].action == :move_on(4) and practice.placing() == before
   practice.write_up_to(10, truth, small_and_aside, pen)
   expect practice.credited().size == 9 and practice.remarks() == [:small, :left, :high]
@@ -539,7 +550,7 @@ test "a character that's traced in the teacher's place stays there" {
 
 test "a character that's all filled in keeps its opening placing, and gets no remarks" {
   var practice = following(ten, placing(0.6, 0.0, 0.0))
-  for _ in 0..12 { _ = practice.attempt(stroke("150,150 190,170")) }
+  for _ in 0..12 { _ = practice.stray() }
   expect practice.prompt() is none
   expect practice.placing() == placing(0.6, 0.0, 0.0) and practice.remarks() == []
 }
@@ -555,15 +566,15 @@ test "a character with remarks earns credit and less help like any other" {
 test "a whole character that's written exactly ends at its own placing, wherever it opened" {
   text = each("12,48 88,48", ten, fire)
   var practice = following(text, placing(each(0.7, 1.0), 0.0, 0.0))
-  practice.write_up_to(strokes(text).size, text, placing(0.8, 5.0, -3.0), 1000.0)
+  practice.write_up_to(strokes(text).size, text, placing(0.8, 5.0, -3.0), sparse_pen)
   expect practice.placing() == placing(0.8, 5.0, -3.0) and practice.remarks() == []
 }
 
 test "an earlier round's strokes play no part in the fit" {
   var practice = following(truth, small_and_aside)
-  practice.write_up_to(6, truth, small_and_aside, 1000.0)
+  practice.write_up_to(6, truth, small_and_aside, sparse_pen)
   practice.start_again()
-  practice.write_up_to(1, truth, teachers_placing, 1000.0)
+  practice.write_up_to(1, truth, teachers_placing, sparse_pen)
   expect practice.placing() == teachers_placing
 }
 
@@ -571,7 +582,7 @@ test "an opening dot that's a quarter too short or half too long doesn't throw t
   var practice = following(fire)
   dot = stroke(each("22.9,37.1 28.1,49.9", "20.2,30.7 30.8,56.3"))
   expect practice.attempt(dot).verdict == :correct(0)
-  practice.write_up_to(4, fire, teachers_placing, 1000.0)
+  practice.write_up_to(4, fire, teachers_placing, sparse_pen)
 }
 
 test "wherever it's shown, a trace is accepted in its turn and is out of turn otherwise" (
@@ -660,27 +671,19 @@ test "the placing doesn't chase a careful hand that's writing 真 in the teacher
   expect spoiled_count(truth, :in_teachers_place, 1000, edit rng) <= 10
 }
 
-const two = "26,32 74,30; 10,72 90,70"
-
-// The 三 of the ticket on taking back, which differs a little from the one in handwriting.tests.
-const other_three = "24,24 76,22; 29,50 71,48; 10,80 90,78"
-
-fn Practice.trace_shown(edit self, i: Int) -> Feedback { @attempt(@placed_stroke(i)) }
-fn Practice.stray(edit self) -> Feedback { @attempt(stroke("150,150 190,170")) }
-
 fn taken_back(stroke: Int, next: Int, help: Help = :unaided) -> TakenBack {
   TakenBack { stroke, next: Prompt { stroke: next, help } }
 }
 
 test "a stroke that's taken back is due again" {
-  var practice = after_tracing(other_three, 2)
+  var practice = after_tracing(three, 2)
   expect practice.take_back() == taken_back(1, next: 1)
   expect practice.prompt() == Prompt { stroke: 1, help: :unaided } and practice.credited() == [0]
   expect practice.trace_shown(2) == first_hint(:wrong_order(2), 1)
 }
 
 test "a finished character can be taken back a stroke at a time, to the empty cell" {
-  var practice = after_tracing(other_three, 3)
+  var practice = after_tracing(three, 3)
   expect practice.prompt() is none
   for i in [2, 1, 0] {
     expect practice.take_back() == taken_back(i, next: i) and practice.prompt()?.stroke == i
@@ -691,7 +694,7 @@ test "a finished character can be taken back a stroke at a time, to the empty ce
 }
 
 test "taking back passes over a later mistake, which still counts against its own stroke" {
-  var practice = after_tracing(other_three, 1)
+  var practice = after_tracing(three, 1)
   _ = practice.stray()
   expect practice.take_back() == taken_back(0, next: 0)
   expect practice.prompt() == Prompt { stroke: 0, help: :unaided }
@@ -699,7 +702,7 @@ test "taking back passes over a later mistake, which still counts against its ow
 }
 
 test "after taking back, the child may choose another listed order" {
-  var practice = Practice.new(Character.new(strokes(ten), [[1, 0]]), :unaided)
+  var practice = practice_of(ten, :unaided, [[1, 0]])
   _ = practice.trace_shown(0)
   _ = practice.take_back()
   feedback = practice.trace_shown(1)
@@ -708,7 +711,7 @@ test "after taking back, the child may choose another listed order" {
 }
 
 test "a fill-in can't be taken back, but a stroke after it can" {
-  var practice = after_tracing(other_three, 1)
+  var practice = after_tracing(three, 1)
   expect List.filled_by(6, _ => practice.stray().action)[5] == :move_on(1)
   expect practice.take_back() fails :filled_in
   expect practice.prompt()?.stroke == 2
@@ -744,18 +747,18 @@ test "taking back the last stroke restores the placing, and withdraws the remark
 }
 
 test "taking back never reaches into an earlier round" {
-  var practice = after_tracing(other_three, 1)
+  var practice = after_tracing(three, 1)
   practice.start_again()
   expect practice.take_back() fails :cell_empty
 
-  var followed = following(other_three)
+  var followed = following(three)
   _ = followed.trace_shown(0)
   followed.start_again_at(placing(0.7, 0.0, 0.0))
   expect followed.take_back() fails :cell_empty
 }
 
 test "rewriting a stroke earns one credit and one level less help, however often it's done" {
-  var practice = Practice.new(Character.new(strokes(ten), []), :demonstration)
+  var practice = practice_of(ten, :demonstration)
   for _ in 0..4 {
     _ = practice.trace_shown(0)
     expect practice.credited() == [0] and practice.help_levels() == [:outline, :demonstration]
@@ -768,7 +771,7 @@ test "rewriting a stroke earns one credit and one level less help, however often
 }
 
 test "a right first try keeps its lower level after erasing and a slip, but not after a fill-in" {
-  var mended = Practice.new(Character.new(strokes(two), []), :outline)
+  var mended = practice_of(two, :outline)
   _ = mended.trace_shown(0)
   _ = mended.take_back()
   var stuck = copy mended
@@ -784,7 +787,7 @@ test "a right first try keeps its lower level after erasing and a slip, but not 
 
 test "after a wrong first try, mistakes count both before and after the stroke is taken back" {
   (slips, level) = each((0, Help.start_point), (2, Help.outline))
-  var practice = Practice.new(Character.new(strokes(two), []), :start_point)
+  var practice = practice_of(two, :start_point)
   _ = practice.stray()
   _ = practice.trace_shown(0)
   expect practice.take_back() == taken_back(0, next: 0, help: :outline)
@@ -794,7 +797,7 @@ test "after a wrong first try, mistakes count both before and after the stroke i
 }
 
 test "a right first try counts for its own round only" {
-  var practice = Practice.new(Character.new(strokes(two), []), :outline)
+  var practice = practice_of(two, :outline)
   _ = practice.trace_shown(0)
   practice.start_again()
   _ = practice.stray()
@@ -803,7 +806,7 @@ test "a right first try counts for its own round only" {
 }
 
 test "the turn after taking back has three tries at a demonstration" {
-  var practice = after_tracing(ten, 0)
+  var practice = practice_of(ten)
   for _ in 0..5 { _ = practice.stray() }
   _ = practice.trace_shown(0)
   for _ in 0..5 { _ = practice.stray() }

@@ -1,7 +1,7 @@
 import random
 import ./handwriting {
-  broken_off, by_hand, characters, placing, shifted, spring, stroke, strokes, ten, thanks, three,
-  toward, traced, truth,
+  broken_off, by_hand, characters, placing, shifted, sparse_pen, spring, stroke, strokes, ten,
+  thanks, three, toward, traced, truth,
 }
 import ./helpers { curve_of }
 
@@ -203,7 +203,7 @@ test "a whole stroke wins a tie with a beginning, whichever is listed first" {
   (text, whole, bent) =
     each(("30,31 70,31 70,80; 30,43 70,43", 1, 0), ("30,43 70,43; 30,31 70,31 70,80", 0, 1))
   character = Character.new(strokes(text), [])
-  for gap in [0.1, 0.7, 2.3, 100.0] {
+  for gap in [0.1, 0.7, 2.3, sparse_pen] {
     halfway = traced(stroke("30,37 70,37"), gap)
     expect recognized(character, halfway) == Match { stroke: whole, quality: :good }
     expect recognized(character, shifted(halfway, 270, 0.03))
@@ -213,7 +213,7 @@ test "a whole stroke wins a tie with a beginning, whichever is listed first" {
 
 test "a stroke that lies on the beginning of another can be traced" {
   character = Character.new(strokes("20,30 60,30 60,80; 20,30 60,30"), [])
-  drawn = traced(stroke("20,30 60,30"), each(0.1, 0.7, 2.3, 100.0))
+  drawn = traced(stroke("20,30 60,30"), each(0.1, 0.7, 2.3, sparse_pen))
   expect recognized(character, drawn) == Match { stroke: 1, quality: :good }
 }
 

@@ -8,6 +8,7 @@ import ./placing { Placing }
 
 // Each of these is a character's strokes in their standard order, with a ";" between strokes.
 pub const ten = "12,48 88,48; 50,10 50,92"                                                     // 十
+pub const two = "26,32 74,30; 10,72 90,70"                                                     // 二
 pub const three = "22,22 78,22; 28,50 72,50; 12,80 88,80"                                      // 三
 pub const fire = "22,35 29,52; 78,30 66,47; 49,10 48,50 38,74 14,90; 50,52 64,75 88,89"        // 火
 pub const moon = "33,13 33,55 28,75 15,91; 34,14 70,12 70,91 59,84; 35,37 60,36; 34,58 60,57"  // 月
@@ -94,6 +95,9 @@ pub fn is_within(margin: F64, a: Placing, b: Placing) -> Bool {
 pub fn are_same(a: [Point], b: [Point]) -> Bool {
   a.size == b.size and every i in 0..a.size { leg(a[i], b[i]).length() < 1e-12 }
 }
+
+// No leg is as long as this gap, so a pen that has it reports only the stroke's own points.
+pub const sparse_pen = 1000.0
 
 // Follows a stroke exactly, with a pen that reports a point at least every `gap` hundredths.
 pub fn traced(model: [Point], gap: F64) -> List<Point> {
