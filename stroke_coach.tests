@@ -133,6 +133,11 @@ test "a stroke that's nearer to a whole 横 than to the top of a 横折 is still
   expect answer(after_tracing(truth, 3), "34,40 62,40").verdict == :wrong_order(4)
 }
 
+test "an end that turns too little to be a hook is part of the curve" {
+  expect verdict_of("50,10 50,90 43.15,94.13", "50,10 50,90") == :wrong_shape(0)
+  expect verdict_of("50,10 50,90 46,92.4", "50,10 50,90") == :correct(0)
+}
+
 test "乙 needs its hook, even if its last leg rises" {
   model = "22,22 68,19 30,58 22,74 30,85 60,87 84,84 88,68"
   expect verdict_of("22,22 68,19 30,58 22,74 30,85 60,87 84,80", model) == :wrong_shape(0)
@@ -299,6 +304,46 @@ test "mistakes stay with their stroke when the child writes another acceptable o
   expect back_to_it == Prompt { stroke: 1, help: :demonstration }
 }
 
+test "a prompt that switches strokes rises one level, whatever the new stroke's own level is" {
+  var practice = Practice.resume(Character.new(strokes(ten), [[1, 0]]), [:unaided, :demonstration])
+  expect practice.trace_backwards(1) == first_hint(:wrong_direction(1), 1)
+
+  next = Prompt { stroke: 0, help: :unaided }
+  expect practice.trace_shown(1) == Feedback { verdict: :correct(1), action: :accept, next }
+  expect practice.help_levels() == [:unaided, :demonstration]
+}
+
+test "the stroke that's filled in is the one that the prompt switched to" {
+  var practice = practice_of(ten, :unaided, [[1, 0]])
+  expect List.filled_by(6, _ => practice.trace_backwards(1).action)[5] == :move_on(1)
+  expect practice.prompt() == Prompt { stroke: 0, help: :unaided }
+  expect practice.take_back() fails :filled_in
+
+  expect practice.trace_shown(0).next is none and practice.credited() == [0]
+  expect practice.help_levels() == [:unaided, :demonstration]
+}
+
+test "starting again forgets the mistakes on a stroke that wasn't written" {
+  var practice = practice_of(three, :start_point)
+  _ = practice.trace_shown(0)
+  for _ in 0..2 { _ = practice.stray() }
+  expect practice.prompt() == Prompt { stroke: 1, help: :demonstration }
+
+  practice.start_again()
+  expect practice.help_levels() == [:unaided, :start_point, :start_point]
+  expect practice.prompt() == Prompt { stroke: 0, help: :unaided }
+  expect practice.trace_shown(0).next == Prompt { stroke: 1, help: :start_point }
+}
+
+test "a refusal neither uses up a try at a demonstration nor gives one back" {
+  var practice = practice_of(ten, :demonstration)
+  for _ in 0..2 { _ = practice.stray() }
+  expect practice.attempt([]) fails :no_points
+  expect practice.attempt([Point { x: F64.nan(), y: 0.5 }]) fails :not_finite
+  expect practice.take_back() fails :cell_empty
+  expect practice.stray().action == :move_on(0)
+}
+
 type FireStroke = Int where 0 <= it < 4
 type Move = good(FireStroke) | backwards(FireStroke) | stray
 
@@ -449,6 +494,17 @@ test "a small 春 needs its opening placing, which lasts for one round" {
   expect practice.remarks() == [:small]
   practice.start_again()
   expect practice.placing() == placing(1.0, 0.0, 0.0) and practice.remarks() == []
+}
+
+test "a round that opens at a small last placing refuses a full-size stroke" {
+  var practice = following(three, placing(0.7, 0.0, 0.0))
+  for i in 0..3 { _ = practice.trace_shown(i) }
+  expect practice.remarks() == [:small]
+
+  practice.start_again_at(practice.placing())
+  expect practice.attempt(stroke("22,22 78,22")).verdict == :wrong_shape(0)
+  practice.start_again()
+  expect practice.attempt(stroke("22,22 78,22")).verdict == :correct(0)
 }
 
 // Returns a placing that may be out of range, or outside the cell.
