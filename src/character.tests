@@ -72,23 +72,54 @@ test "a stroke that's broken off in a child's hand is named too" (seed: Int) {
 type Hundredths = Int where 0 <= it <= 100
 type Sketch = List<(Hundredths, Hundredths)> where 2 <= it.size <= 6
 
-// The work grows as the cube of this. The densest character in these tests has 17 strokes.
-type Sketches = List<Sketch> where it.size <= 48
+fn points_of(sketch: Sketch) -> List<Point> {
+  sketch.map(((x, y)) => Point { x: F64(x) / 100.0, y: F64(y) / 100.0 })
+}
 
-test "an exact copy of any model that's allowed is good" (sketches: Sketches) {
-  set_time_limit(120s)
+fn any_sketch(edit rng: random.Rng) -> Sketch {
+  List.filled_by(rng.between(2, 6), _ => (rng.between(0, 100), rng.between(0, 100)))
+}
+
+// Leaves out each stroke that a character can't have after the ones before it.
+fn allowed_strokes(sketches: [Sketch]) -> List<List<Point>> {
   var models = List<List<Point>>()
   for sketch in sketches {
-    models.push(sketch.map(((x, y)) => Point { x: F64(x) / 100.0, y: F64(y) / 100.0 }))
-    character = Character.new(models, []) catch _ {
-      _ = models.pop()
-      continue
-    }
-
-    for i, model in models {
-      expect recognized(character, model) == Match { stroke: i, quality: :good }
-    }
+    models.push(points_of(sketch))
+    _ = Character.new(models, []) catch _ { _ = models.pop() }
   }
+
+  models
+}
+
+fn check_exact_copies(models: [List<Point>]) {
+  if models.is_empty() { return }
+  character = Character.new(models, [])
+  for i, model in models {
+    expect recognized(character, model) == Match { stroke: i, quality: :good }
+  }
+}
+
+// The work grows as the cube of this, so larger characters are only tried once they're complete.
+type FewSketches = List<Sketch> where it.size <= 48
+
+test "an exact copy is good after each stroke that's added to a character" (sketches: FewSketches) {
+  set_time_limit(120s)
+  models = allowed_strokes(sketches)
+  for count in 1..=models.size { check_exact_copies(models[..count]) }
+}
+
+test "an exact copy of any model that's allowed is good" (sketches: List<Sketch>) {
+  set_time_limit(120s)
+  check_exact_copies(allowed_strokes(sketches))
+}
+
+// Few generated lists are this long, so this makes sure of the size.
+test "an exact copy is good in a character of over 200 strokes" {
+  set_time_limit(120s)
+  var rng = random.new(each(0..4))
+  models = allowed_strokes(List.filled_by(220, _ => any_sketch(edit rng)))
+  expect models.size > 200
+  check_exact_copies(models)
 }
 
 fn check_trace_as_placed(model: [Point], seed: Int) {
@@ -103,10 +134,7 @@ fn check_trace_as_placed(model: [Point], seed: Int) {
 }
 
 test "any model is good when it's traced as placed" (sketch: Sketch, seed: Int) {
-  check_trace_as_placed(
-    sketch.map(((x, y)) => Point { x: F64(x) / 100.0, y: F64(y) / 100.0 }),
-    seed,
-  )
+  check_trace_as_placed(points_of(sketch), seed)
 }
 
 test "rounding doesn't spoil the trace of a model whose corner is just on a limit" {
