@@ -3,7 +3,8 @@
 import vectors { Vec2 }
 import ./body { opening_hook }
 import ./curve { Curve }
-import ./fit { allows_length, center_of, distance_between, is_good, max_good_distance }
+import ./fit { allows_length, distance_between, is_good, max_good_distance }
+import ./overlay { center_of }
 
 // A beginning can stop anywhere in a model's last two thirds, so this many places are tried there.
 const stop_count = 48

@@ -125,6 +125,8 @@ fn closest_approach(a: Vec2<F64>, b: Vec2<F64>) -> F64 {
 // Returns the smaller angle from `a` to `b`, which is positive if it's clockwise on the display.
 pub fn turn_between(a: Vec2<F64>, b: Vec2<F64>) -> F64 { a.cross(b).atan2(a.dot(b)) }
 
+pub fn angle_between(a: Vec2<F64>, b: Vec2<F64>) -> F64 { turn_between(a, b).abs() }
+
 type Polyline { vertices: List<Vertex>, corners: List<Corner> = [] } where vertices.size >= 1
 
 // `distance` is how far the pen had traveled when it got there.

@@ -2,7 +2,7 @@
 
 import vectors { Vec2, vec2 }
 import ./curve { Curve, Point, Samples }
-import ./fit { center_of }
+import ./overlay { center_of }
 import ./placing { Bounds, Placing }
 
 // The size is a weighted mean of three kinds of evidence. One is how far apart the strokes are,
