@@ -1,9 +1,9 @@
 // Finds the beginning of a model stroke that a drawing copies, if the child lifted the pen early.
 
 import vectors { Vec2 }
-import ./body { opening_hook }
 import ./curve { Curve }
 import ./fit { allows_length, distance_between, is_good, max_good_distance }
+import ./hooks { opening_hook }
 import ./overlay { center_of }
 
 // A beginning can stop anywhere in a model's last two thirds, so this many places are tried there.

@@ -24,9 +24,6 @@ pub const min_corner_angle = 60.0.to_radians()
 // as long is a flick of the pen, and a longer one is a hook.
 pub const tip_length = 0.06
 
-// A hook that ends closer than this to its stem is hidden in the ink, and isn't on either side.
-const min_hook_gap = 0.01
-
 pub type Samples = [Vec2<F64>; sample_count]
 
 pub data Curve {
@@ -98,28 +95,6 @@ pub fn Curve.corners(self) -> List<Corner> {
     .filter(corner => min(@from, @to) < corner.distance < max(@from, @to))
     .map(corner => Corner { ..corner, distance: (corner.distance - @from).abs() })
     .sorted_by(corner => corner.distance)
-}
-
-// Returns the angle through which the curve winds around its own end, which is positive for a
-// clockwise hook. Returns none if it ends on itself. The first quarter is left out, since it's
-// chance which way a ring such as 〇 passes its start.
-pub fn Curve.winding(self) -> F64? {
-  last = sample_count - 1
-  var total = 0.0, later = @end_heading
-  for i in reverse sample_count / 4..last {
-    if @length * F64(last - i) / F64(last) <= tip_length { continue }
-    earlier = @samples[last] - @samples[i]
-    if closest_approach(earlier, later) < min_hook_gap { return none }
-    total += turn_between(earlier, later)
-    later = earlier
-  }
-
-  total
-}
-
-// Returns how near the line from `a` to `b` comes to the origin.
-fn closest_approach(a: Vec2<F64>, b: Vec2<F64>) -> F64 {
-  a.mix(b, (a.dot(a - b) / (a - b).length_squared()).clamp(0.0, 1.0)).length()
 }
 
 // Returns the smaller angle from `a` to `b`, which is positive if it's clockwise on the display.

@@ -1,10 +1,8 @@
 // Judges one drawn stroke against one model stroke. Lengths are fractions of the cell's side.
 
-import math { pi }
-import vectors { Vec2 }
 import ./body { Leg, legs_of }
 import ./curve { Curve, angle_between, sample_count }
-import ./hooks { has_same_hooks }
+import ./hooks { has_hooks_of }
 import ./overlay { Overlay, bow_of, center_of, sway_between, width_of }
 import ./tracing { is_trace_of }
 
@@ -71,11 +69,7 @@ pub fn is_good(drawn: Curve, model: Curve) -> Bool {
 
 // Where a model doubles back, a trace that cuts one corner can seem to differ in these.
 fn has_details_of(drawn: Curve, model: Curve) -> Bool {
-  has_ends_of(drawn, model)
-    and has_hook_side_of(drawn, model)
-    and has_hook_side_of(drawn.reversed(), model.reversed())
-    and has_same_hooks(drawn, model)
-    and has_body_of(drawn, model)
+  has_hooks_of(drawn, model) and has_body_of(drawn, model)
 }
 
 fn is_in_place(drawn: Curve, model: Curve) -> Bool {
@@ -83,28 +77,6 @@ fn is_in_place(drawn: Curve, model: Curve) -> Bool {
 }
 
 pub fn allows_length(drawn: F64, model: F64) -> Bool { 0.5 * model <= drawn <= 1.4 * model + 0.05 }
-
-// A hook is too small to change the form much, but it tells 亅 from 丨.
-fn has_ends_of(drawn: Curve, model: Curve) -> Bool {
-  headings_agree(drawn.start_heading, model.start_heading)
-    and headings_agree(drawn.end_heading, model.end_heading)
-}
-
-// A tip that folds back on itself goes almost nowhere, and then it's chance which way it points.
-fn headings_agree(a: Vec2<F64>, b: Vec2<F64>) -> Bool {
-  angle_between(a, b) <= 60.0.to_radians() or (a - b).length() < 0.01
-}
-
-// A sharp hook points nearly the same way as its mirror image, so its heading can't tell its side.
-fn has_hook_side_of(drawn: Curve, model: Curve) -> Bool {
-  // Most models never double back, and then the slower test isn't needed.
-  end = model.samples[sample_count - 1]
-  if model.samples.all(sample => (end - sample).dot(model.end_heading) >= 0.0) { return true }
-
-  drawn_winding = drawn.winding() else return true
-  model_winding = model.winding() else return true
-  (drawn_winding - model_winding).abs() <= pi
-}
 
 // The form is right if the model needn't turn far to lie on the drawing, and little difference is
 // left.

@@ -1,3 +1,4 @@
+import math { pi }
 import random
 import vectors { vec2 }
 import ./curve { Point }
