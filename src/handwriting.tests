@@ -51,6 +51,15 @@ pub const characters = [
   win,
 ]
 
+// Each of these is one of the basic strokes.
+pub const horizontal: List<Point> = stroke("15,50 85,50")
+pub const vertical: List<Point> = stroke("50,10 50,90")
+pub const hooked_vertical: List<Point> = stroke("50,10 50,90 41,83")
+pub const left_falling: List<Point> = stroke("60,15 55,45 42,70 20,88")
+pub const dot: List<Point> = stroke("46,20 54,28")
+pub const corner: List<Point> = stroke("40,40 60,40 60,60")
+pub const bend_and_hook: List<Point> = stroke("35,15 35,75 42,85 85,85 87,72")
+
 pub fn strokes(text: Str) -> List<List<Point>> { text.split(';').map(part => stroke(part)) }
 
 // Reads points such as "10,50 90,50", in hundredths of the cell.
