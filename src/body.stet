@@ -108,12 +108,12 @@ fn legs_of(drawn: Curve, model: Curve) -> List<Leg> {
   body = Body.of(drawn, model)
   if body.corners.is_empty() and is_ring(model) {
     end = Joint { model: ring_share * model.length, drawn: ring_share * drawn.length }
-    return [between(drawn, model, Joint { model: 0.0, drawn: 0.0 }, end)]
+    return [leg_between(drawn, model, Joint { model: 0.0, drawn: 0.0 }, end)]
   }
 
   var legs = List<Leg>(), from = body.start(drawn, model)
   for to in body.corners + [body.end(drawn, model)] {
-    legs.push(between(drawn, model, from, to))
+    legs.push(leg_between(drawn, model, from, to))
     from = to
   }
 
@@ -125,7 +125,7 @@ fn is_ring(stroke: Curve) -> Bool {
   (stroke.samples[sample_count - 1] - stroke.samples[0]).length() < stroke.length / 10.0
 }
 
-fn between(drawn: Curve, model: Curve, start: Joint, end: Joint) -> Leg {
+fn leg_between(drawn: Curve, model: Curve, start: Joint, end: Joint) -> Leg {
   Leg {
     drawn: without_slivers(drawn, start.drawn, end.drawn),
     model: without_slivers(model, start.model, end.model),
