@@ -4,12 +4,12 @@
 // A panic would abort the application in the middle of a lesson.
 must not panic
 
-import ./src/character { Character, Match, is_shown_at }
+import ./src/character { Character, Match }
 import ./src/curve { Curve, Point }
 import ./src/follow { Ink, fit_placing }
 import ./src/help { Help, level_after_success, more }
 import ./src/orders { begins_with, complete_means_each_stroke_once, has_each_stroke_once }
-import ./src/placing { Placing, Remark, teachers_placing }
+import ./src/placing { Placing, Remark, is_shown_at, teachers_placing }
 
 // What the child drew. Each number is the model stroke that the drawing was matched to.
 pub type Verdict =
@@ -275,7 +275,8 @@ export fn Practice.placed_stroke(self, stroke: Int) -> List<Point> fails Refusal
   claim succeeds == (0 <= stroke < @character.orders.stroke_count)
   claim if succeeds { is_shown_at(@placing(), @character.strokes[stroke], result) }
 
-  @character.placed_stroke(stroke, @placing) else fail :no_such_stroke
+  points = @character.strokes.get(stroke) else fail :no_such_stroke
+  @character.bounds.place(points, @placing)
 }
 
 // Returns the remarks on the final placing. There are none until the character is finished, or if

@@ -4,7 +4,7 @@ import ./beginning { beginning_distance }
 import ./curve { Curve, Point }
 import ./fit { Fit, Quality, distance_between }
 import ./orders { Orders, complete_means_each_stroke_once, has_each_stroke_once }
-import ./placing { Bounds, Placing, placed_at }
+import ./placing { Bounds }
 
 // Why a character was refused. Each number is a position in a list that the teacher supplied.
 pub type BadCharacter =
@@ -67,29 +67,6 @@ export fn Character.new(strokes: [List<Point>], other_orders: [List<Int>]) -> Ch
   }
 
   Character { strokes: Frozen.of(copy strokes), models, bounds: Bounds.around(strokes), orders }
-}
-
-// Returns a stroke's points at an allowed placing, or none if there's no such stroke.
-pub fn Character.placed_stroke(self, stroke: Int, placing: Placing) -> List<Point>? {
-  proved require @bounds.allows(placing)
-  claim (result is not none) == (0 <= stroke < @orders.stroke_count)
-  claim if result is some(shown) { is_shown_at(placing, @strokes[stroke], shown) }
-
-  points = try @strokes.get(stroke)
-  points.map(point => onto_cell(placing.apply(point)))
-}
-
-// Each point is in the cell, and is where the placing puts it, so it wasn't pushed in to get there.
-pub spec fn is_shown_at(placing: Placing, points: [Point], shown: [Point]) -> Bool {
-  shown.size == points.size and not leaves_cell(shown) and every i in 0..points.size {
-    (shown[i].x - placed_at(points[i].x, placing.size, placing.right)).abs() <= 1e-9
-      and (shown[i].y - placed_at(points[i].y, placing.size, placing.down)).abs() <= 1e-9
-  }
-}
-
-// Rounding can put a point that's placed on the cell's edge a hair outside it.
-fn onto_cell(point: Point) -> Point {
-  Point { x: point.x.clamp(0.0, 1.0), y: point.y.clamp(0.0, 1.0) }
 }
 
 fn models_of(strokes: [List<Point>]) -> List<Curve> fails BadCharacter {

@@ -127,7 +127,7 @@ fn check_trace_as_placed(model: [Point], seed: Int) {
   character = Character.new([model], []) catch _ { return }
   wanted = placing(0.5 + 0.8 * rng.float(), 100.0 * rng.float() - 50.0, 100.0 * rng.float() - 50.0)
   at = character.bounds.confine(wanted) else panic("not finite")
-  shown = character.placed_stroke(0, at) else panic("no stroke")
+  shown = character.bounds.place(model, at)
   expect shown.all(is_in_cell)
   expect recognized(character, shown.map(point => at.undo(point)))
     == Match { stroke: 0, quality: :good }

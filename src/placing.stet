@@ -126,8 +126,31 @@ fn Span.fitting_shift(self, size: F64, shift: F64) -> F64 {
   max(min(shift, 1.0 - scaled(@high, size)), -scaled(@low, size))
 }
 
+// Returns one of the character's strokes as it's shown at an allowed placing.
+pub fn Bounds.place(self, points: [Point], placing: Placing) -> List<Point> {
+  proved require @holds(points) and @allows(placing)
+  claim is_shown_at(placing, points, result)
+
+  points.map(point => onto_cell(placing.apply(point)))
+}
+
+// Rounding can put a point that's placed on the cell's edge a hair outside it.
+fn onto_cell(point: Point) -> Point {
+  Point { x: point.x.clamp(0.0, 1.0), y: point.y.clamp(0.0, 1.0) }
+}
+
 // These don't share the code's formula or constants, and leave a little room for rounding.
-pub spec fn placed_at(at: F64, size: F64, shift: F64) -> F64 { 0.5 + size * (at - 0.5) + shift }
+spec fn placed_at(at: F64, size: F64, shift: F64) -> F64 { 0.5 + size * (at - 0.5) + shift }
+
+// Each point is in the cell, and is where the placing puts it, so it wasn't pushed in to get there.
+pub spec fn is_shown_at(placing: Placing, points: [Point], shown: [Point]) -> Bool {
+  shown.size == points.size and every i in 0..points.size {
+    0.0 <= shown[i].x <= 1.0
+      and 0.0 <= shown[i].y <= 1.0
+      and (shown[i].x - placed_at(points[i].x, placing.size, placing.right)).abs() <= 1e-9
+      and (shown[i].y - placed_at(points[i].y, placing.size, placing.down)).abs() <= 1e-9
+  }
+}
 
 pub spec fn Bounds.holds(self, points: [Point]) -> Bool {
   every point in points {
