@@ -4,12 +4,13 @@
 // A panic would abort the application in the middle of a lesson.
 must not panic
 
-import ./src/character { Character, Match }
+import ./src/character { Character }
 import ./src/curve { Curve, Point }
 import ./src/follow { Ink, fit_placing }
 import ./src/help { Help, level_after_success, more }
 import ./src/orders { begins_with, complete_means_each_stroke_once, has_each_stroke_once }
 import ./src/placing { Placing, Remark, is_shown_at, teachers_placing }
+import ./src/recognition { Match, recognize }
 
 // What the child drew. Each number is the model stroke that the drawing was matched to.
 pub type Verdict =
@@ -457,7 +458,7 @@ export fn Practice.attempt(edit self, points: [Point]) -> Feedback fails Refusal
   if not points.all(is_finite) { fail :not_finite }
   drawn = Curve.through(points.map(point => @placing.undo(point))) else fail :no_points
 
-  verdict = @judge(@character.recognize(drawn))
+  verdict = @judge(recognize(drawn, @character.models))
   action = match verdict {
     :correct(stroke) => @accept(stroke)
     else => @answer_mistake(turn, @stroke_to_teach(turn.prompt, verdict))
@@ -630,7 +631,7 @@ fn Practice.stroke_to_teach(self, asked: Prompt, verdict: Verdict) -> Int {
 fn is_finite(point: Point) -> Bool { point.x.is_finite() and point.y.is_finite() }
 
 spec fn Practice.recognized(self, points: [Point]) -> Match? {
-  @character.recognize(try Curve.through(points.map(point => @placing.undo(point))))
+  recognize(try Curve.through(points.map(point => @placing.undo(point))), @character.models)
 }
 
 spec fn Practice.is_listed_next(self, stroke: Int) -> Bool {
