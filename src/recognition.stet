@@ -25,23 +25,24 @@ pub fn recognize(drawn: Curve, models: [Curve]) -> Match? {
     wins_as_whole(drawn, models, found) or wins_as_beginning(drawn, models, found)
   }
 
-  // A drawing that's only good for the beginning of a stroke can't pass for one that's further off.
+  // The next two say that part of one stroke is never credited as another that's further off, or
+  // blamed on the order. If the drawing wouldn't pass for all of that stroke, the one that's named
+  // has to be as near as a whole.
   claim if result is some(Match { stroke, quality: :good }) {
-    every model in models {
-      if Fit.of(drawn, model)?.quality != :good
-          and beginning_distance(drawn, model) is some(distance) {
-        distance_between(drawn, models[stroke]) <= distance + 0.0005
+    every rival in models {
+      if Fit.of(drawn, rival)?.quality != :good and beginning_distance(drawn, rival) is some(part) {
+        distance_between(drawn, models[stroke]) <= part + 0.0005
       }
     }
   }
 
-  // Part of one stroke is never credited as another, or blamed on the order, if it's nearer to that
-  // part than to both the other stroke and its beginning.
+  // If it would pass for that stroke too, it may be a short copy of either. Then it's also enough
+  // for the named stroke's own beginning to be as near.
   claim if result is some(Match { stroke, quality: :good }) {
-    every model in models {
-      if beginning_distance(drawn, model) is some(distance) {
-        distance_between(drawn, models[stroke]) <= distance + 0.0005
-          or (beginning_distance(drawn, models[stroke]) is some(own) and own <= distance + 0.0005)
+    every rival in models {
+      if Fit.of(drawn, rival)?.quality == :good and beginning_distance(drawn, rival) is some(part) {
+        distance_between(drawn, models[stroke]) <= part + 0.0005
+          or (beginning_distance(drawn, models[stroke]) is some(own) and own <= part + 0.0005)
       }
     }
   }
@@ -56,6 +57,9 @@ pub fn recognize(drawn: Curve, models: [Curve]) -> Match? {
   Match { stroke, quality: :misshapen }
 }
 
+// The last claim on `recognize` also has the named stroke as its own rival, whose beginning has to
+// tie with itself. That's false of a NaN, and the prover is slow to work out a sum of floats, so
+// this settles it once, apart from the rest of the proof.
 proof fn ties_with_itself(distance: F64) {
   claim if distance <= 0.13 { distance <= distance + 0.0005 }
 }
@@ -88,9 +92,7 @@ fn best_whole(drawn: Curve, models: [Curve]) -> (Size, Fit)? {
   claim if result is some((stroke, fit)) {
     stroke < models.size
       and identical(Fit.of(drawn, models[stroke]), fit)
-      and every model in models {
-        if Fit.of(drawn, model) is some(other) { is_no_worse(fit, other) }
-      }
+      and is_best_whole(drawn, models, fit)
   }
 
   var candidates = List<(Size, Fit)>()
@@ -171,9 +173,7 @@ spec fn wins_as_beginning(drawn: Curve, models: [Curve], found: Match) -> Bool {
   found.stroke < models.size
     and found.quality is :misshapen
     and beginning_distance(drawn, models[found.stroke]) is some(distance)
-    and (every model in models {
-      if beginning_distance(drawn, model) is some(other) { distance <= other }
-    })
+    and is_nearest_beginning((found.stroke, distance), drawn, models)
     and ((every model in models { Fit.of(drawn, model) is none })
       or any stroke in 0..models.size { loses_to_beginning(drawn, models, stroke) })
 }
