@@ -7,7 +7,7 @@ must not panic
 import ./src/character { Character }
 import ./src/curve { Curve, Point }
 import ./src/follow { Ink, fit_placing }
-import ./src/help { Help, level_after_success, more }
+import ./src/help { Help, StrokeHelp, more }
 import ./src/orders { begins_with, complete_means_each_stroke_once, has_each_stroke_once }
 import ./src/placing { Placing, Remark, is_shown_at, teachers_placing }
 import ./src/recognition { Match, recognize }
@@ -74,14 +74,7 @@ data Turn { prompt: Prompt, failed_demonstrations: Size = 0 }
 // One child's practice of one character, over any number of rounds.
 pub type Practice {
   character: Character,
-  // The help that each stroke will next begin with. It's all that one round passes to the next.
-  levels: List<Help>,
-  // The help that each stroke began this round with.
-  began: List<Help>,
-  // How far each stroke's own mistakes have raised that in this round, or none if it has had none.
-  raised: List<Help?>,
-  // Whether each stroke has been accepted in this round before any mistake counted against it.
-  was_right_first: List<Bool>,
+  help: List<StrokeHelp>,
   // The strokes on the display, whether the child drew them or they were filled in.
   written: List<Int> = [],
   credited: List<Int> = [],
@@ -95,9 +88,7 @@ pub type Practice {
   // The placing from just before each stroke that can be taken back, so none from before a fill-in.
   earlier_placings: List<Placing> = [],
 }
-  claim @levels.size == @character.orders.stroke_count
-  claim @began.size == @levels.size and @raised.size == @levels.size
-  claim @was_right_first.size == @levels.size
+  claim @help.size == @character.orders.stroke_count
   // The coach only asks for a stroke that it would accept, and stops when all are written.
   claim if @turn is some(turn) { @character.orders.is_due(@written, turn.prompt.stroke) }
   claim (@turn is none) == (@written.size == @character.orders.stroke_count)
@@ -112,15 +103,15 @@ pub type Practice {
   claim ends_with_credited(@written, @credited, @earlier_placings.size)
   // However often a stroke is rewritten, its level falls by at most one in a round. Only a fill-in
   // puts it above what its mistakes call for.
-  claim every stroke in 0..@levels.size {
-    Int(@levels[stroke]) >= Int(@began[stroke]) - 1
-      and ((@written.has(stroke) and not @credited.has(stroke))
-        or Int(@levels[stroke]) <= max(Int(@began[stroke]), Int(@raised[stroke] else :unaided) - 1))
+  claim every stroke, help in @help {
+    Int(help.saved) >= Int(help.began) - 1
+      and (is_filled_in(@written, @credited, stroke)
+        or Int(help.saved) <= max(Int(help.began), Int(help.raised) - 1))
   }
   // A stroke that was right at its first try keeps its lower level, unless it's then filled in.
-  claim every stroke in 0..@levels.size {
-    if @was_right_first[stroke] and (@credited.has(stroke) or not @written.has(stroke)) {
-      Int(@levels[stroke]) == max(Int(@began[stroke]) - 1, 0)
+  claim every stroke, help in @help {
+    if help.first_try is :right and not is_filled_in(@written, @credited, stroke) {
+      Int(help.saved) == max(Int(help.began) - 1, 0)
     }
   }
   // The size is in range, and the placed character is inside the cell.
@@ -191,10 +182,9 @@ export fn Practice.resume_following(
 fn Practice.begin(character: Character, levels: [Help]) -> Practice {
   proved require levels.size == character.orders.stroke_count
 
-  raised = List<Help?>.filled(levels.size, none)
-  turn = next_turn(character, [], levels, raised)
-  was_right_first = List.filled(levels.size, false)
-  Practice { character, levels, began: levels, raised, was_right_first, turn }
+  help = levels.map(level => StrokeHelp.new(level))
+  turn = next_turn(character, [], help)
+  Practice { character, help, turn }
 }
 
 // Begins another round on an empty cell, whether or not this one is finished. It opens at the
@@ -205,12 +195,10 @@ export fn Practice.start_again(edit self) {
   claim @placing == (Placing { size: 1.0, right: 0.0, down: 0.0 })
   claim @is_following == old @is_following
 
-  @began = @levels
-  @raised = List<Help?>.filled(@levels.size, none)
-  @was_right_first = List.filled(@levels.size, false)
+  for edit help in @help { help = StrokeHelp.new(help.saved) }
   @written.clear()
   @credited.clear()
-  @turn = next_turn(@character, @written, @began, @raised)
+  @turn = next_turn(@character, @written, @help)
   @placing = teachers_placing
   @opening = teachers_placing
   @ink.clear()
@@ -236,11 +224,11 @@ export fn Practice.start_again_at(edit self, opening: Placing) fails Refusal {
   @opening = placing
 }
 
-fn next_turn(character: Character, written: [Int], began: [Help], raised: [Help?]) -> Turn? {
-  proved require began.size == character.orders.stroke_count and raised.size == began.size
+fn next_turn(character: Character, written: [Int], help: [StrokeHelp]) -> Turn? {
+  proved require help.size == character.orders.stroke_count
 
   stroke = try character.orders.first_due(written)
-  Turn { prompt: Prompt { stroke, help: raised[stroke] else began[stroke] } }
+  Turn { prompt: Prompt { stroke, help: help[stroke].raised } }
 }
 
 // Returns what to ask for now, or none once the character is finished.
@@ -262,7 +250,7 @@ export fn Practice.prompt(self) -> Prompt? {
 }
 
 // Returns the help that each model stroke will next begin with. Save it to resume another day.
-export fn Practice.help_levels(self) -> List<Help> { @levels }
+export fn Practice.help_levels(self) -> List<Help> { @help.map(help => help.saved) }
 
 // Returns the strokes that the child has drawn correctly in this round and kept, in the order
 // drawn.
@@ -293,7 +281,8 @@ export fn Practice.remarks(self) -> List<Remark> {
 export fn Practice.attempt(edit self, points: [Point]) -> Feedback fails Refusal {
   spec before = old self
   spec has_bad_point = any point in points { not point.x.is_finite() or not point.y.is_finite() }
-  claim identical(@character, before.character) and @began == before.began
+  claim identical(@character, before.character)
+  claim every stroke, help in @help { help.began == before.help[stroke].began }
   claim if fails { identical(self, before) }
   claim succeeds == (before.prompt() is not none and points.size > 0 and not has_bad_point)
   claim if fails refusal {
@@ -382,31 +371,35 @@ export fn Practice.attempt(edit self, points: [Point]) -> Feedback fails Refusal
   // A mistake counts against the acceptable stroke that the child tried, or else the one that was
   // asked for. It raises that stroke's own help by one level, and no other's.
   claim if succeeds and before.prompt() is some(asked) {
-    every stroke in 0..@levels.size {
+    every stroke in 0..@help.size {
       if before.counts_against(result.verdict, asked, stroke) {
-        @raised[stroke] is some(help)
-          and Int(help) == min(Int(before.own_help(stroke)) + 1, Int(Help.demonstration))
+        Int(@help[stroke].raised)
+          == min(Int(before.help[stroke].raised) + 1, Int(Help.demonstration))
       } else {
-        @raised[stroke] == before.raised[stroke]
+        @help[stroke].raised == before.help[stroke].raised
       }
     }
   }
 
   // A stroke is right at its first try if it's accepted with no mistake against it so far.
-  claim every stroke in 0..@levels.size {
-    @was_right_first[stroke]
-      == (before.was_right_first[stroke]
-        or (succeeds and result.verdict == :correct(stroke) and before.raised[stroke] is none))
+  claim if succeeds and before.prompt() is some(asked) {
+    every stroke, help in @help {
+      help.first_try == match before.help[stroke].first_try {
+        :pending if result.verdict is :correct(drawn) and drawn == stroke => :right
+        :pending if before.counts_against(result.verdict, asked, stroke) => :wrong
+        else => before.help[stroke].first_try
+      }
+    }
   }
 
   // Such a stroke gets one level less help next time. Any other next begins one level below where
   // its mistakes raised it, but no lower than it began this time.
   claim if succeeds and result.verdict is :correct(stroke) {
     Int(@help_levels()[stroke])
-      == if @was_right_first[stroke] {
-        max(Int(before.began[stroke]) - 1, 0)
+      == if @help[stroke].first_try is :right {
+        max(Int(before.help[stroke].began) - 1, 0)
       } else {
-        max(Int(before.own_help(stroke)) - 1, Int(before.began[stroke]))
+        max(Int(before.help[stroke].raised) - 1, Int(before.help[stroke].began))
       }
   }
 
@@ -417,9 +410,9 @@ export fn Practice.attempt(edit self, points: [Point]) -> Feedback fails Refusal
   }
 
   // Only a success at the first try takes help away from a child.
-  claim every stroke in 0..@levels.size {
-    if Int(@levels[stroke]) < Int(before.levels[stroke]) {
-      succeeds and result.verdict == :correct(stroke) and before.raised[stroke] is none
+  claim every stroke in 0..@help.size {
+    if Int(@help[stroke].saved) < Int(before.help[stroke].saved) {
+      succeeds and result.verdict == :correct(stroke) and before.help[stroke].first_try is :pending
     }
   }
 
@@ -448,9 +441,9 @@ export fn Practice.attempt(edit self, points: [Point]) -> Feedback fails Refusal
   claim if @written != before.written { @is_at_start_of_turn() }
 
   // A stroke's level lasts until it's written.
-  claim every stroke in 0..@levels.size {
+  claim every stroke in 0..@help.size {
     if @written.has(stroke) == before.written.has(stroke) {
-      @levels[stroke] == before.levels[stroke]
+      @help[stroke].saved == before.help[stroke].saved
     }
   }
 
@@ -500,10 +493,7 @@ export fn Practice.take_back(edit self) -> TakenBack fails TakeBackRefusal {
   claim if succeeds { @prompt() == result.next and @is_at_start_of_turn() }
 
   // It isn't a mistake, and it forgets none.
-  claim @help_levels() == before.help_levels()
-    and @began == before.began
-    and @raised == before.raised
-    and @was_right_first == before.was_right_first
+  claim @help == before.help
   claim identical(@character, before.character) and identical(@opening, before.opening)
   claim @is_following == before.is_following
 
@@ -513,7 +503,7 @@ export fn Practice.take_back(edit self) -> TakenBack fails TakeBackRefusal {
   _ = @credited.pop()
   if @is_following { _ = @ink.pop() }
 
-  turn = next_turn(@character, @written, @began, @raised) else panic("the erased stroke is due")
+  turn = next_turn(@character, @written, @help) else panic("the erased stroke is due")
   @turn = turn
   TakenBack { stroke, next: turn.prompt }
 }
@@ -572,14 +562,11 @@ fn Practice.accept(edit self, stroke: Int) -> Action {
   proved require @character.orders.is_due(@written, stroke)
   claim not (old @written).has(stroke) and @written.has(stroke)
 
-  // Mistakes after a right first try was erased only raise the help within the round.
-  if @raised[stroke] is none { @was_right_first[stroke] = true }
-  raised = if @was_right_first[stroke] { none } else { @raised[stroke] }
-  @levels[stroke] = level_after_success(@began[stroke], raised)
+  @help[stroke].accept()
   @written.push(stroke)
   @credited.push(stroke)
   @earlier_placings.push(@placing)
-  @turn = next_turn(@character, @written, @began, @raised)
+  @turn = next_turn(@character, @written, @help)
   :accept
 }
 
@@ -587,7 +574,7 @@ fn Practice.accept(edit self, stroke: Int) -> Action {
 fn Practice.answer_mistake(edit self, turn: Turn, stroke: Int) -> Action {
   proved require @turn == turn and @character.orders.is_due(@written, stroke)
 
-  @raised[stroke] = more(@raised[stroke] else @began[stroke])
+  @help[stroke].count_mistake()
   if turn.failed_demonstrations + 1 == demonstration_tries { return @move_on(turn) }
   @give_help(turn, stroke)
 }
@@ -597,10 +584,10 @@ fn Practice.move_on(edit self, turn: Turn) -> Action {
   claim not (old @written).has(turn.prompt.stroke) and @written.has(turn.prompt.stroke)
 
   stroke = turn.prompt.stroke
-  @levels[stroke] = :demonstration
+  @help[stroke].fill_in()
   @written.push(stroke)
   @earlier_placings.clear()
-  @turn = next_turn(@character, @written, @began, @raised)
+  @turn = next_turn(@character, @written, @help)
   :move_on(stroke)
 }
 
@@ -646,27 +633,23 @@ spec fn Practice.counts_against(self, verdict: Verdict, asked: Prompt, stroke: I
   }
 }
 
-spec fn Practice.own_help(self, stroke: Int) -> Help {
-  require 0 <= stroke < @levels.size
-
-  @raised[stroke] else @began[stroke]
-}
-
 // A turn begins by asking for the next stroke of the first listed order that still fits, with that
 // stroke's own help, and with no try at a demonstration used up.
 spec fn Practice.is_at_start_of_turn(self) -> Bool {
   asked = @prompt() else return true
   @character.orders.teaches_next(@written, asked.stroke)
-    and asked.help == @own_help(asked.stroke)
+    and asked.help == @help[asked.stroke].raised
     and @turn?.failed_demonstrations == 0
 }
 
 spec fn Practice.is_at_start_of_round(self) -> Bool {
-  @written.is_empty()
-    and @began == @help_levels()
-    and @is_at_start_of_turn()
-    and not @was_right_first.has(true)
-    and every help in @raised { help is none }
+  @written.is_empty() and @is_at_start_of_turn() and every help in @help {
+    help.began == help.saved and help.raised == help.saved and help.first_try is :pending
+  }
+}
+
+spec fn is_filled_in(written: [Int], credited: [Int], stroke: Int) -> Bool {
+  written.has(stroke) and not credited.has(stroke)
 }
 
 // Says whether the last `count` strokes that are written are the last that were credited, and any
