@@ -4,6 +4,7 @@
 // A panic would abort the application in the middle of a lesson.
 must not panic
 
+import ./src/cell { Cell, Credit, Mark }
 import ./src/character { Character }
 import ./src/curve { Curve, Point }
 import ./src/follow { Ink, fit_placing }
@@ -75,51 +76,45 @@ data Turn { prompt: Prompt, failed_demonstrations: Size = 0 }
 pub type Practice {
   character: Character,
   help: List<StrokeHelp>,
-  // The strokes on the display, whether the child drew them or they were filled in.
-  written: List<Int> = [],
-  credited: List<Int> = [],
+  cell: Cell = Cell {},
   turn: Turn?,
   // Whether the placing may differ from the teacher's.
   is_following: Bool = false,
   placing: Placing = teachers_placing,
-  // What the placing is fitted to: the one that this round opened at, and its credited strokes.
+  // The placing that this round opened at, which the fit starts from.
   opening: Placing = teachers_placing,
-  ink: List<Ink> = [],
-  // The placing from just before each stroke that can be taken back, so none from before a fill-in.
-  earlier_placings: List<Placing> = [],
 }
   claim @help.size == @character.orders.stroke_count
   // The coach only asks for a stroke that it would accept, and stops when all are written.
-  claim if @turn is some(turn) { @character.orders.is_due(@written, turn.prompt.stroke) }
-  claim (@turn is none) == (@written.size == @character.orders.stroke_count)
+  claim if @turn is some(turn) { @character.orders.is_due(@cell, turn.prompt.stroke) }
+  claim (@turn is none) == (@cell.marks.size == @character.orders.stroke_count)
   // What's written is always the start of a listed order.
-  claim any order in @character.orders.all { begins_with(order, @written) }
-  // No stroke is credited twice.
-  claim every i in 0..@credited.size {
-    every j in 0..i { @credited[j] != @credited[i] }
+  claim any order in @character.orders.all { begins_with(order, @cell.written()) }
+  // No stroke is in the cell twice.
+  claim every i, mark in @cell.marks {
+    every j in 0..i { @cell.marks[j].stroke != mark.stroke }
   }
-  claim every stroke in @credited { @written.has(stroke) }
-  // What can be taken back is just the credited strokes at the end of what's written.
-  claim ends_with_credited(@written, @credited, @earlier_placings.size)
   // However often a stroke is rewritten, its level falls by at most one in a round. Only a fill-in
   // puts it above what its mistakes call for.
   claim every stroke, help in @help {
     Int(help.saved) >= Int(help.began) - 1
-      and (is_filled_in(@written, @credited, stroke)
+      and (@cell.has_filled_in(stroke)
         or Int(help.saved) <= max(Int(help.began), Int(help.raised) - 1))
   }
   // A stroke that was right at its first try keeps its lower level, unless it's then filled in.
   claim every stroke, help in @help {
-    if help.first_try is :right and not is_filled_in(@written, @credited, stroke) {
+    if help.first_try is :right and not @cell.has_filled_in(stroke) {
       Int(help.saved) == max(Int(help.began) - 1, 0)
     }
   }
   // The size is in range, and the placed character is inside the cell.
   claim @character.bounds.allows(@placing)
   claim if not @is_following { @placing == Placing { size: 1.0, right: 0.0, down: 0.0 } }
-  claim every earlier in @earlier_placings {
-    @character.bounds.allows(earlier)
-      and (@is_following or earlier == Placing { size: 1.0, right: 0.0, down: 0.0 })
+  claim every mark in @cell.marks {
+    if mark.credit is some(Credit { placing_before, .. }) {
+      @character.bounds.allows(placing_before)
+        and (@is_following or placing_before == Placing { size: 1.0, right: 0.0, down: 0.0 })
+    }
   }
 
 // Begins with the same help for every stroke. It keeps its own copy of the character.
@@ -183,7 +178,7 @@ fn Practice.begin(character: Character, levels: [Help]) -> Practice {
   proved require levels.size == character.orders.stroke_count
 
   help = levels.map(level => StrokeHelp.new(level))
-  turn = next_turn(character, [], help)
+  turn = next_turn(character, Cell {}, help)
   Practice { character, help, turn }
 }
 
@@ -196,13 +191,10 @@ export fn Practice.start_again(edit self) {
   claim @is_following == old @is_following
 
   for edit help in @help { help = StrokeHelp.new(help.saved) }
-  @written.clear()
-  @credited.clear()
-  @turn = next_turn(@character, @written, @help)
+  @cell.marks.clear()
+  @turn = next_turn(@character, @cell, @help)
   @placing = teachers_placing
   @opening = teachers_placing
-  @ink.clear()
-  @earlier_placings.clear()
 }
 
 // Begins another round at `opening`, such as the child's last placing in any character. Its size is
@@ -224,10 +216,10 @@ export fn Practice.start_again_at(edit self, opening: Placing) fails Refusal {
   @opening = placing
 }
 
-fn next_turn(character: Character, written: [Int], help: [StrokeHelp]) -> Turn? {
+fn next_turn(character: Character, cell: Cell, help: [StrokeHelp]) -> Turn? {
   proved require help.size == character.orders.stroke_count
 
-  stroke = try character.orders.first_due(written)
+  stroke = try character.orders.first_due(cell)
   Turn { prompt: Prompt { stroke, help: help[stroke].raised } }
 }
 
@@ -235,15 +227,15 @@ fn next_turn(character: Character, written: [Int], help: [StrokeHelp]) -> Turn? 
 export fn Practice.prompt(self) -> Prompt? {
   // A child is never asked for a stroke that's already there, or told to stop with one missing.
   claim if result is some(asked) {
-    @is_listed_next(asked.stroke) and not @written.has(asked.stroke)
+    @is_listed_next(asked.stroke) and not @cell.written().has(asked.stroke)
   }
 
   claim if result is none {
-    has_each_stroke_once(@written, @character.orders.stroke_count)
+    has_each_stroke_once(@cell.written(), @character.orders.stroke_count)
   }
 
   proof if @turn is none {
-    complete_means_each_stroke_once(@written, @character.orders.stroke_count)
+    complete_means_each_stroke_once(@cell.written(), @character.orders.stroke_count)
   }
 
   @turn?.prompt
@@ -254,7 +246,14 @@ export fn Practice.help_levels(self) -> List<Help> { @help.map(help => help.save
 
 // Returns the strokes that the child has drawn correctly in this round and kept, in the order
 // drawn.
-export fn Practice.credited(self) -> List<Int> { @credited }
+export fn Practice.credited(self) -> List<Int> {
+  // No stroke is credited twice.
+  claim every i, stroke in result {
+    every j in 0..i { result[j] != stroke }
+  }
+
+  @cell.credited()
+}
 
 // Returns how large the character is now taken to be, and where.
 export fn Practice.placing(self) -> Placing { @placing }
@@ -274,7 +273,11 @@ export fn Practice.remarks(self) -> List<Remark> {
   claim result
     == if @prompt() is not none or @credited().size == 0 { [] } else { @placing().remarks() }
 
-  if @turn is none and not @credited.is_empty() { @placing.remarks() } else { [] }
+  if @turn is none and @cell.marks.any(mark => mark.credit is not none) {
+    @placing.remarks()
+  } else {
+    []
+  }
 }
 
 // Judges one stroke, given as the pen's points from touching the display to leaving it.
@@ -342,10 +345,11 @@ export fn Practice.attempt(edit self, points: [Point]) -> Feedback fails Refusal
   // Nobody is stuck: each attempt either ends the turn or uses up one of its tries.
   claim if succeeds {
     match result.action {
-      :accept => result.verdict is :correct(stroke) and @written == before.written + [stroke]
-      :move_on(stroke) => @written == before.written + [stroke]
+      :accept =>
+        result.verdict is :correct(stroke) and @cell.written() == before.cell.written() + [stroke]
+      :move_on(stroke) => @cell.written() == before.cell.written() + [stroke]
       :hint | :demonstrate =>
-        @written == before.written and @tries_left() == before.tries_left() - 1
+        @cell.written() == before.cell.written() and @tries_left() == before.tries_left() - 1
     }
   }
 
@@ -416,20 +420,18 @@ export fn Practice.attempt(edit self, points: [Point]) -> Feedback fails Refusal
     }
   }
 
-  // An accepted stroke keeps the placing from before it, and its ink, on top of the earlier
-  // strokes'. A mistake leaves those alone, unless it brings a fill-in.
+  // An accepted stroke keeps the placing from before it, and its ink if the practice is following.
+  // A fill-in has no credit, and the strokes that were already there are left alone.
   claim if succeeds {
     match result.action {
-      :accept => identical(@earlier_placings, before.earlier_placings + [before.placing])
-      :hint | :demonstrate => identical(@earlier_placings, before.earlier_placings)
-      :move_on(_) => @earlier_placings.is_empty()
+      :accept => @cell.marks.last() is some(Mark { credit: some(credit), .. })
+        and identical(credit.placing_before, before.placing)
+        and (credit.ink is not none) == @is_following
+        and identical(@cell.marks[..@cell.marks.size - 1], before.cell.marks[..])
+      :hint | :demonstrate => identical(@cell, before.cell)
+      :move_on(stroke) =>
+        identical(@cell.marks, before.cell.marks + [Mark { stroke, credit: none }])
     }
-  }
-
-  claim if @is_following and succeeds and result.action is :accept {
-    @ink.size == before.ink.size + 1 and identical(@ink[..before.ink.size], before.ink[..])
-  } else {
-    identical(@ink, before.ink)
   }
 
   claim identical(@opening, before.opening)
@@ -438,11 +440,11 @@ export fn Practice.attempt(edit self, points: [Point]) -> Feedback fails Refusal
   claim if @credited() == before.credited() { identical(@placing, before.placing) }
   claim @is_following == before.is_following
 
-  claim if @written != before.written { @is_at_start_of_turn() }
+  claim if @cell.written() != before.cell.written() { @is_at_start_of_turn() }
 
   // A stroke's level lasts until it's written.
   claim every stroke in 0..@help.size {
-    if @written.has(stroke) == before.written.has(stroke) {
+    if @cell.written().has(stroke) == before.cell.written().has(stroke) {
       @help[stroke].saved == before.help[stroke].saved
     }
   }
@@ -453,11 +455,11 @@ export fn Practice.attempt(edit self, points: [Point]) -> Feedback fails Refusal
 
   verdict = @judge(recognize(drawn, @character.models))
   action = match verdict {
-    :correct(stroke) => @accept(stroke)
+    :correct(stroke) => @accept(stroke, drawn)
     else => @answer_mistake(turn, @stroke_to_teach(turn.prompt, verdict))
   }
 
-  if @is_following and verdict is :correct(stroke) { @follow(stroke, drawn) }
+  if @is_following and action is :accept { @follow() }
   Feedback { verdict, action, next: @prompt() }
 }
 
@@ -465,29 +467,23 @@ export fn Practice.attempt(edit self, points: [Point]) -> Feedback fails Refusal
 // before it. This isn't a mistake, and changes no stroke's help.
 export fn Practice.take_back(edit self) -> TakenBack fails TakeBackRefusal {
   spec before = old self
-  claim succeeds == (before.written.last() is some(last) and before.credited().has(last))
+  claim succeeds == (before.cell.written().last() is some(last) and before.credited().has(last))
   claim if fails refusal {
     identical(self, before)
-      and refusal == if before.written.is_empty() { :cell_empty } else { :filled_in }
+      and refusal == if before.cell.written().is_empty() { :cell_empty } else { :filled_in }
   }
 
   // It removes the last accepted stroke, and no other.
   claim if succeeds {
-    before.written == @written + [result.stroke]
+    before.cell.written() == @cell.written() + [result.stroke]
       and before.credited() == @credited() + [result.stroke]
   }
 
-  // The placing is the one that `attempt` kept for that stroke, and the fit loses that stroke's
-  // ink.
+  // The placing is the one that `attempt` kept for that stroke. Its ink goes with its mark.
   claim if succeeds {
-    identical(before.earlier_placings, @earlier_placings + [@placing])
-  }
-
-  claim if succeeds {
-    identical(
-      @ink[..],
-      before.ink[..if @is_following { max(before.ink.size - 1, 0) } else { before.ink.size }],
-    )
+    before.cell.marks.last() is some(Mark { credit: some(credit), .. })
+      and identical(@placing, credit.placing_before)
+      and identical(@cell.marks[..], before.cell.marks[..before.cell.marks.size - 1])
   }
 
   claim if succeeds { @prompt() == result.next and @is_at_start_of_turn() }
@@ -497,13 +493,11 @@ export fn Practice.take_back(edit self) -> TakenBack fails TakeBackRefusal {
   claim identical(@character, before.character) and identical(@opening, before.opening)
   claim @is_following == before.is_following
 
-  stroke = @written.last() else fail :cell_empty
-  @placing = @earlier_placings.pop() else fail :filled_in
-  _ = @written.pop()
-  _ = @credited.pop()
-  if @is_following { _ = @ink.pop() }
+  Mark { stroke, credit } = @cell.marks.last() else fail :cell_empty
+  @placing = credit?.placing_before else fail :filled_in
+  _ = @cell.marks.pop()
 
-  turn = next_turn(@character, @written, @help) else panic("the erased stroke is due")
+  turn = next_turn(@character, @cell, @help) else panic("the erased stroke is due")
   @turn = turn
   TakenBack { stroke, next: turn.prompt }
 }
@@ -522,7 +516,7 @@ pub fn taking_back_restores_verdicts(
   var practice = copy before
   some(:correct(stroke)) = verdict_on(edit practice, accepted) else return true
   for step in between {
-    invariant begins_with(practice.written, before.written + [stroke])
+    invariant begins_with(practice.cell.written(), before.cell.written() + [stroke])
     invariant practice.keeps_placing_of(before)
 
     if step is some(points) {
@@ -531,7 +525,7 @@ pub fn taking_back_restores_verdicts(
     }
 
     taken = practice.take_back() catch _ { continue }
-    if practice.written.size == before.written.size {
+    if practice.cell.marks.size == before.cell.marks.size {
       var then = copy before
       return taken.stroke == stroke
         and practice.placing == before.placing
@@ -547,32 +541,28 @@ fn verdict_on(edit practice: Practice, points: [Point]) -> Verdict? {
   feedback.verdict
 }
 
-fn Practice.follow(edit self, stroke: Size, drawn: Curve) {
-  proved require @is_following and stroke < @character.models.size
-
-  @ink.push(Ink.of(drawn, @character.models[stroke], @placing))
+fn Practice.follow(edit self) {
+  proved require @is_following
 
   // A credited stroke is near its model, so the fit is always finite, though that isn't proved.
-  if fit_placing(@ink, @character.models.size, @opening, @character.bounds) is some(fitted) {
-    @placing = fitted
-  }
+  fitted = fit_placing(@cell.ink(), @character.models.size, @opening, @character.bounds) else return
+  @placing = fitted
 }
 
-fn Practice.accept(edit self, stroke: Int) -> Action {
-  proved require @character.orders.is_due(@written, stroke)
-  claim not (old @written).has(stroke) and @written.has(stroke)
+fn Practice.accept(edit self, stroke: Int, drawn: Curve) -> Action {
+  proved require @character.orders.is_due(@cell, stroke)
+  claim not (old @cell).written().has(stroke) and @cell.written().has(stroke)
 
   @help[stroke].accept()
-  @written.push(stroke)
-  @credited.push(stroke)
-  @earlier_placings.push(@placing)
-  @turn = next_turn(@character, @written, @help)
+  ink = if @is_following { Ink.of(drawn, @character.models[stroke], @placing) } else { none }
+  @cell.marks.push(Mark { stroke, credit: Credit { placing_before: @placing, ink } })
+  @turn = next_turn(@character, @cell, @help)
   :accept
 }
 
 // `stroke` is the one that the mistake counts against.
 fn Practice.answer_mistake(edit self, turn: Turn, stroke: Int) -> Action {
-  proved require @turn == turn and @character.orders.is_due(@written, stroke)
+  proved require @turn == turn and @character.orders.is_due(@cell, stroke)
 
   @help[stroke].count_mistake()
   if turn.failed_demonstrations + 1 == demonstration_tries { return @move_on(turn) }
@@ -581,19 +571,19 @@ fn Practice.answer_mistake(edit self, turn: Turn, stroke: Int) -> Action {
 
 fn Practice.move_on(edit self, turn: Turn) -> Action {
   proved require @turn == turn
-  claim not (old @written).has(turn.prompt.stroke) and @written.has(turn.prompt.stroke)
+  claim not (old @cell).written().has(turn.prompt.stroke)
+    and @cell.written().has(turn.prompt.stroke)
 
   stroke = turn.prompt.stroke
   @help[stroke].fill_in()
-  @written.push(stroke)
-  @earlier_placings.clear()
-  @turn = next_turn(@character, @written, @help)
+  @cell.marks.push(Mark { stroke, credit: none })
+  @turn = next_turn(@character, @cell, @help)
   :move_on(stroke)
 }
 
 fn Practice.give_help(edit self, turn: Turn, stroke: Int) -> Action {
   proved require @turn == turn and turn.failed_demonstrations + 1 < demonstration_tries
-  proved require @character.orders.is_due(@written, stroke)
+  proved require @character.orders.is_due(@cell, stroke)
 
   // Once a stroke has been demonstrated the coach stays with it, so that the child can copy it.
   if turn.prompt.help is :demonstration {
@@ -609,8 +599,7 @@ fn Practice.give_help(edit self, turn: Turn, stroke: Int) -> Action {
 // A child who is following another listed order gets help with the stroke that they chose.
 fn Practice.stroke_to_teach(self, asked: Prompt, verdict: Verdict) -> Int {
   match verdict {
-    :wrong_direction(tried) | :wrong_shape(tried) if @character.orders.is_due(@written, tried) =>
-      tried
+    :wrong_direction(tried) | :wrong_shape(tried) if @character.orders.is_due(@cell, tried) => tried
     else => asked.stroke
   }
 }
@@ -622,7 +611,7 @@ spec fn Practice.recognized(self, points: [Point]) -> Match? {
 }
 
 spec fn Practice.is_listed_next(self, stroke: Int) -> Bool {
-  any order in @character.orders.all { begins_with(order, @written + [stroke]) }
+  any order in @character.orders.all { begins_with(order, @cell.written() + [stroke]) }
 }
 
 spec fn Practice.counts_against(self, verdict: Verdict, asked: Prompt, stroke: Int) -> Bool {
@@ -637,33 +626,21 @@ spec fn Practice.counts_against(self, verdict: Verdict, asked: Prompt, stroke: I
 // stroke's own help, and with no try at a demonstration used up.
 spec fn Practice.is_at_start_of_turn(self) -> Bool {
   asked = @prompt() else return true
-  @character.orders.teaches_next(@written, asked.stroke)
+  @character.orders.teaches_next(@cell.written(), asked.stroke)
     and asked.help == @help[asked.stroke].raised
     and @turn?.failed_demonstrations == 0
 }
 
 spec fn Practice.is_at_start_of_round(self) -> Bool {
-  @written.is_empty() and @is_at_start_of_turn() and every help in @help {
+  @cell.marks.is_empty() and @is_at_start_of_turn() and every help in @help {
     help.began == help.saved and help.raised == help.saved and help.first_try is :pending
   }
 }
 
-spec fn is_filled_in(written: [Int], credited: [Int], stroke: Int) -> Bool {
-  written.has(stroke) and not credited.has(stroke)
-}
-
-// Says whether the last `count` strokes that are written are the last that were credited, and any
-// just before those was filled in.
-spec fn ends_with_credited(written: [Int], credited: [Int], count: Int) -> Bool {
-  0 <= count <= credited.size <= written.size
-    and written[written.size - count..] == credited[credited.size - count..]
-    and (count == written.size or not credited.has(written[written.size - count - 1]))
-}
-
-// Says whether taking back as far as `before` would restore its placing, if no fill-in stops that.
+// Says whether taking back as far as `before` would restore its placing.
 spec fn Practice.keeps_placing_of(self, before: Practice) -> Bool {
-  at = @earlier_placings.size - (@written.size - before.written.size)
-  at < 0 or identical(@earlier_placings.get(at), before.placing)
+  @cell.marks.get(before.cell.marks.size) is some(Mark { credit: some(credit), .. })
+    and identical(credit.placing_before, before.placing)
 }
 
 spec fn Practice.is_opened_at(self, opening: Placing) -> Bool {
@@ -687,7 +664,7 @@ spec fn Practice.tries_left(self) -> Int {
 fn Practice.judge(self, found: Match?) -> Verdict {
   Match { stroke, quality } = found else return :unrecognized
   match quality {
-    :good if @character.orders.is_due(@written, stroke) => :correct(stroke)
+    :good if @character.orders.is_due(@cell, stroke) => :correct(stroke)
     :good => :wrong_order(stroke)
     :backwards => :wrong_direction(stroke)
     :misshapen => :wrong_shape(stroke)

@@ -358,7 +358,7 @@ fn check_round(edit practice: Practice, moves: [Move]) {
     move = moves.get(played) else Move.good(asked.stroke)
     played += 1
     meant = match move {
-      :backwards(i) if practice.character.orders.is_due(practice.written, i) => Int(i)
+      :backwards(i) if practice.character.orders.is_due(practice.cell, i) => Int(i)
       else => asked.stroke
     }
 
@@ -872,7 +872,7 @@ test "the turn after taking back has three tries at a demonstration" {
 }
 
 // A stroke in the cell, and the practice from just before it was added.
-data Mark { stroke: Int, is_childs: Bool, before: Practice }
+data Remembered { stroke: Int, is_childs: Bool, before: Practice }
 
 fn verdicts(practice: Practice, drawings: [List<Point>]) -> List<Verdict> {
   drawings.map(drawn => {
@@ -887,7 +887,7 @@ fn careless(practice: Practice, i: Int, edit rng: random.Rng) -> List<Point> {
   by_hand(written_at(off, practice.placed_stroke(i)), rng.below(1000))
 }
 
-fn check_take_back(edit practice: Practice, edit cell: List<Mark>, edit rng: random.Rng) {
+fn check_take_back(edit practice: Practice, edit cell: List<Remembered>, edit rng: random.Rng) {
   untouched = copy practice
   if cell.last()?.is_childs != true {
     if cell.is_empty() {
@@ -918,7 +918,7 @@ fn check_take_back(edit practice: Practice, edit cell: List<Mark>, edit rng: ran
 }
 
 test "taking back returns to the cell as it was, whatever has happened since" (seed: Int) {
-  var rng = random.new(seed), cell = List<Mark>()
+  var rng = random.new(seed), cell = List<Remembered>()
   character = Character.new(strokes(fire), [[0, 2, 1, 3], [2, 3, 0, 1]])
   var practice = if rng.chance(0.8) {
     Practice.new_following(character, :outline, any_placing(edit rng))
@@ -936,11 +936,11 @@ test "taking back returns to the cell as it was, whatever has happened since" (s
         careless(practice, if rng.chance(0.5) { asked.stroke } else { rng.below(4) }, edit rng)
       feedback = practice.attempt(drawn)
       if feedback.verdict is :correct(stroke) {
-        cell.push(Mark { stroke, is_childs: true, before })
+        cell.push(Remembered { stroke, is_childs: true, before })
       }
 
       if feedback.action is :move_on(stroke) {
-        cell.push(Mark { stroke, is_childs: false, before })
+        cell.push(Remembered { stroke, is_childs: false, before })
       }
     } else {
       check_take_back(edit practice, edit cell, edit rng)

@@ -1,5 +1,7 @@
 // The orders in which a character's strokes may be written. Strokes are numbered from 0.
 
+import ./cell { Cell }
+
 // The first order is the standard one, which is taught until the child departs from it.
 pub type Orders { pub readonly stroke_count: Size, pub readonly all: List<List<Int>> }
   claim @all.size >= 1
@@ -48,21 +50,21 @@ pub spec fn has_each_stroke_once(order: [Int], stroke_count: Int) -> Bool {
   order.size == stroke_count and every stroke in 0..stroke_count { order.has(stroke) }
 }
 
-// Says whether one of the orders has `stroke` straight after all of `written`.
-pub fn Orders.is_due(self, written: [Int], stroke: Int) -> Bool {
-  claim result == any order in @all { begins_with(order, written + [stroke]) }
+// Says whether one of the orders has `stroke` straight after all that's written.
+pub fn Orders.is_due(self, cell: Cell, stroke: Int) -> Bool {
+  claim result == any order in @all { begins_with(order, cell.written() + [stroke]) }
 
-  @all.any(order => stroke_after(order, written) == stroke)
+  @all.any(order => cell.next_in(order) == stroke)
 }
 
 // Returns the next stroke in the first order that the child can still be following.
-pub fn Orders.first_due(self, written: [Int]) -> Int? {
-  claim if result is some(stroke) { 0 <= stroke < @stroke_count and @is_due(written, stroke) }
-  claim (result is none) == every order in @all { not continues(order, written) }
-  claim if result is some(stroke) { @teaches_next(written, stroke) }
+pub fn Orders.first_due(self, cell: Cell) -> Int? {
+  claim if result is some(stroke) { 0 <= stroke < @stroke_count and @is_due(cell, stroke) }
+  claim (result is none) == every order in @all { not continues(order, cell.written()) }
+  claim if result is some(stroke) { @teaches_next(cell.written(), stroke) }
 
-  order = try @all.first_where(order => stroke_after(order, written) is not none)
-  stroke_after(order, written)
+  order = try @all.first_where(order => cell.next_in(order) is not none)
+  cell.next_in(order)
 }
 
 // Says whether `stroke` comes after `written` in the first order that fits it.
@@ -79,12 +81,4 @@ spec fn continues(order: [Int], written: [Int]) -> Bool {
 
 pub spec fn begins_with(order: [Int], start: [Int]) -> Bool {
   start.size <= order.size and order[..start.size] == start
-}
-
-fn stroke_after(order: [Int], written: [Int]) -> Int? {
-  if written.size < order.size and order[..written.size] == written {
-    order[written.size]
-  } else {
-    none
-  }
 }
