@@ -72,45 +72,61 @@ data Turn { prompt: Prompt, failed_demonstrations: Size = 0 }
   where failed_demonstrations < demonstration_tries
     and (failed_demonstrations == 0 or prompt.help is :demonstration)
 
+// One writing of the character, from an empty cell.
+data Round {
+  help: List<StrokeHelp>,
+  cell: Cell = Cell {},
+  // This is none once the character is finished.
+  turn: Turn?,
+  placing: Placing,
+  // The placing that the round opened at, which the fit starts from.
+  opening: Placing,
+}
+
+fn Round.new(character: Character, levels: [Help], opening: Placing = teachers_placing) -> Round {
+  proved require levels.size == character.orders.stroke_count
+
+  help = levels.map(level => StrokeHelp.new(level))
+  turn = next_turn(character, Cell {}, help)
+  Round { help, turn, placing: opening, opening }
+}
+
 // One child's practice of one character, over any number of rounds.
 pub type Practice {
   character: Character,
-  help: List<StrokeHelp>,
-  cell: Cell = Cell {},
-  turn: Turn?,
   // Whether the placing may differ from the teacher's.
   is_following: Bool = false,
-  placing: Placing = teachers_placing,
-  // The placing that this round opened at, which the fit starts from.
-  opening: Placing = teachers_placing,
+  round: Round,
 }
-  claim @help.size == @character.orders.stroke_count
+  claim @round.help.size == @character.orders.stroke_count
   // The coach only asks for a stroke that it would accept, and stops when all are written.
-  claim if @turn is some(turn) { @character.orders.is_due(@cell, turn.prompt.stroke) }
-  claim (@turn is none) == (@cell.marks.size == @character.orders.stroke_count)
+  claim if @round.turn is some(turn) { @character.orders.is_due(@round.cell, turn.prompt.stroke) }
+  claim (@round.turn is none) == (@round.cell.marks.size == @character.orders.stroke_count)
   // What's written is always the start of a listed order.
-  claim any order in @character.orders.all { begins_with(order, @cell.written()) }
+  claim any order in @character.orders.all { begins_with(order, @round.cell.written()) }
   // No stroke is in the cell twice.
-  claim every i, mark in @cell.marks {
-    every j in 0..i { @cell.marks[j].stroke != mark.stroke }
+  claim every i, mark in @round.cell.marks {
+    every j in 0..i { @round.cell.marks[j].stroke != mark.stroke }
   }
   // However often a stroke is rewritten, its level falls by at most one in a round. Only a fill-in
   // puts it above what its mistakes call for.
-  claim every stroke, help in @help {
+  claim every stroke, help in @round.help {
     Int(help.saved) >= Int(help.began) - 1
-      and (@cell.has_filled_in(stroke)
+      and (@round.cell.has_filled_in(stroke)
         or Int(help.saved) <= max(Int(help.began), Int(help.raised) - 1))
   }
   // A stroke that was right at its first try keeps its lower level, unless it's then filled in.
-  claim every stroke, help in @help {
-    if help.first_try is :right and not @cell.has_filled_in(stroke) {
+  claim every stroke, help in @round.help {
+    if help.first_try is :right and not @round.cell.has_filled_in(stroke) {
       Int(help.saved) == max(Int(help.began) - 1, 0)
     }
   }
   // The size is in range, and the placed character is inside the cell.
-  claim @character.bounds.allows(@placing)
-  claim if not @is_following { @placing == Placing { size: 1.0, right: 0.0, down: 0.0 } }
-  claim every mark in @cell.marks {
+  claim @character.bounds.allows(@round.placing)
+  claim if not @is_following {
+    @round.placing == Placing { size: 1.0, right: 0.0, down: 0.0 }
+  }
+  claim every mark in @round.cell.marks {
     if mark.credit is some(Credit { placing_before, .. }) {
       @character.bounds.allows(placing_before)
         and (@is_following or placing_before == Placing { size: 1.0, right: 0.0, down: 0.0 })
@@ -123,7 +139,8 @@ export fn Practice.new(character: Character, help: Help) -> Practice {
   claim every level in result.help_levels() { level == help }
   claim not result.is_following
 
-  Practice.begin(character, List.filled(character.orders.stroke_count, help))
+  levels = List.filled(character.orders.stroke_count, help)
+  Practice { character, round: Round.new(character, levels) }
 }
 
 // Begins a round from what `help_levels` returned in an earlier lesson.
@@ -138,7 +155,7 @@ export fn Practice.resume(character: Character, levels: [Help]) -> Practice fail
   }
 
   if levels.size != character.orders.stroke_count { fail :wrong_level_count }
-  Practice.begin(character, levels)
+  Practice { character, round: Round.new(character, levels) }
 }
 
 // Like `new`, but follows the child's own placing. The first round opens as in `start_again_at`.
@@ -168,18 +185,9 @@ export fn Practice.resume_following(
       and result.is_opened_at(opening)
   }
 
-  var practice = Practice.resume(character, levels)
-  practice.is_following = true
-  practice.start_again_at(opening)
-  practice
-}
-
-fn Practice.begin(character: Character, levels: [Help]) -> Practice {
-  proved require levels.size == character.orders.stroke_count
-
-  help = levels.map(level => StrokeHelp.new(level))
-  turn = next_turn(character, Cell {}, help)
-  Practice { character, help, turn }
+  if levels.size != character.orders.stroke_count { fail :wrong_level_count }
+  placing = character.bounds.confine(opening) else fail :placing_not_finite
+  Practice { character, is_following: true, round: Round.new(character, levels, placing) }
 }
 
 // Begins another round on an empty cell, whether or not this one is finished. It opens at the
@@ -187,14 +195,10 @@ fn Practice.begin(character: Character, levels: [Help]) -> Practice {
 export fn Practice.start_again(edit self) {
   claim @help_levels() == (old self).help_levels()
   claim identical(@character, old @character) and @is_at_start_of_round()
-  claim @placing == (Placing { size: 1.0, right: 0.0, down: 0.0 })
+  claim @round.placing == (Placing { size: 1.0, right: 0.0, down: 0.0 })
   claim @is_following == old @is_following
 
-  for edit help in @help { help = StrokeHelp.new(help.saved) }
-  @cell.marks.clear()
-  @turn = next_turn(@character, @cell, @help)
-  @placing = teachers_placing
-  @opening = teachers_placing
+  @round = Round.new(@character, @help_levels())
 }
 
 // Begins another round at `opening`, such as the child's last placing in any character. Its size is
@@ -211,9 +215,7 @@ export fn Practice.start_again_at(edit self, opening: Placing) fails Refusal {
 
   if not @is_following { fail :not_following }
   placing = @character.bounds.confine(opening) else fail :placing_not_finite
-  @start_again()
-  @placing = placing
-  @opening = placing
+  @round = Round.new(@character, @help_levels(), placing)
 }
 
 fn next_turn(character: Character, cell: Cell, help: [StrokeHelp]) -> Turn? {
@@ -227,22 +229,22 @@ fn next_turn(character: Character, cell: Cell, help: [StrokeHelp]) -> Turn? {
 export fn Practice.prompt(self) -> Prompt? {
   // A child is never asked for a stroke that's already there, or told to stop with one missing.
   claim if result is some(asked) {
-    @is_listed_next(asked.stroke) and not @cell.written().has(asked.stroke)
+    @is_listed_next(asked.stroke) and not @round.cell.written().has(asked.stroke)
   }
 
   claim if result is none {
-    has_each_stroke_once(@cell.written(), @character.orders.stroke_count)
+    has_each_stroke_once(@round.cell.written(), @character.orders.stroke_count)
   }
 
-  proof if @turn is none {
-    complete_means_each_stroke_once(@cell.written(), @character.orders.stroke_count)
+  proof if @round.turn is none {
+    complete_means_each_stroke_once(@round.cell.written(), @character.orders.stroke_count)
   }
 
-  @turn?.prompt
+  @round.turn?.prompt
 }
 
 // Returns the help that each model stroke will next begin with. Save it to resume another day.
-export fn Practice.help_levels(self) -> List<Help> { @help.map(help => help.saved) }
+export fn Practice.help_levels(self) -> List<Help> { @round.help.map(help => help.saved) }
 
 // Returns the strokes that the child has drawn correctly in this round and kept, in the order
 // drawn.
@@ -252,11 +254,11 @@ export fn Practice.credited(self) -> List<Int> {
     every j in 0..i { result[j] != stroke }
   }
 
-  @cell.credited()
+  @round.cell.credited()
 }
 
 // Returns how large the character is now taken to be, and where.
-export fn Practice.placing(self) -> Placing { @placing }
+export fn Practice.placing(self) -> Placing { @round.placing }
 
 // Returns a model stroke's points as they're now placed, for a hint, a demonstration or a fill-in.
 export fn Practice.placed_stroke(self, stroke: Int) -> List<Point> fails Refusal {
@@ -264,7 +266,7 @@ export fn Practice.placed_stroke(self, stroke: Int) -> List<Point> fails Refusal
   claim if succeeds { is_shown_at(@placing(), @character.strokes[stroke], result) }
 
   points = @character.strokes.get(stroke) else fail :no_such_stroke
-  @character.bounds.place(points, @placing)
+  @character.bounds.place(points, @round.placing)
 }
 
 // Returns the remarks on the final placing. There are none until the character is finished, or if
@@ -273,8 +275,8 @@ export fn Practice.remarks(self) -> List<Remark> {
   claim result
     == if @prompt() is not none or @credited().size == 0 { [] } else { @placing().remarks() }
 
-  if @turn is none and @cell.marks.any(mark => mark.credit is not none) {
-    @placing.remarks()
+  if @round.turn is none and @round.cell.marks.any(mark => mark.credit is not none) {
+    @round.placing.remarks()
   } else {
     []
   }
@@ -285,7 +287,7 @@ export fn Practice.attempt(edit self, points: [Point]) -> Feedback fails Refusal
   spec before = old self
   spec has_bad_point = any point in points { not point.x.is_finite() or not point.y.is_finite() }
   claim identical(@character, before.character)
-  claim every stroke, help in @help { help.began == before.help[stroke].began }
+  claim every stroke, help in @round.help { help.began == before.round.help[stroke].began }
   claim if fails { identical(self, before) }
   claim succeeds == (before.prompt() is not none and points.size > 0 and not has_bad_point)
   claim if fails refusal {
@@ -334,7 +336,7 @@ export fn Practice.attempt(edit self, points: [Point]) -> Feedback fails Refusal
   }
 
   // The coach moves on when a child fails their third try at a demonstration, and only then.
-  claim if succeeds and result.verdict is not :correct(_) and before.turn is some(turn) {
+  claim if succeeds and result.verdict is not :correct(_) and before.round.turn is some(turn) {
     if turn.prompt.help is :demonstration and turn.failed_demonstrations == 2 {
       result.action == :move_on(turn.prompt.stroke)
     } else {
@@ -345,11 +347,11 @@ export fn Practice.attempt(edit self, points: [Point]) -> Feedback fails Refusal
   // Nobody is stuck: each attempt either ends the turn or uses up one of its tries.
   claim if succeeds {
     match result.action {
-      :accept =>
-        result.verdict is :correct(stroke) and @cell.written() == before.cell.written() + [stroke]
-      :move_on(stroke) => @cell.written() == before.cell.written() + [stroke]
-      :hint | :demonstrate =>
-        @cell.written() == before.cell.written() and @tries_left() == before.tries_left() - 1
+      :accept => result.verdict is :correct(stroke)
+        and @round.cell.written() == before.round.cell.written() + [stroke]
+      :move_on(stroke) => @round.cell.written() == before.round.cell.written() + [stroke]
+      :hint | :demonstrate => @round.cell.written() == before.round.cell.written()
+        and @tries_left() == before.tries_left() - 1
     }
   }
 
@@ -375,23 +377,23 @@ export fn Practice.attempt(edit self, points: [Point]) -> Feedback fails Refusal
   // A mistake counts against the acceptable stroke that the child tried, or else the one that was
   // asked for. It raises that stroke's own help by one level, and no other's.
   claim if succeeds and before.prompt() is some(asked) {
-    every stroke in 0..@help.size {
+    every stroke in 0..@round.help.size {
       if before.counts_against(result.verdict, asked, stroke) {
-        Int(@help[stroke].raised)
-          == min(Int(before.help[stroke].raised) + 1, Int(Help.demonstration))
+        Int(@round.help[stroke].raised)
+          == min(Int(before.round.help[stroke].raised) + 1, Int(Help.demonstration))
       } else {
-        @help[stroke].raised == before.help[stroke].raised
+        @round.help[stroke].raised == before.round.help[stroke].raised
       }
     }
   }
 
   // A stroke is right at its first try if it's accepted with no mistake against it so far.
   claim if succeeds and before.prompt() is some(asked) {
-    every stroke, help in @help {
-      help.first_try == match before.help[stroke].first_try {
+    every stroke, help in @round.help {
+      help.first_try == match before.round.help[stroke].first_try {
         :pending if result.verdict is :correct(drawn) and drawn == stroke => :right
         :pending if before.counts_against(result.verdict, asked, stroke) => :wrong
-        else => before.help[stroke].first_try
+        else => before.round.help[stroke].first_try
       }
     }
   }
@@ -400,10 +402,10 @@ export fn Practice.attempt(edit self, points: [Point]) -> Feedback fails Refusal
   // its mistakes raised it, but no lower than it began this time.
   claim if succeeds and result.verdict is :correct(stroke) {
     Int(@help_levels()[stroke])
-      == if @help[stroke].first_try is :right {
-        max(Int(before.help[stroke].began) - 1, 0)
+      == if @round.help[stroke].first_try is :right {
+        max(Int(before.round.help[stroke].began) - 1, 0)
       } else {
-        max(Int(before.help[stroke].raised) - 1, Int(before.help[stroke].began))
+        max(Int(before.round.help[stroke].raised) - 1, Int(before.round.help[stroke].began))
       }
   }
 
@@ -414,9 +416,11 @@ export fn Practice.attempt(edit self, points: [Point]) -> Feedback fails Refusal
   }
 
   // Only a success at the first try takes help away from a child.
-  claim every stroke in 0..@help.size {
-    if Int(@help[stroke].saved) < Int(before.help[stroke].saved) {
-      succeeds and result.verdict == :correct(stroke) and before.help[stroke].first_try is :pending
+  claim every stroke in 0..@round.help.size {
+    if Int(@round.help[stroke].saved) < Int(before.round.help[stroke].saved) {
+      succeeds
+        and result.verdict == :correct(stroke)
+        and before.round.help[stroke].first_try is :pending
     }
   }
 
@@ -424,34 +428,34 @@ export fn Practice.attempt(edit self, points: [Point]) -> Feedback fails Refusal
   // A fill-in has no credit, and the strokes that were already there are left alone.
   claim if succeeds {
     match result.action {
-      :accept => @cell.marks.last() is some(Mark { credit: some(credit), .. })
-        and identical(credit.placing_before, before.placing)
+      :accept => @round.cell.marks.last() is some(Mark { credit: some(credit), .. })
+        and identical(credit.placing_before, before.round.placing)
         and (credit.ink is not none) == @is_following
-        and identical(@cell.marks[..@cell.marks.size - 1], before.cell.marks[..])
-      :hint | :demonstrate => identical(@cell, before.cell)
+        and identical(@round.cell.marks[..@round.cell.marks.size - 1], before.round.cell.marks[..])
+      :hint | :demonstrate => identical(@round.cell, before.round.cell)
       :move_on(stroke) =>
-        identical(@cell.marks, before.cell.marks + [Mark { stroke, credit: none }])
+        identical(@round.cell.marks, before.round.cell.marks + [Mark { stroke, credit: none }])
     }
   }
 
-  claim identical(@opening, before.opening)
+  claim identical(@round.opening, before.round.opening)
 
   // Only a credited stroke moves the placing.
-  claim if @credited() == before.credited() { identical(@placing, before.placing) }
+  claim if @credited() == before.credited() { identical(@round.placing, before.round.placing) }
   claim @is_following == before.is_following
 
-  claim if @cell.written() != before.cell.written() { @is_at_start_of_turn() }
+  claim if @round.cell.written() != before.round.cell.written() { @is_at_start_of_turn() }
 
   // A stroke's level lasts until it's written.
-  claim every stroke in 0..@help.size {
-    if @cell.written().has(stroke) == before.cell.written().has(stroke) {
-      @help[stroke].saved == before.help[stroke].saved
+  claim every stroke in 0..@round.help.size {
+    if @round.cell.written().has(stroke) == before.round.cell.written().has(stroke) {
+      @round.help[stroke].saved == before.round.help[stroke].saved
     }
   }
 
-  turn = @turn else fail :finished
+  turn = @round.turn else fail :finished
   if not points.all(is_finite) { fail :not_finite }
-  drawn = Curve.through(points.map(point => @placing.undo(point))) else fail :no_points
+  drawn = Curve.through(points.map(point => @round.placing.undo(point))) else fail :no_points
 
   verdict = @judge(recognize(drawn, @character.models))
   action = match verdict {
@@ -467,38 +471,42 @@ export fn Practice.attempt(edit self, points: [Point]) -> Feedback fails Refusal
 // before it. This isn't a mistake, and changes no stroke's help.
 export fn Practice.take_back(edit self) -> TakenBack fails TakeBackRefusal {
   spec before = old self
-  claim succeeds == (before.cell.written().last() is some(last) and before.credited().has(last))
+  claim succeeds
+    == (before.round.cell.written().last() is some(last) and before.credited().has(last))
   claim if fails refusal {
     identical(self, before)
-      and refusal == if before.cell.written().is_empty() { :cell_empty } else { :filled_in }
+      and refusal == if before.round.cell.written().is_empty() { :cell_empty } else { :filled_in }
   }
 
   // It removes the last accepted stroke, and no other.
   claim if succeeds {
-    before.cell.written() == @cell.written() + [result.stroke]
+    before.round.cell.written() == @round.cell.written() + [result.stroke]
       and before.credited() == @credited() + [result.stroke]
   }
 
   // The placing is the one that `attempt` kept for that stroke. Its ink goes with its mark.
   claim if succeeds {
-    before.cell.marks.last() is some(Mark { credit: some(credit), .. })
-      and identical(@placing, credit.placing_before)
-      and identical(@cell.marks[..], before.cell.marks[..before.cell.marks.size - 1])
+    before.round.cell.marks.last() is some(Mark { credit: some(credit), .. })
+      and identical(@round.placing, credit.placing_before)
+      and identical(
+        @round.cell.marks[..],
+        before.round.cell.marks[..before.round.cell.marks.size - 1],
+      )
   }
 
   claim if succeeds { @prompt() == result.next and @is_at_start_of_turn() }
 
   // It isn't a mistake, and it forgets none.
-  claim @help == before.help
-  claim identical(@character, before.character) and identical(@opening, before.opening)
+  claim @round.help == before.round.help
+  claim identical(@character, before.character) and identical(@round.opening, before.round.opening)
   claim @is_following == before.is_following
 
-  Mark { stroke, credit } = @cell.marks.last() else fail :cell_empty
-  @placing = credit?.placing_before else fail :filled_in
-  _ = @cell.marks.pop()
+  Mark { stroke, credit } = @round.cell.marks.last() else fail :cell_empty
+  @round.placing = credit?.placing_before else fail :filled_in
+  _ = @round.cell.marks.pop()
 
-  turn = next_turn(@character, @cell, @help) else panic("the erased stroke is due")
-  @turn = turn
+  turn = next_turn(@character, @round.cell, @round.help) else panic("the erased stroke is due")
+  @round.turn = turn
   TakenBack { stroke, next: turn.prompt }
 }
 
@@ -516,7 +524,7 @@ pub fn taking_back_restores_verdicts(
   var practice = copy before
   some(:correct(stroke)) = verdict_on(edit practice, accepted) else return true
   for step in between {
-    invariant begins_with(practice.cell.written(), before.cell.written() + [stroke])
+    invariant begins_with(practice.round.cell.written(), before.round.cell.written() + [stroke])
     invariant practice.keeps_placing_of(before)
 
     if step is some(points) {
@@ -525,10 +533,10 @@ pub fn taking_back_restores_verdicts(
     }
 
     taken = practice.take_back() catch _ { continue }
-    if practice.cell.marks.size == before.cell.marks.size {
+    if practice.round.cell.marks.size == before.round.cell.marks.size {
       var then = copy before
       return taken.stroke == stroke
-        and practice.placing == before.placing
+        and practice.round.placing == before.round.placing
         and verdict_on(edit practice, drawing) == verdict_on(edit then, drawing)
     }
   }
@@ -545,61 +553,63 @@ fn Practice.follow(edit self) {
   proved require @is_following
 
   // A credited stroke is near its model, so the fit is always finite, though that isn't proved.
-  fitted = fit_placing(@cell.ink(), @character.models.size, @opening, @character.bounds) else return
-  @placing = fitted
+  fitted = fit_placing(@round.cell.ink(), @character.models.size, @round.opening, @character.bounds)
+    else return
+  @round.placing = fitted
 }
 
 fn Practice.accept(edit self, stroke: Int, drawn: Curve) -> Action {
-  proved require @character.orders.is_due(@cell, stroke)
-  claim not (old @cell).written().has(stroke) and @cell.written().has(stroke)
+  proved require @character.orders.is_due(@round.cell, stroke)
+  claim not (old @round.cell).written().has(stroke) and @round.cell.written().has(stroke)
 
-  @help[stroke].accept()
-  ink = if @is_following { Ink.of(drawn, @character.models[stroke], @placing) } else { none }
-  @cell.marks.push(Mark { stroke, credit: Credit { placing_before: @placing, ink } })
-  @turn = next_turn(@character, @cell, @help)
+  @round.help[stroke].accept()
+  ink = if @is_following { Ink.of(drawn, @character.models[stroke], @round.placing) } else { none }
+  @round.cell.marks.push(Mark { stroke, credit: Credit { placing_before: @round.placing, ink } })
+  @round.turn = next_turn(@character, @round.cell, @round.help)
   :accept
 }
 
 // `stroke` is the one that the mistake counts against.
 fn Practice.answer_mistake(edit self, turn: Turn, stroke: Int) -> Action {
-  proved require @turn == turn and @character.orders.is_due(@cell, stroke)
+  proved require @round.turn == turn and @character.orders.is_due(@round.cell, stroke)
 
-  @help[stroke].count_mistake()
+  @round.help[stroke].count_mistake()
   if turn.failed_demonstrations + 1 == demonstration_tries { return @move_on(turn) }
   @give_help(turn, stroke)
 }
 
 fn Practice.move_on(edit self, turn: Turn) -> Action {
-  proved require @turn == turn
-  claim not (old @cell).written().has(turn.prompt.stroke)
-    and @cell.written().has(turn.prompt.stroke)
+  proved require @round.turn == turn
+  claim not (old @round.cell).written().has(turn.prompt.stroke)
+    and @round.cell.written().has(turn.prompt.stroke)
 
   stroke = turn.prompt.stroke
-  @help[stroke].fill_in()
-  @cell.marks.push(Mark { stroke, credit: none })
-  @turn = next_turn(@character, @cell, @help)
+  @round.help[stroke].fill_in()
+  @round.cell.marks.push(Mark { stroke, credit: none })
+  @round.turn = next_turn(@character, @round.cell, @round.help)
   :move_on(stroke)
 }
 
 fn Practice.give_help(edit self, turn: Turn, stroke: Int) -> Action {
-  proved require @turn == turn and turn.failed_demonstrations + 1 < demonstration_tries
-  proved require @character.orders.is_due(@cell, stroke)
+  proved require @round.turn == turn and turn.failed_demonstrations + 1 < demonstration_tries
+  proved require @character.orders.is_due(@round.cell, stroke)
 
   // Once a stroke has been demonstrated the coach stays with it, so that the child can copy it.
   if turn.prompt.help is :demonstration {
-    @turn = Turn { ..turn, failed_demonstrations: turn.failed_demonstrations + 1 }
+    @round.turn = Turn { ..turn, failed_demonstrations: turn.failed_demonstrations + 1 }
     return :demonstrate
   }
 
   help = more(turn.prompt.help)
-  @turn = Turn { prompt: Prompt { stroke, help } }
+  @round.turn = Turn { prompt: Prompt { stroke, help } }
   if help is :demonstration { :demonstrate } else { :hint }
 }
 
 // A child who is following another listed order gets help with the stroke that they chose.
 fn Practice.stroke_to_teach(self, asked: Prompt, verdict: Verdict) -> Int {
   match verdict {
-    :wrong_direction(tried) | :wrong_shape(tried) if @character.orders.is_due(@cell, tried) => tried
+    :wrong_direction(tried) | :wrong_shape(tried) if @character.orders.is_due(@round.cell, tried) =>
+      tried
     else => asked.stroke
   }
 }
@@ -607,11 +617,11 @@ fn Practice.stroke_to_teach(self, asked: Prompt, verdict: Verdict) -> Int {
 fn is_finite(point: Point) -> Bool { point.x.is_finite() and point.y.is_finite() }
 
 spec fn Practice.recognized(self, points: [Point]) -> Match? {
-  recognize(try Curve.through(points.map(point => @placing.undo(point))), @character.models)
+  recognize(try Curve.through(points.map(point => @round.placing.undo(point))), @character.models)
 }
 
 spec fn Practice.is_listed_next(self, stroke: Int) -> Bool {
-  any order in @character.orders.all { begins_with(order, @cell.written() + [stroke]) }
+  any order in @character.orders.all { begins_with(order, @round.cell.written() + [stroke]) }
 }
 
 spec fn Practice.counts_against(self, verdict: Verdict, asked: Prompt, stroke: Int) -> Bool {
@@ -626,27 +636,27 @@ spec fn Practice.counts_against(self, verdict: Verdict, asked: Prompt, stroke: I
 // stroke's own help, and with no try at a demonstration used up.
 spec fn Practice.is_at_start_of_turn(self) -> Bool {
   asked = @prompt() else return true
-  @character.orders.teaches_next(@cell.written(), asked.stroke)
-    and asked.help == @help[asked.stroke].raised
-    and @turn?.failed_demonstrations == 0
+  @character.orders.teaches_next(@round.cell.written(), asked.stroke)
+    and asked.help == @round.help[asked.stroke].raised
+    and @round.turn?.failed_demonstrations == 0
 }
 
 spec fn Practice.is_at_start_of_round(self) -> Bool {
-  @cell.marks.is_empty() and @is_at_start_of_turn() and every help in @help {
+  @round.cell.marks.is_empty() and @is_at_start_of_turn() and every help in @round.help {
     help.began == help.saved and help.raised == help.saved and help.first_try is :pending
   }
 }
 
 // Says whether taking back as far as `before` would restore its placing.
 spec fn Practice.keeps_placing_of(self, before: Practice) -> Bool {
-  @cell.marks.get(before.cell.marks.size) is some(Mark { credit: some(credit), .. })
-    and identical(credit.placing_before, before.placing)
+  @round.cell.marks.get(before.round.cell.marks.size) is some(Mark { credit: some(credit), .. })
+    and identical(credit.placing_before, before.round.placing)
 }
 
 spec fn Practice.is_opened_at(self, opening: Placing) -> Bool {
   @is_following
     and @is_at_start_of_round()
-    and identical(@character.bounds.confine(opening), @placing)
+    and identical(@character.bounds.confine(opening), @round.placing)
 }
 
 spec fn is_finite_placing(at: Placing) -> Bool {
@@ -655,16 +665,16 @@ spec fn is_finite_placing(at: Placing) -> Bool {
 
 // Counts the attempts that the current turn can still take.
 spec fn Practice.tries_left(self) -> Int {
-  claim result <= 6 and (result > 0) == (@turn is not none)
+  claim result <= 6 and (result > 0) == (@round.turn is not none)
 
-  turn = @turn else return 0
+  turn = @round.turn else return 0
   Int(Help.demonstration) - Int(turn.prompt.help) + demonstration_tries - turn.failed_demonstrations
 }
 
 fn Practice.judge(self, found: Match?) -> Verdict {
   Match { stroke, quality } = found else return :unrecognized
   match quality {
-    :good if @character.orders.is_due(@cell, stroke) => :correct(stroke)
+    :good if @character.orders.is_due(@round.cell, stroke) => :correct(stroke)
     :good => :wrong_order(stroke)
     :backwards => :wrong_direction(stroke)
     :misshapen => :wrong_shape(stroke)

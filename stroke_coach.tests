@@ -358,7 +358,7 @@ fn check_round(edit practice: Practice, moves: [Move]) {
     move = moves.get(played) else Move.good(asked.stroke)
     played += 1
     meant = match move {
-      :backwards(i) if practice.character.orders.is_due(practice.cell, i) => Int(i)
+      :backwards(i) if practice.character.orders.is_due(practice.round.cell, i) => Int(i)
       else => asked.stroke
     }
 

@@ -28,7 +28,13 @@ pub fn Cell.next_in(self, order: [Int]) -> Int? {
 }
 
 pub fn Cell.credited(self) -> List<Int> {
-  @marks.filter_map(mark => if mark.credit is none { none } else { mark.stroke })
+  var strokes = List<Int>()
+  strokes.reserve(@marks.size)
+  for mark in @marks {
+    if mark.credit is not none { strokes.push(mark.stroke) }
+  }
+
+  strokes
 }
 
 pub fn Cell.ink(self) -> List<Ink> { @marks.filter_map(mark => mark.credit?.ink) }
