@@ -86,6 +86,9 @@ data Round {
 fn Round.new(character: Character, levels: [Help], opening: Placing = teachers_placing) -> Round {
   proved require levels.size == character.orders.stroke_count
 
+  // An empty cell is the start of the standard order.
+  claim begins_with(character.orders.all[0], result.cell.written())
+
   help = levels.map(level => StrokeHelp.new(level))
   turn = next_turn(character, Cell {}, help)
   Round { help, turn, placing: opening, opening }

@@ -28,9 +28,13 @@ pub fn Cell.next_in(self, order: [Int]) -> Int? {
 }
 
 pub fn Cell.credited(self) -> List<Int> {
+  claim result == credited_in(@marks)
+
   var strokes = List<Int>()
   strokes.reserve(@marks.size)
-  for mark in @marks {
+  for i, mark in @marks {
+    invariant strokes == credited_in(@marks[..i])
+
     if mark.credit is not none { strokes.push(mark.stroke) }
   }
 
@@ -43,4 +47,21 @@ pub spec fn Cell.written(self) -> [Int] { @marks.map(mark => mark.stroke) }
 
 pub spec fn Cell.has_filled_in(self, stroke: Int) -> Bool {
   any mark in @marks { mark.stroke == stroke and mark.credit is none }
+}
+
+// Its claims say that it has the strokes with credit, and no others.
+spec fn credited_in(marks: [Mark]) -> [Int] {
+  claim result.size <= marks.size
+  claim (result.size == 0) == every mark in marks { mark.credit is none }
+  claim every stroke in result {
+    any mark in marks { mark.stroke == stroke and mark.credit is not none }
+  }
+
+  claim every mark in marks {
+    if mark.credit is not none { result.has(mark.stroke) }
+  }
+
+  last = marks.last() else return []
+  earlier = credited_in(marks[..marks.size - 1])
+  if last.credit is none { earlier } else { earlier + [last.stroke] }
 }
