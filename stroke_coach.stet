@@ -4,6 +4,8 @@
 // A panic would abort the application in the middle of a lesson.
 must not panic
 
+part src/practice/verdicts
+
 import ./src/cell { Cell, Credit, Mark }
 import ./src/character { Character }
 import ./src/curve { Curve, Point }
@@ -302,41 +304,11 @@ export fn Practice.attempt(edit self, points: [Point]) -> Feedback fails Refusal
     }
   }
 
-  // A good stroke passes if a listed order has it next, and is an order mistake if none does.
-  claim if succeeds and before.recognized(points) is some(Match { stroke, quality: :good }) {
-    result.verdict
-      == if before.is_listed_next(stroke) { :correct(stroke) } else { :wrong_order(stroke) }
-  }
-
-  // Nothing else passes, or is blamed on the order.
-  claim if succeeds and result.verdict is :correct(stroke) | :wrong_order(stroke) {
-    before.recognized(points) == Match { stroke, quality: :good }
-  }
-
-  // Any other verdict says what the recognizer found, and of which stroke, whoever's turn it is.
-  claim if succeeds {
-    match before.recognized(points) {
-      some(Match { quality: :good, .. }) => true
-      some(Match { stroke, quality: :backwards }) => result.verdict == :wrong_direction(stroke)
-      some(Match { stroke, quality: :misshapen }) => result.verdict == :wrong_shape(stroke)
-      none => result.verdict is :unrecognized
-    }
-  }
+  // The verdict and the credit, whose rules are in verdicts.stet.
+  claim if succeeds { before.calls_for(result.verdict, points) }
+  claim if succeeds { @credits_just_what_is_correct(before, result) }
 
   claim if succeeds { result.next == @prompt() }
-  claim if succeeds {
-    (result.action is :accept) == (result.verdict is :correct(_))
-  }
-
-  // Credit is given for a correct stroke and for nothing else, and isn't taken away.
-  claim if succeeds {
-    @credited()
-      == if result.verdict is :correct(stroke) {
-        before.credited() + [stroke]
-      } else {
-        before.credited()
-      }
-  }
 
   // The coach moves on when a child fails their third try at a demonstration, and only then.
   claim if succeeds and result.verdict is not :correct(_) and before.round.turn is some(turn) {
@@ -619,14 +591,6 @@ fn Practice.stroke_to_teach(self, asked: Prompt, verdict: Verdict) -> Int {
 
 fn is_finite(point: Point) -> Bool { point.x.is_finite() and point.y.is_finite() }
 
-spec fn Practice.recognized(self, points: [Point]) -> Match? {
-  recognize(try Curve.through(points.map(point => @round.placing.undo(point))), @character.models)
-}
-
-spec fn Practice.is_listed_next(self, stroke: Int) -> Bool {
-  any order in @character.orders.all { begins_with(order, @round.cell.written() + [stroke]) }
-}
-
 spec fn Practice.counts_against(self, verdict: Verdict, asked: Prompt, stroke: Int) -> Bool {
   match verdict {
     :correct(_) => false
@@ -672,14 +636,4 @@ spec fn Practice.tries_left(self) -> Int {
 
   turn = @round.turn else return 0
   Int(Help.demonstration) - Int(turn.prompt.help) + demonstration_tries - turn.failed_demonstrations
-}
-
-fn Practice.judge(self, found: Match?) -> Verdict {
-  Match { stroke, quality } = found else return :unrecognized
-  match quality {
-    :good if @character.orders.is_due(@round.cell, stroke) => :correct(stroke)
-    :good => :wrong_order(stroke)
-    :backwards => :wrong_direction(stroke)
-    :misshapen => :wrong_shape(stroke)
-  }
 }
