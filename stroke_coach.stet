@@ -4,7 +4,7 @@
 // A panic would abort the application in the middle of a lesson.
 must not panic
 
-part src/practice/verdicts
+part src/practice/verdicts, src/practice/turns
 
 import ./src/cell { Cell, Credit, Mark }
 import ./src/character { Character }
@@ -68,11 +68,6 @@ pub type TakeBackRefusal =
 
 // How many times a child may try to copy a demonstration before the coach moves on.
 export const demonstration_tries = 3
-
-// A turn lasts from when a stroke is first asked for until one is written or taken back.
-data Turn { prompt: Prompt, failed_demonstrations: Size = 0 }
-  where failed_demonstrations < demonstration_tries
-    and (failed_demonstrations == 0 or prompt.help is :demonstration)
 
 // One writing of the character, from an empty cell.
 data Round {
@@ -223,13 +218,6 @@ export fn Practice.start_again_at(edit self, opening: Placing) fails Refusal {
   @round = Round.new(@character, @help_levels(), placing)
 }
 
-fn next_turn(character: Character, cell: Cell, help: [StrokeHelp]) -> Turn? {
-  proved require help.size == character.orders.stroke_count
-
-  stroke = try character.orders.first_due(cell)
-  Turn { prompt: Prompt { stroke, help: help[stroke].raised } }
-}
-
 // Returns what to ask for now, or none once the character is finished.
 export fn Practice.prompt(self) -> Prompt? {
   // A child is never asked for a stroke that's already there, or told to stop with one missing.
@@ -292,7 +280,6 @@ export fn Practice.attempt(edit self, points: [Point]) -> Feedback fails Refusal
   spec before = old self
   spec has_bad_point = any point in points { not point.x.is_finite() or not point.y.is_finite() }
   claim identical(@character, before.character)
-  claim every stroke, help in @round.help { help.began == before.round.help[stroke].began }
   claim if fails { identical(self, before) }
   claim succeeds == (before.prompt() is not none and points.size > 0 and not has_bad_point)
   claim if fails refusal {
@@ -308,96 +295,17 @@ export fn Practice.attempt(edit self, points: [Point]) -> Feedback fails Refusal
   claim if succeeds { before.calls_for(result.verdict, points) }
   claim if succeeds { @credits_just_what_is_correct(before, result) }
 
+  // The next prompt, whose rules are in turns.stet.
   claim if succeeds { result.next == @prompt() }
+  claim if succeeds { before.moves_on_just_after_third_try(result) }
+  claim if succeeds { @ends_turn_or_uses_try(before, result) }
+  claim if succeeds and result.action is :hint | :demonstrate { before.raises_prompt(result) }
 
-  // The coach moves on when a child fails their third try at a demonstration, and only then.
-  claim if succeeds and result.verdict is not :correct(_) and before.round.turn is some(turn) {
-    if turn.prompt.help is :demonstration and turn.failed_demonstrations == 2 {
-      result.action == :move_on(turn.prompt.stroke)
-    } else {
-      result.action is :hint | :demonstrate
-    }
-  }
-
-  // Nobody is stuck: each attempt either ends the turn or uses up one of its tries.
-  claim if succeeds {
-    match result.action {
-      :accept => result.verdict is :correct(stroke)
-        and @round.cell.written() == before.round.cell.written() + [stroke]
-      :move_on(stroke) => @round.cell.written() == before.round.cell.written() + [stroke]
-      :hint | :demonstrate => @round.cell.written() == before.round.cell.written()
-        and @tries_left() == before.tries_left() - 1
-    }
-  }
-
-  // Any other mistake raises the help by exactly one level, up to a demonstration.
-  claim if succeeds and result.action is :hint | :demonstrate and before.prompt() is some(asked) {
-    result.next is some(next)
-      and Int(next.help) == min(Int(asked.help) + 1, Int(Help.demonstration))
-      and result.action == if next.help is :demonstration { :demonstrate } else { :hint }
-  }
-
-  // The help stays with the stroke that was asked for, unless the child tried another acceptable
-  // one. It never leaves a stroke that's being demonstrated, so that's the one that's filled in.
-  claim if succeeds and result.action is :hint | :demonstrate and before.prompt() is some(asked) {
-    if result.verdict is :wrong_direction(tried) | :wrong_shape(tried)
-        and before.is_listed_next(tried)
-        and asked.help is not :demonstration {
-      result.next?.stroke == tried
-    } else {
-      result.next?.stroke == asked.stroke
-    }
-  }
-
-  // A mistake counts against the acceptable stroke that the child tried, or else the one that was
-  // asked for. It raises that stroke's own help by one level, and no other's.
-  claim if succeeds and before.prompt() is some(asked) {
-    every stroke in 0..@round.help.size {
-      if before.counts_against(result.verdict, asked, stroke) {
-        Int(@round.help[stroke].raised)
-          == min(Int(before.round.help[stroke].raised) + 1, Int(Help.demonstration))
-      } else {
-        @round.help[stroke].raised == before.round.help[stroke].raised
-      }
-    }
-  }
-
-  // A stroke is right at its first try if it's accepted with no mistake against it so far.
-  claim if succeeds and before.prompt() is some(asked) {
-    every stroke, help in @round.help {
-      help.first_try == match before.round.help[stroke].first_try {
-        :pending if result.verdict is :correct(drawn) and drawn == stroke => :right
-        :pending if before.counts_against(result.verdict, asked, stroke) => :wrong
-        else => before.round.help[stroke].first_try
-      }
-    }
-  }
-
-  // Such a stroke gets one level less help next time. Any other next begins one level below where
-  // its mistakes raised it, but no lower than it began this time.
-  claim if succeeds and result.verdict is :correct(stroke) {
-    Int(@help_levels()[stroke])
-      == if @round.help[stroke].first_try is :right {
-        max(Int(before.round.help[stroke].began) - 1, 0)
-      } else {
-        max(Int(before.round.help[stroke].raised) - 1, Int(before.round.help[stroke].began))
-      }
-  }
-
-  // Only a stroke that was being demonstrated is filled in, and it's demonstrated next time too.
-  claim if succeeds and result.action is :move_on(stroke) {
-    before.prompt() == Prompt { stroke, help: :demonstration }
-      and @help_levels()[stroke] is :demonstration
-  }
-
-  // Only a success at the first try takes help away from a child.
-  claim every stroke in 0..@round.help.size {
-    if Int(@round.help[stroke].saved) < Int(before.round.help[stroke].saved) {
-      succeeds
-        and result.verdict == :correct(stroke)
-        and before.round.help[stroke].first_try is :pending
-    }
-  }
+  // Each stroke's own help, whose rules are there too.
+  claim if succeeds { @counts_against_one_stroke(before, result.verdict) }
+  claim if succeeds { @settles_first_try(before, result.verdict) }
+  claim if succeeds { @saves_level_of_written_stroke(before, result) }
+  claim if succeeds { @lowers_only_on_first_try(before, result.verdict) }
 
   // An accepted stroke keeps the placing from before it, and its ink if the practice is following.
   // A fill-in has no credit, and the strokes that were already there are left alone.
@@ -418,15 +326,6 @@ export fn Practice.attempt(edit self, points: [Point]) -> Feedback fails Refusal
   // Only a credited stroke moves the placing.
   claim if @credited() == before.credited() { identical(@round.placing, before.round.placing) }
   claim @is_following == before.is_following
-
-  claim if @round.cell.written() != before.round.cell.written() { @is_at_start_of_turn() }
-
-  // A stroke's level lasts until it's written.
-  claim every stroke in 0..@round.help.size {
-    if @round.cell.written().has(stroke) == before.round.cell.written().has(stroke) {
-      @round.help[stroke].saved == before.round.help[stroke].saved
-    }
-  }
 
   turn = @round.turn else fail :finished
   if not points.all(is_finite) { fail :not_finite }
@@ -533,80 +432,7 @@ fn Practice.follow(edit self) {
   @round.placing = fitted
 }
 
-fn Practice.accept(edit self, stroke: Int, drawn: Curve) -> Action {
-  proved require @character.orders.is_due(@round.cell, stroke)
-  claim not (old @round.cell).written().has(stroke) and @round.cell.written().has(stroke)
-
-  @round.help[stroke].accept()
-  ink = if @is_following { Ink.of(drawn, @character.models[stroke], @round.placing) } else { none }
-  @round.cell.marks.push(Mark { stroke, credit: Credit { placing_before: @round.placing, ink } })
-  @round.turn = next_turn(@character, @round.cell, @round.help)
-  :accept
-}
-
-// `stroke` is the one that the mistake counts against.
-fn Practice.answer_mistake(edit self, turn: Turn, stroke: Int) -> Action {
-  proved require @round.turn == turn and @character.orders.is_due(@round.cell, stroke)
-
-  @round.help[stroke].count_mistake()
-  if turn.failed_demonstrations + 1 == demonstration_tries { return @move_on(turn) }
-  @give_help(turn, stroke)
-}
-
-fn Practice.move_on(edit self, turn: Turn) -> Action {
-  proved require @round.turn == turn
-  claim not (old @round.cell).written().has(turn.prompt.stroke)
-    and @round.cell.written().has(turn.prompt.stroke)
-
-  stroke = turn.prompt.stroke
-  @round.help[stroke].fill_in()
-  @round.cell.marks.push(Mark { stroke, credit: none })
-  @round.turn = next_turn(@character, @round.cell, @round.help)
-  :move_on(stroke)
-}
-
-fn Practice.give_help(edit self, turn: Turn, stroke: Int) -> Action {
-  proved require @round.turn == turn and turn.failed_demonstrations + 1 < demonstration_tries
-  proved require @character.orders.is_due(@round.cell, stroke)
-
-  // Once a stroke has been demonstrated the coach stays with it, so that the child can copy it.
-  if turn.prompt.help is :demonstration {
-    @round.turn = Turn { ..turn, failed_demonstrations: turn.failed_demonstrations + 1 }
-    return :demonstrate
-  }
-
-  help = more(turn.prompt.help)
-  @round.turn = Turn { prompt: Prompt { stroke, help } }
-  if help is :demonstration { :demonstrate } else { :hint }
-}
-
-// A child who is following another listed order gets help with the stroke that they chose.
-fn Practice.stroke_to_teach(self, asked: Prompt, verdict: Verdict) -> Int {
-  match verdict {
-    :wrong_direction(tried) | :wrong_shape(tried) if @character.orders.is_due(@round.cell, tried) =>
-      tried
-    else => asked.stroke
-  }
-}
-
 fn is_finite(point: Point) -> Bool { point.x.is_finite() and point.y.is_finite() }
-
-spec fn Practice.counts_against(self, verdict: Verdict, asked: Prompt, stroke: Int) -> Bool {
-  match verdict {
-    :correct(_) => false
-    :wrong_direction(tried) | :wrong_shape(tried) if @is_listed_next(tried) => stroke == tried
-    else => stroke == asked.stroke
-  }
-}
-
-// A turn begins by asking for the next stroke of the first listed order that still fits, with that
-// stroke's own help, and with no try at a demonstration used up.
-spec fn Practice.is_at_start_of_turn(self) -> Bool {
-  asked = @prompt() else return true
-  @character.orders.teaches_next(@round.cell.written(), asked.stroke)
-    and asked.help == @round.help[asked.stroke].raised
-    and @round.turn?.failed_demonstrations == 0
-}
 
 spec fn Practice.is_at_start_of_round(self) -> Bool {
   @round.cell.marks.is_empty() and @is_at_start_of_turn() and every help in @round.help {
@@ -628,12 +454,4 @@ spec fn Practice.is_opened_at(self, opening: Placing) -> Bool {
 
 spec fn is_finite_placing(at: Placing) -> Bool {
   at.size.is_finite() and at.right.is_finite() and at.down.is_finite()
-}
-
-// Counts the attempts that the current turn can still take.
-spec fn Practice.tries_left(self) -> Int {
-  claim result <= 6 and (result > 0) == (@round.turn is not none)
-
-  turn = @round.turn else return 0
-  Int(Help.demonstration) - Int(turn.prompt.help) + demonstration_tries - turn.failed_demonstrations
 }
