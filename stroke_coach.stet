@@ -4,7 +4,7 @@
 // A panic would abort the application in the middle of a lesson.
 must not panic
 
-part src/practice/verdicts, src/practice/turns
+part src/practice/verdicts, src/practice/turns, src/practice/following
 
 import ./src/cell { Cell, Credit, Mark }
 import ./src/character { Character }
@@ -279,7 +279,9 @@ export fn Practice.remarks(self) -> List<Remark> {
 export fn Practice.attempt(edit self, points: [Point]) -> Feedback fails Refusal {
   spec before = old self
   spec has_bad_point = any point in points { not point.x.is_finite() or not point.y.is_finite() }
-  claim identical(@character, before.character)
+  claim identical(@character, before.character) and @is_following == before.is_following
+
+  // Refusals.
   claim if fails { identical(self, before) }
   claim succeeds == (before.prompt() is not none and points.size > 0 and not has_bad_point)
   claim if fails refusal {
@@ -291,11 +293,11 @@ export fn Practice.attempt(edit self, points: [Point]) -> Feedback fails Refusal
     }
   }
 
-  // The verdict and the credit, whose rules are in verdicts.stet.
+  // The verdict and the credit, whose rules are in src/practice/verdicts.stet.
   claim if succeeds { before.calls_for(result.verdict, points) }
   claim if succeeds { @credits_just_what_is_correct(before, result) }
 
-  // The next prompt, whose rules are in turns.stet.
+  // The next prompt, whose rules are in src/practice/turns.stet.
   claim if succeeds { result.next == @prompt() }
   claim if succeeds { before.moves_on_just_after_third_try(result) }
   claim if succeeds { @ends_turn_or_uses_try(before, result) }
@@ -307,25 +309,9 @@ export fn Practice.attempt(edit self, points: [Point]) -> Feedback fails Refusal
   claim if succeeds { @saves_level_of_written_stroke(before, result) }
   claim if succeeds { @lowers_only_on_first_try(before, result.verdict) }
 
-  // An accepted stroke keeps the placing from before it, and its ink if the practice is following.
-  // A fill-in has no credit, and the strokes that were already there are left alone.
-  claim if succeeds {
-    match result.action {
-      :accept => @round.cell.marks.last() is some(Mark { credit: some(credit), .. })
-        and identical(credit.placing_before, before.round.placing)
-        and (credit.ink is not none) == @is_following
-        and identical(@round.cell.marks[..@round.cell.marks.size - 1], before.round.cell.marks[..])
-      :hint | :demonstrate => identical(@round.cell, before.round.cell)
-      :move_on(stroke) =>
-        identical(@round.cell.marks, before.round.cell.marks + [Mark { stroke, credit: none }])
-    }
-  }
-
-  claim identical(@round.opening, before.round.opening)
-
-  // Only a credited stroke moves the placing.
-  claim if @credited() == before.credited() { identical(@round.placing, before.round.placing) }
-  claim @is_following == before.is_following
+  // The placing, whose rules are in src/practice/following.stet.
+  claim if succeeds { @keeps_what_the_placing_needs(before, result.action) }
+  claim @moves_placing_only_with_credit(before)
 
   turn = @round.turn else fail :finished
   if not points.all(is_finite) { fail :not_finite }
@@ -423,15 +409,6 @@ fn verdict_on(edit practice: Practice, points: [Point]) -> Verdict? {
   feedback.verdict
 }
 
-fn Practice.follow(edit self) {
-  proved require @is_following
-
-  // A credited stroke is near its model, so the fit is always finite, though that isn't proved.
-  fitted = fit_placing(@round.cell.ink(), @character.models.size, @round.opening, @character.bounds)
-    else return
-  @round.placing = fitted
-}
-
 fn is_finite(point: Point) -> Bool { point.x.is_finite() and point.y.is_finite() }
 
 spec fn Practice.is_at_start_of_round(self) -> Bool {
@@ -444,14 +421,4 @@ spec fn Practice.is_at_start_of_round(self) -> Bool {
 spec fn Practice.keeps_placing_of(self, before: Practice) -> Bool {
   @round.cell.marks.get(before.round.cell.marks.size) is some(Mark { credit: some(credit), .. })
     and identical(credit.placing_before, before.round.placing)
-}
-
-spec fn Practice.is_opened_at(self, opening: Placing) -> Bool {
-  @is_following
-    and @is_at_start_of_round()
-    and identical(@character.bounds.confine(opening), @round.placing)
-}
-
-spec fn is_finite_placing(at: Placing) -> Bool {
-  at.size.is_finite() and at.right.is_finite() and at.down.is_finite()
 }
