@@ -4,7 +4,7 @@
 // A panic would abort the application in the middle of a lesson.
 must not panic
 
-part src/practice/verdicts, src/practice/turns, src/practice/following
+part src/practice/verdicts, src/practice/turns, src/practice/following, src/practice/taking_back
 
 import ./src/cell { Cell, Credit, Mark }
 import ./src/character { Character }
@@ -370,55 +370,10 @@ export fn Practice.take_back(edit self) -> TakenBack fails TakeBackRefusal {
   TakenBack { stroke, next: turn.prompt }
 }
 
-// This is only here for its claim. When a stroke is taken back, the placing and any drawing's
-// verdict are as they were just before that stroke was accepted, whatever came between. Each of
-// `between` is an attempt, or none to take back.
-pub fn taking_back_restores_verdicts(
-  before: Practice,
-  accepted: [Point],
-  between: [List<Point>?],
-  drawing: [Point],
-) -> Bool {
-  claim result
-
-  var practice = copy before
-  some(:correct(stroke)) = verdict_on(edit practice, accepted) else return true
-  for step in between {
-    invariant begins_with(practice.round.cell.written(), before.round.cell.written() + [stroke])
-    invariant practice.keeps_placing_of(before)
-
-    if step is some(points) {
-      _ = verdict_on(edit practice, points)
-      continue
-    }
-
-    taken = practice.take_back() catch _ { continue }
-    if practice.round.cell.marks.size == before.round.cell.marks.size {
-      var then = copy before
-      return taken.stroke == stroke
-        and practice.round.placing == before.round.placing
-        and verdict_on(edit practice, drawing) == verdict_on(edit then, drawing)
-    }
-  }
-
-  true
-}
-
-fn verdict_on(edit practice: Practice, points: [Point]) -> Verdict? {
-  feedback = practice.attempt(points) catch _ { return none }
-  feedback.verdict
-}
-
 fn is_finite(point: Point) -> Bool { point.x.is_finite() and point.y.is_finite() }
 
 spec fn Practice.is_at_start_of_round(self) -> Bool {
   @round.cell.marks.is_empty() and @is_at_start_of_turn() and every help in @round.help {
     help.began == help.saved and help.raised == help.saved and help.first_try is :pending
   }
-}
-
-// Says whether taking back as far as `before` would restore its placing.
-spec fn Practice.keeps_placing_of(self, before: Practice) -> Bool {
-  @round.cell.marks.get(before.round.cell.marks.size) is some(Mark { credit: some(credit), .. })
-    and identical(credit.placing_before, before.round.placing)
 }
