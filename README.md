@@ -34,6 +34,8 @@ int main() {
 
 Points are fractions of the character's square cell, from (0, 0) at the top left to (1, 1) at the bottom right. Strokes are numbered from 0. Bad input throws `stroke_coach::Error`, and changes nothing.
 
+A character shares data with the practices that are made from it. Sharing one among threads is tested, but not promised, so give each thread its own.
+
 Each attempt gets a **verdict** (`correct`, `wrong_order`, `wrong_direction`, `wrong_shape` or `unrecognized`), an **action**, and the **next prompt**, which is empty once the character is finished.
 
 | Action | What the application does |

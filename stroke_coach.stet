@@ -133,7 +133,9 @@ pub type Practice {
     }
   }
 
-// Begins with the same help for every stroke. It keeps its own copy of the character.
+// Begins with the same help for every stroke. The practice may outlive the character, but shares
+// its `Frozen` points with it and with its other practices. So using two of those on two threads at
+// once isn't promised to work, though cpp/tests.cpp tries it.
 export fn Practice.new(character: Character, help: Help) -> Practice {
   claim identical(result.character, character) and result.is_at_start_of_round()
   claim every level in result.help_levels() { level == help }

@@ -239,8 +239,12 @@ class Character {
   detail::Handle<stroke_coach_Character> handle_;
 };
 
-// One child's practice of one character. It may outlive the Character that it was made from. Use
-// each Practice from one thread at a time.
+// One child's practice of one character. It may outlive the Character that it was made from.
+//
+// A Character and all the Practices that are made from it share data, and `stet doc C-API` rules out
+// using such handles on two threads at once. Sharing a Character among threads is tested, but not
+// promised. So give each thread its own Character, or use one with its Practices from one thread at
+// a time.
 class Practice {
  public:
   // Begins with the same help for every stroke.

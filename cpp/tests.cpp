@@ -181,6 +181,7 @@ static void a_practice_can_be_moved() {
   assert(pupils[0].credited() == Order{0} && pupils[1].credited().empty());
 }
 
+// This works today, but isn't promised, as stroke_coach.hpp says.
 static void pupils_on_several_threads_share_a_character() {
   const Character ten({across, down});
   std::vector<std::thread> pupils;
