@@ -32,9 +32,7 @@ pub fn Cell.credited(self) -> List<Int> {
 
   var strokes = List<Int>()
   strokes.reserve(@marks.size)
-  for i, mark in @marks {
-    invariant strokes == credited_in(@marks[..i])
-
+  for mark in @marks {
     if mark.credit is not none { strokes.push(mark.stroke) }
   }
 

@@ -71,8 +71,6 @@ fn holds_off_beginnings(drawn: Curve, models: [Curve], stroke: Size, fit: Fit) -
     == every rival in 0..models.size { beats_beginning(drawn, models, stroke, fit, rival) }
 
   for rival, model in models {
-    invariant every i in 0..rival { beats_beginning(drawn, models, stroke, fit, i) }
-
     if rival == stroke and fit.quality is :good { continue }
     distance = beginning_distance(drawn, model) else continue
     if fit.quality is :misshapen { return false }
