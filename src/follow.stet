@@ -40,8 +40,8 @@ pub fn fit_placing(ink: [Ink], stroke_count: Size, opening: Placing, bounds: Bou
   claim if result is some(placing) { bounds.allows(placing) }
 
   if ink.is_empty() { return none }
-  center = mean(ink.map(stroke => stroke.center))
-  model_center = mean(ink.map(stroke => stroke.model_center))
+  center = mean(ink, stroke => stroke.center)
+  model_center = mean(ink, stroke => stroke.model_center)
 
   // The opening stands in for the strokes that aren't credited, so it plays no part in the remarks
   // on a character that the child wrote all of.
@@ -78,8 +78,8 @@ fn spread_of(samples: Samples) -> F64 {
   samples.sum(sample => (sample - center).length_squared())
 }
 
-fn mean(places: [Vec2<F64>]) -> Vec2<F64> {
+fn mean(ink: [Ink], place_of: fn(Ink) -> Vec2<F64>) -> Vec2<F64> {
   var total = Vec2<F64>.zero()
-  for place in places { total += place }
-  total / F64(places.size)
+  for stroke in ink { total += place_of(stroke) }
+  total / F64(ink.size)
 }

@@ -42,11 +42,15 @@ fn starts_closing_hook(at: F64, stroke: Curve) -> Bool {
 // - `has_same_turns` catches a hook that's left off or added, where the end leans to make up for
 //   it.
 pub fn has_hooks_of(drawn: Curve, model: Curve) -> Bool {
-  has_tips_of(drawn, model)
-    and has_side_of(drawn, model)
-    and has_side_of(drawn.reversed(), model.reversed())
+  if not has_tips_of(drawn, model) { return false }
+
+  // The other two judge a closing hook, and an opening hook closes the reversed stroke.
+  drawn_back = drawn.reversed()
+  model_back = model.reversed()
+  has_side_of(drawn, model)
+    and has_side_of(drawn_back, model_back)
     and has_same_turns(drawn, model)
-    and has_same_turns(drawn.reversed(), model.reversed())
+    and has_same_turns(drawn_back, model_back)
 }
 
 // ---- Which way each tip points in the cell ----
