@@ -241,10 +241,10 @@ class Character {
 
 // One child's practice of one character. It may outlive the Character that it was made from.
 //
-// A Character and all the Practices that are made from it share data, and `stet doc C-API` rules out
-// using such handles on two threads at once. Sharing a Character among threads is tested, but not
-// promised. So give each thread its own Character, or use one with its Practices from one thread at
-// a time.
+// A Character and all the Practices that are made from it share data, and `stet doc C-API` rules
+// out using such handles on two threads at once. Sharing a Character among threads is tested, but
+// not promised. So give each thread its own Character, or use one with its Practices from one
+// thread at a time.
 class Practice {
  public:
   // Begins with the same help for every stroke.
